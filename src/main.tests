@@ -1,0 +1,71 @@
+// These tests run the real server on a simulated network, disk and clock. Each begins just after
+// 2027-03-01T09:00:00Z.
+import json
+import tasks
+import server/scenarios { Reply, TestClient, anonymous, as_user, kill, start }
+
+with scenarios
+
+fn with_server(scene: fn()) {
+  members = "MEMBER_TOKENS=ann:ann-0123456789abcdef,bo:bo-0123456789abcdef"
+  scenarios.run(main, settings: [members, "SENSOR_TOKENS=jar:jar-0123456789abcdef"], scene)
+}
+
+fn client(name: Str) -> TestClient {
+  as_user(name).with_header("authorization", "Bearer {name}-0123456789abcdef")
+}
+
+fn feeding_json(at: Str, flour: Str = "rye", flour_g: Int = 50) -> Text {
+  json.object()
+    .put("at", at)
+    .put("starter_g", 50)
+    .put("flour_g", flour_g)
+    .put("water_g", 50)
+    .put("flour", flour)
+    .finish()
+}
+
+fn feed(at: Str, flour: Str = "rye") -> Reply {
+  client("ann").post("/feedings", feeding_json(at, flour))
+}
+
+test "only a member can post a feeding" {
+  with_server(() => {
+    body = feeding_json("2027-03-01T08:00:00Z")
+    expect anonymous().post("/feedings", body).status() == 401
+    expect client("eve").post("/feedings", body).status() == 401
+    expect client("jar").post("/feedings", body).status() == 403
+    expect client("bo").post("/feedings", body).text_at("by") == "bo"
+  })
+}
+
+test "a feeding is refused if it's in the future, or has no flour" {
+  with_server(() => {
+    expect feed("2027-03-01T09:10:00Z").text_at("error") == "in_the_future"
+    expect feed("2027-03-01T08:00:00Z", " ").status() == 400
+    expect client("ann")
+        .post("/feedings", feeding_json("2027-03-01T08:00:00Z", flour_g: 0))
+        .status()
+      == 400
+    expect feed("2027-03-01T09:04:00Z").status() == 201
+  })
+}
+
+test "a feeding survives a crash, and its second can't be used again" {
+  with_server(() => {
+    expect feed("2027-03-01T08:00:00.25Z").text_at("at") == "2027-03-01T08:00:00.000Z"
+    kill()
+    start([])
+    expect feed("2027-03-01T09:00:00+01:00").text_at("error") == "time_taken"
+  })
+}
+
+test "when two members post the same feeding at once, one is saved" {
+  with_server(() => {
+    statuses = simulate(only: [], () => tasks.map_index(2, i => {
+      client(["ann", "bo"][i]).post("/feedings", feeding_json("2027-03-01T08:00:00Z")).status()
+    }))
+
+    expect statuses.sorted() == [201, 409]
+  })
+}

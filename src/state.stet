@@ -1,0 +1,23 @@
+// The stored data: only what was posted, each row under the time that it happened. Cycles are
+// worked out when they're asked for, so a late or corrected entry can't leave one out of date.
+import server/saved_state { Tx }
+import server/store
+import ./core/recipe { Recipe }
+
+pub data Feeding { recipe: Recipe, by: Text }
+
+pub type State { pub feedings: store.Table<Moment, Feeding> = store.Table() }
+pub State is store.Tables
+
+pub const database = saved_state.Database<State>.new()
+
+pub State is saved_state.Stored {
+  fn rules(before: State, after: State, edit tx: Tx) {
+    State { feedings } = after
+
+    none_edited = feedings.all_changes(before.feedings, (_, was, now) => was is none or now is none)
+
+    kept_entries = tx.keeps_rule("an entry is never overwritten", none_edited)
+    proved require kept_entries
+  }
+}
