@@ -7,10 +7,12 @@ import server/http
 import server/saved_state
 import ./access { Household }
 import ./routes/feedings
+import ./routes/readings
 import ./state { database }
 
 fn add_routes(edit router: http.Router<Text>) {
   feedings.add_routes(edit router)
+  readings.add_routes(edit router)
   router.health("/healthz", () => true)
 }
 

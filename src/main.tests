@@ -69,3 +69,49 @@ test "when two members post the same feeding at once, one is saved" {
     expect statuses.sorted() == [201, 409]
   })
 }
+
+fn reading_json(at: Str, height: F64, temperature: F64 = 24.0) -> Text {
+  json.object().put("at", at).put("height_mm", height).put("temperature_c", temperature).finish()
+}
+
+fn post_batch(sent: [Text]) -> Reply {
+  client("jar").post("/readings/batch", `{"readings":[` + sent.join(",") + "]}")
+}
+
+test "a reading is rounded to tenths, and gets the server's time if it has none" {
+  with_server(() => {
+    expect client("jar")
+        .post("/readings", `{"height_mm":50,"temperature_c":23.4375}`)
+        .int_at("saved")
+      == 1
+    expect client("ann").get("/readings").json_at("readings.0")
+      == `{"at":"2027-03-01T09:00:00.000Z","height_mm":50.0,"temperature_c":23.4}`
+  })
+}
+
+test "a batch is saved whole or not at all" {
+  with_server(() => {
+    (early, late) = ("2027-03-01T07:00:00Z", "2027-03-01T08:00:00Z")
+    good = reading_json(late, 60.0)
+    expect post_batch([reading_json(early, 50.0)]).status() == 200
+    expect post_batch([good, reading_json(early, 51.0)]).status() == 409
+    expect post_batch([good, reading_json(early, -1.0)]).status() == 400
+    expect post_batch([good, reading_json(early, 50.0, 201.0)]).status() == 400
+    expect post_batch([good, reading_json("2028-01-01T00:00:00Z", 50.0)]).status() == 400
+    expect post_batch([good, `{"height_mm":50,"temperature_c":24}`]).status() == 400
+    expect post_batch([good, reading_json(early, 50.0)]).body == `{"saved":1,"repeated":1}`
+  })
+}
+
+test "whatever fails, an acknowledged reading is kept, and a retry doesn't double it" {
+  with_server(() => {
+    sent = [1, 2].map(hour => reading_json("2027-03-01T0{hour}:00:00Z", 50.0))
+    replies = simulate(() => tasks.map_index(2, i => client("jar").post("/readings", sent[i])))
+    for i, reply in replies {
+      retry = client("jar").post("/readings", sent[i])
+      if reply.end is :status(200) { expect retry.int_at("repeated") == 1 }
+    }
+
+    expect client("ann").get("/readings").int_at("readings.size") == 2
+  })
+}

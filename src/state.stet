@@ -2,22 +2,31 @@
 // worked out when they're asked for, so a late or corrected entry can't leave one out of date.
 import server/saved_state { Tx }
 import server/store
+import ./core/reading { Reading }
 import ./core/recipe { Recipe }
 
 pub data Feeding { recipe: Recipe, by: Text }
 
-pub type State { pub feedings: store.Table<Moment, Feeding> = store.Table() }
+pub type State {
+  pub feedings: store.Table<Moment, Feeding> = store.Table(),
+  pub readings: store.Table<Moment, Reading> = store.Table(),
+}
+
 pub State is store.Tables
 
 pub const database = saved_state.Database<State>.new()
 
 pub State is saved_state.Stored {
   fn rules(before: State, after: State, edit tx: Tx) {
-    State { feedings } = after
+    State { feedings, readings } = after
 
     none_edited = feedings.all_changes(before.feedings, (_, was, now) => was is none or now is none)
 
     kept_entries = tx.keeps_rule("an entry is never overwritten", none_edited)
     proved require kept_entries
+
+    only_added = readings.all_old_rows(before.readings, _ => false)
+    kept_readings = tx.keeps_rule("a reading is never changed or removed", only_added)
+    proved require kept_readings
   }
 }

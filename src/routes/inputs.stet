@@ -1,5 +1,7 @@
 // Inputs that several routes share.
 import error
+import server/http
+import /src/core/reading { Celsius, Height, Mm, Temperature }
 
 const max_clock_skew = 5m
 
@@ -13,3 +15,18 @@ pub fn entry_time(sent: Moment?, now: Moment) -> Moment {
 
   at.round_down(1s)
 }
+
+// These are floats because a sensor may send any number of places, as in 23.4375.
+pub type SentHeight = F64 where 0.0 <= it <= 10_000.0, "must be 0 to 10000"
+pub type SentTemperature = F64 where -100.0 <= it <= 200.0, "must be -100 to 200"
+
+pub fn height(sent: SentHeight) -> Height {
+  Mm.from_float(sent, :half_even) else panic("a sent height is in range")
+}
+
+pub fn temperature(sent: SentTemperature) -> Temperature {
+  Celsius.from_float(sent, :half_even) else panic("a sent temperature is in range")
+}
+
+pub type PageSize = Int where 1 <= it <= 200
+pub data Paging is http.Query { from: Text = "", limit: PageSize = 20 }

@@ -1,0 +1,75 @@
+// The routes for the sensor's readings.
+import error
+import json { Json }
+import server/http { Request, Response, SignedIn, Staff }
+import server/verbs { Verbs }
+import /src/core/reading { Celsius, Mm, Reading }
+import /src/state { database }
+import ./inputs { Paging, SentHeight, SentTemperature }
+
+pub fn add_routes(edit router: http.Router<Text>) {
+  router.read("GET /readings", list)
+
+  // A sensor may not wait for its reply, or try again.
+  router.with(http.Options { max_body: 1 << 20, slow: :finish }, group => {
+    group.write("POST /readings", add_one)
+    group.write("POST /readings/batch", add_batch)
+  })
+}
+
+data NewReading is Json { at: Moment?, height_mm: SentHeight, temperature_c: SentTemperature }
+
+type NewReadings = List<NewReading> where it.size <= 5_000, "can't have more than 5,000"
+data Batch is Json { readings: NewReadings }
+
+data Receipt is Json { saved: Int, repeated: Int }
+
+fn add_one(caller: SignedIn<Text>, request: Request, new: NewReading) -> Response {
+  save(caller, request, [new])
+}
+
+fn add_batch(caller: SignedIn<Text>, request: Request, batch: Batch) -> Response {
+  error.check(
+    batch.readings.all(new => new.at is not none),
+    "each reading in a batch needs its time",
+  )
+  save(caller, request, batch.readings)
+}
+
+// Saves all of them or none. Sending a reading again does no harm, so a sensor can always retry.
+fn save(caller: SignedIn<Text>, request: Request, sent: [NewReading]) -> Response {
+  database.write(request, caller, (state, tx) => {
+    var saved = 0
+    for new in sent {
+      at = inputs.entry_time(new.at, tx.now)
+      measured = Reading {
+        height: inputs.height(new.height_mm),
+        temperature: inputs.temperature(new.temperature_c),
+      }
+
+      if state.readings.get(at) is some(earlier) {
+        if earlier == measured { continue }
+        fail error.conflict("there's a different reading at that time", code: "time_taken")
+      }
+
+      state.readings.insert(at, measured)
+      saved += 1
+    }
+
+    http.json_of(200, Receipt { saved, repeated: sent.size - saved })
+  })
+}
+
+data ReadingView { at: Moment, height_mm: Mm, temperature_c: Celsius }
+data Readings { readings: List<ReadingView>, next: Text? }
+Readings is Json { writes_null = true }
+
+fn list(_: Staff<Text>, request: Request, paging: Paging) -> Readings {
+  database.read(request, state => {
+    page = state.readings.all().reversed().page(paging.from, paging.limit, (at, measured) => {
+      some(ReadingView { at, height_mm: measured.height, temperature_c: measured.temperature })
+    })
+
+    Readings { readings: page.items, next: page.next }
+  })
+}
