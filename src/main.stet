@@ -8,11 +8,13 @@ import server/saved_state
 import ./access { Household }
 import ./routes/feedings
 import ./routes/readings
+import ./routes/moves
 import ./state { database }
 
 fn add_routes(edit router: http.Router<Text>) {
   feedings.add_routes(edit router)
   readings.add_routes(edit router)
+  moves.add_routes(edit router)
   router.health("/healthz", () => true)
 }
 

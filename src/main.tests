@@ -115,3 +115,32 @@ test "whatever fails, an acknowledged reading is kept, and a retry doesn't doubl
     expect client("ann").get("/readings").int_at("readings.size") == 2
   })
 }
+
+fn move_jar(at: Str, to: Str) -> Reply {
+  client("bo").post("/moves", json.object().put("at", at).put("to", to).finish())
+}
+
+test "moves are listed in pages, newest first" {
+  with_server(() => {
+    expect move_jar("2027-03-01T08:00:00Z", "counter").status() == 201
+    expect move_jar("2027-03-01T07:00:00Z", "fridge").status() == 201
+    expect move_jar("2027-03-01T07:00:00Z", "counter").status() == 409
+    expect move_jar("2027-03-01T06:00:00Z", "oven").status() == 400
+    first = client("ann").get("/moves?limit=1")
+    expect first.text_at("moves.0.to") == "counter"
+    expect client("ann").get("/moves?from={first.text_at("next")}").text_at("moves.0.to")
+      == "fridge"
+  })
+}
+
+test "a member can take back a feeding or a move" {
+  with_server(() => {
+    at = "2027-03-01T08:00:00Z"
+    paths = ["/feedings/{feed(at).text_at("at")}", "/moves/{move_jar(at, "fridge").text_at("at")}"]
+    for path in paths {
+      expect client("jar").delete(path).status() == 403
+      expect client("bo").delete(path).status() == 204
+      expect client("bo").delete(path).status() == 404
+    }
+  })
+}

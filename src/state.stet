@@ -2,13 +2,16 @@
 // worked out when they're asked for, so a late or corrected entry can't leave one out of date.
 import server/saved_state { Tx }
 import server/store
+import ./core/fridge { Place }
 import ./core/reading { Reading }
 import ./core/recipe { Recipe }
 
 pub data Feeding { recipe: Recipe, by: Text }
+pub data Move { to: Place, by: Text }
 
 pub type State {
   pub feedings: store.Table<Moment, Feeding> = store.Table(),
+  pub moves: store.Table<Moment, Move> = store.Table(),
   pub readings: store.Table<Moment, Reading> = store.Table(),
 }
 
@@ -18,9 +21,10 @@ pub const database = saved_state.Database<State>.new()
 
 pub State is saved_state.Stored {
   fn rules(before: State, after: State, edit tx: Tx) {
-    State { feedings, readings } = after
+    State { feedings, moves, readings } = after
 
     none_edited = feedings.all_changes(before.feedings, (_, was, now) => was is none or now is none)
+      and moves.all_changes(before.moves, (_, was, now) => was is none or now is none)
 
     kept_entries = tx.keeps_rule("an entry is never overwritten", none_edited)
     proved require kept_entries

@@ -10,6 +10,7 @@ fn feeding_by(member: Str) -> Feeding {
 fn is_allowed(make_edit: fn(edit State)) -> Bool {
   var before = State {}
   before.feedings.insert(noon, feeding_by("ann"))
+  before.moves.insert(noon, Move { to: :fridge, by: "ann" })
   before.readings.insert(noon, Reading { height: 50, temperature: 24 })
   var after = copy before, tx = saved_state.fake_tx("ann", noon)
   make_edit(edit after)
@@ -20,6 +21,7 @@ fn is_allowed(make_edit: fn(edit State)) -> Bool {
 test "an entry is never overwritten" {
   expect is_allowed(state => state.feedings.put(noon + 1s, feeding_by("bo")))
   expect not is_allowed(state => state.feedings.put(noon, feeding_by("bo")))
+  expect not is_allowed(state => state.moves.put(noon, Move { to: :counter, by: "ann" }))
   expect not is_allowed(state => state.readings.put(noon, Reading { height: 51, temperature: 24 }))
 }
 

@@ -7,7 +7,10 @@ import /src/core/recipe { Flour, Grams, Recipe }
 import /src/state { database, Feeding }
 import ./inputs
 
-pub fn add_routes(edit router: http.Router<Text>) { router.write("POST /feedings", add) }
+pub fn add_routes(edit router: http.Router<Text>) {
+  router.write("POST /feedings", add)
+  router.write("DELETE /feedings/:at", remove)
+}
 
 data NewFeeding is Json {
   at: Moment?,
@@ -44,5 +47,14 @@ fn add(member: Staff<Text>, request: Request, new: NewFeeding) -> Response {
     feeding = Feeding { recipe: Recipe { starter_g, flour_g, water_g, flour }, by: tx.user_id }
     state.feedings.insert(at, feeding)
     Created(view(at, feeding)).respond()
+  })
+}
+
+// For a feeding that was posted by mistake. Its readings go back to the cycle before it.
+fn remove(member: Staff<Text>, request: Request, at: Moment) -> Response {
+  database.write(request, member, (state, _) => {
+    if not state.feedings.has(at) { fail error.not_found() }
+    state.feedings.remove(at)
+    http.empty(204)
   })
 }

@@ -1,0 +1,25 @@
+// When the jar was in the refrigerator.
+import ./span { Span }
+
+pub type Place = fridge | counter
+
+pub type Fridge { stays: List<Span> }
+
+// The moves are in order of time, and the jar is on the counter until the first.
+pub fn Fridge.new(moves: [(Moment, Place)]) -> Fridge {
+  times = moves.map(((at, _)) => at)
+  var stays = List<Span>()
+  for index, (_, place) in moves {
+    if place is :fridge { stays.push(Span.after_event(times, index)) }
+  }
+
+  Fridge { stays }
+}
+
+pub fn Fridge.has_jar(self, at: Moment) -> Bool { @stays.any(stay => stay.has(at)) }
+
+pub fn Fridge.time_inside(self, start: Moment, end: Moment) -> Duration {
+  var total = 0s
+  for stay in @stays { total += stay.overlap(start, end) }
+  total
+}

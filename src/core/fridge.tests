@@ -1,0 +1,16 @@
+fn hour(n: Int) -> Moment { Moment.epoch() + 1h * n }
+
+test "the jar stays where it was last moved, even if a move is posted twice" {
+  moves: List<(Moment, Place)> = [
+    (hour(1), :counter),
+    (hour(2), :fridge),
+    (hour(3), :fridge),
+    (hour(5), :counter),
+    (hour(8), :fridge),
+  ]
+  cold = Fridge(moves)
+  n = each(0..10)
+  expect cold.has_jar(hour(n)) == [2, 3, 4, 8, 9].has(n)
+  expect cold.time_inside(hour(0), hour(10)) == 5h
+  expect cold.time_inside(hour(4), hour(7)) == 1h
+}
