@@ -1,5 +1,6 @@
 // The stored data: only what was posted, each row under the time that it happened. Cycles are
 // worked out when they're asked for, so a late or corrected entry can't leave one out of date.
+import error
 import server/saved_state { Tx }
 import server/store
 import ./core/fridge { Place }
@@ -18,6 +19,26 @@ pub type State {
 pub State is store.Tables
 
 pub const database = saved_state.Database<State>.new()
+
+// Returns how many were new. An exact repeat is skipped, so that a sensor can always retry.
+pub fn State.add_readings(edit self, timed: [(Moment, Reading)]) -> Int {
+  claim every at: Moment {
+    if (old @readings).row(at) is some(kept) { @readings.row(at) == some(kept) }
+  }
+
+  var added = 0
+  for (at, measured) in timed {
+    if @readings.get(at) is some(earlier) {
+      if earlier == measured { continue }
+      fail error.conflict("there's a different reading at that time", code: "time_taken")
+    }
+
+    @readings.insert(at, measured)
+    added += 1
+  }
+
+  added
+}
 
 pub State is saved_state.Stored {
   fn rules(before: State, after: State, edit tx: Tx) {

@@ -19,6 +19,10 @@ pub fn add_routes(edit router: http.Router<Text>) {
 
 data NewReading is Json { at: Moment?, height_mm: SentHeight, temperature_c: SentTemperature }
 
+fn NewReading.reading(self) -> Reading {
+  Reading { height: inputs.height(@height_mm), temperature: inputs.temperature(@temperature_c) }
+}
+
 type NewReadings = List<NewReading> where it.size <= 5_000, "can't have more than 5,000"
 data Batch is Json { readings: NewReadings }
 
@@ -36,26 +40,10 @@ fn add_batch(caller: SignedIn<Text>, request: Request, batch: Batch) -> Response
   save(caller, request, batch.readings)
 }
 
-// Saves all of them or none. Sending a reading again does no harm, so a sensor can always retry.
+// Saves all of them or none.
 fn save(caller: SignedIn<Text>, request: Request, sent: [NewReading]) -> Response {
   database.write(request, caller, (state, tx) => {
-    var saved = 0
-    for new in sent {
-      at = inputs.entry_time(new.at, tx.now)
-      measured = Reading {
-        height: inputs.height(new.height_mm),
-        temperature: inputs.temperature(new.temperature_c),
-      }
-
-      if state.readings.get(at) is some(earlier) {
-        if earlier == measured { continue }
-        fail error.conflict("there's a different reading at that time", code: "time_taken")
-      }
-
-      state.readings.insert(at, measured)
-      saved += 1
-    }
-
+    saved = state.add_readings(sent.map(new => (inputs.entry_time(new.at, tx.now), new.reading())))
     http.json_of(200, Receipt { saved, repeated: sent.size - saved })
   })
 }
