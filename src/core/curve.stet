@@ -1,0 +1,68 @@
+// Turns a cycle's readings into a curve that has no brief spikes.
+import ./median { median }
+import ./reading { Height, Temperature }
+
+// Readings are thinned to one point in each slot, so it doesn't matter how fast the sensor posts.
+const slot = 5m
+
+// A point's height is the median of enough neighbors to cover this time, which outvote a spike of
+// ten minutes. That never takes more than `max_neighbors` on each side.
+const min_window = 25m
+const max_neighbors = 3
+
+// After a longer silence, there's no telling what the starter did meanwhile.
+pub const max_silence = 1h
+
+pub data Point { at: Moment, height: Height, temperature: Temperature }
+
+pub fn is_gap(earlier: Point, later: Point) -> Bool { later.at - earlier.at > max_silence }
+
+// The readings are in order of time, and so is the result.
+pub fn smooth(readings: [Point]) -> List<Point> {
+  slots = readings.chunks_by(reading => reading.at.round_down(slot)).map(middle_of)
+
+  // One or two points by themselves can't be told from a spike.
+  split_at_gaps(slots).filter(run => run.size >= 3).flat_map(without_spikes)
+}
+
+fn middle_of(readings: [Point]) -> Point {
+  require not readings.is_empty()
+
+  Point {
+    at: median(readings.map(reading => reading.at)),
+    height: median(readings.map(reading => reading.height)),
+    temperature: median(readings.map(reading => reading.temperature)),
+  }
+}
+
+fn split_at_gaps(points: [Point]) -> List<[Point]> {
+  var runs = List<[Point]>(), start = 0
+  for end in 1..=points.size {
+    if end == points.size or is_gap(points[end - 1], points[end]) {
+      runs.push(points[start..end])
+      start = end
+    }
+  }
+
+  runs
+}
+
+fn without_spikes(run: [Point]) -> List<Point> {
+  List.filled_by(run.size, index => Point { ..middle_of(window(run, index)), at: run[index].at })
+}
+
+fn window(run: [Point], index: Int) -> [Point] {
+  for each_side in 1..max_neighbors {
+    near = neighbors(run, index, each_side)
+    if near[near.size - 1].at - near[0].at >= min_window { return near }
+  }
+
+  neighbors(run, index, max_neighbors)
+}
+
+// Near an end of the run these shift inward, and don't shrink, so a spike there is outvoted too.
+fn neighbors(run: [Point], index: Int, each_side: Int) -> [Point] {
+  size = min(2 * each_side + 1, run.size)
+  start = (index - each_side).clamp(0, run.size - size)
+  run[start..start + size]
+}

@@ -1,0 +1,27 @@
+import ./jars { minute }
+
+test "a spike of up to ten minutes leaves no trace, wherever it is" {
+  steady = jars.through([(0, 50), (120, 50)], every_minutes: each(1, 2, 5, 7, 10, 15, 30))
+  for start in -10..120 {
+    for height in [Height(0), Height(900)] {
+      spiked = steady.map(point => {
+        is_hit = minute(start) <= point.at <= minute(start + 10)
+        if is_hit { Point { at: point.at, height, temperature: 85 } } else { point }
+      })
+
+      expect smooth(spiked) == smooth(steady)
+    }
+  }
+}
+
+test "a steady rise is left as it is, away from its ends" {
+  rising = jars.through([(0, 50), (100, 70)])
+  expect smooth(rising)[3..17] == rising[3..17]
+}
+
+test "heights aren't mixed across a gap, and lone readings are left out" {
+  (before, after) = (jars.through([(0, 50), (15, 50)]), jars.through([(300, 90), (360, 90)]))
+  lone = jars.through([(150, 400), (160, 400)])
+  expect smooth(before + lone + after) == before + after
+  expect smooth([]).is_empty()
+}
