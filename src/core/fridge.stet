@@ -23,3 +23,7 @@ pub fn Fridge.time_inside(self, start: Moment, end: Moment) -> Duration {
   for stay in @stays { total += stay.overlap(start, end) }
   total
 }
+
+pub fn Fridge.time_outside(self, start: Moment, end: Moment) -> Duration {
+  end - start - @time_inside(start, end)
+}
