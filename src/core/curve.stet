@@ -19,14 +19,34 @@ pub fn is_gap(earlier: Point, later: Point) -> Bool { later.at - earlier.at > ma
 
 // The readings are in order of time, and so is the result.
 pub fn smooth(readings: [Point]) -> List<Point> {
+  claim every point in result { has_time(readings, point.at) }
+
   slots = readings.chunks_by(reading => reading.at.round_down(slot)).map(middle_of)
+  prove every point in slots { has_time(readings, point.at) }
 
   // One or two points by themselves can't be told from a spike.
-  split_at_gaps(slots).filter(run => run.size >= 3).flat_map(without_spikes)
+  runs = split_at_gaps(slots).filter(run => run.size >= 3)
+  prove every run in runs {
+    every point in run { has_time(readings, point.at) }
+  }
+
+  var curve = List<Point>()
+  for run in runs {
+    invariant every point in curve { has_time(readings, point.at) }
+
+    curve += without_spikes(run)
+  }
+
+  curve
+}
+
+spec fn has_time(points: [Point], at: Moment) -> Bool {
+  any point in points { point.at == at }
 }
 
 fn middle_of(readings: [Point]) -> Point {
   require not readings.is_empty()
+  claim has_time(readings, result.at)
 
   Point {
     at: median(readings.map(reading => reading.at)),
@@ -36,6 +56,10 @@ fn middle_of(readings: [Point]) -> Point {
 }
 
 fn split_at_gaps(points: [Point]) -> List<[Point]> {
+  claim every run in result {
+    every point in run { points.has(point) }
+  }
+
   var runs = List<[Point]>(), start = 0
   for end in 1..=points.size {
     if end == points.size or is_gap(points[end - 1], points[end]) {
@@ -48,6 +72,8 @@ fn split_at_gaps(points: [Point]) -> List<[Point]> {
 }
 
 fn without_spikes(run: [Point]) -> List<Point> {
+  claim every point in result { has_time(run, point.at) }
+
   List.filled_by(run.size, index => Point { ..middle_of(window(run, index)), at: run[index].at })
 }
 

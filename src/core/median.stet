@@ -1,6 +1,7 @@
 // The middle value, or the lower of the two middle ones.
 pub fn median<T: Copy + Ordered>(values: [T]) -> T {
   require not values.is_empty()
+  claim any value in values { identical(value, result) }
 
   values.sorted()[(values.size - 1) / 2]
 }

@@ -60,9 +60,7 @@ pub fn find_lag_end(curve: [Point]) -> Int? {
 
 // Finds the first peak to be confirmed, so a second rise after a later stir doesn't replace it.
 pub fn find_peak(curve: [Point], fridge: Fridge) -> Peak? {
-  claim if result is some(peak) { is_highest(curve, peak) }
-  claim if result is some(peak) { is_sustained_fall(curve, peak) }
-  claim if result is some(peak) { is_gradual_fall(curve, peak) }
+  claim if result is some(peak) { is_confirmed(curve, peak) }
 
   if curve.is_empty() { return none }
 
@@ -103,6 +101,10 @@ pub fn find_collapse(curve: [Point], fridge: Fridge, peak: Peak) -> Int? {
 
 // The rest is what `find_peak` promises. It shares no helper or constant with the code above, so
 // that one slip can't change both.
+
+pub spec fn is_confirmed(curve: [Point], peak: Peak) -> Bool {
+  is_highest(curve, peak) and is_sustained_fall(curve, peak) and is_gradual_fall(curve, peak)
+}
 
 // The top is a fifth or more above the start, and nothing was higher before it was confirmed.
 spec fn is_highest(curve: [Point], peak: Peak) -> Bool {

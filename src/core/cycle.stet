@@ -1,0 +1,113 @@
+// One feeding's cycle, and what can be learned from it.
+import ./curve { max_silence, Point, smooth }
+import ./fridge { Fridge }
+import ./median { median }
+import ./reading { Temperature }
+import ./shape { Peak }
+import ./span { Span }
+import ./warmth { Warmth }
+
+// A feeding may be posted before the jar has been emptied and refilled, so the starting height is
+// the lowest within this time.
+const settling_time = 1h
+
+pub type Cycle {
+  pub readonly span: Span,
+  pub readonly fridge: Fridge,
+  pub readonly reading_count: Size,
+  pub readonly curve: List<Point>,    // It begins at the starting height.
+  pub readonly warmth: List<Warmth>,  // at each point of the curve
+  pub readonly peak: Peak?,
+}
+  // Every height, the first included, was taken after this feeding and before the next.
+  claim every point in @curve { @span.has(point.at) }
+  claim if @peak is some(peak) { shape.is_confirmed(@curve, peak) }
+
+// The readings are in order of time. Any from outside the span are ignored.
+pub fn Cycle.new(span: Span, readings: [Point], take fridge: Fridge) -> Cycle {
+  claim before smooth(given) {
+    every reading in given { span.has(reading.at) }
+  }
+
+  own = readings.filter(reading => span.has(reading.at))
+  whole = smooth(own)
+  settling = whole.first_items(whole.count(point => point.at - span.from <= settling_time))
+  start = settling.find_min_by(point => point.height) else 0
+  curve = whole[start..]
+  Cycle {
+    span,
+    reading_count: own.size,
+    curve,
+    warmth: warmth.accumulate(span.from, whole, fridge)[start..],
+    peak: shape.find_peak(curve, fridge),
+    fridge,
+  }
+}
+
+// How far above the starting height a point is. An empty jar has no answer.
+pub fn Cycle.rise_percent(self, index: Size) -> Int? {
+  require index < @curve.size
+  claim (result is none) == (@curve[0].height == 0)
+  claim if result is some(percent) {
+    @curve[0].height * (99 + percent)
+      < @curve[index].height * 100
+      < @curve[0].height * (101 + percent)
+  }
+
+  start = @curve[0].height.units
+  if start == 0 { return none }
+  (@curve[index].height.units - start) * 100 / start
+}
+
+// An observed peak. Its time and its temperature leave out any stay in the refrigerator.
+pub data PeakTime { fed_at: Moment, time: Duration, warmth: Warmth, temperature: Temperature }
+
+// In the last three, a peak was confirmed, but the starter might otherwise have gone on rising, or
+// its warmth isn't known.
+pub type Outcome = open | cut_short | observed | sensor_gap | chilled_at_peak | stirred_at_peak
+
+pub fn Cycle.outcome(self) -> Outcome {
+  claim (result is :cut_short) == (@peak is none and @span.until is not none)
+
+  peak = @peak else return if @span.until is none { :open } else { :cut_short }
+  if @was_unwatched_before(peak.confirmed) {
+    :sensor_gap
+  } else if @fridge.time_inside(@curve[peak.top].at, @curve[peak.confirmed].at) > 0s {
+    :chilled_at_peak
+  } else if not shape.find_stirs(@curve[peak.top..peak.confirmed]).is_empty() {
+    :stirred_at_peak
+  } else {
+    :observed
+  }
+}
+
+fn Cycle.was_unwatched_before(self, index: Size) -> Bool {
+  var seen_at = @span.from
+  for point in @curve[..index + 1] {
+    if @fridge.time_outside(seen_at, point.at) > max_silence { return true }
+    seen_at = point.at
+  }
+
+  false
+}
+
+pub fn Cycle.peak_time(self) -> PeakTime? {
+  claim (result is not none) == (@outcome() is :observed)
+
+  // The starter had been past its top for an hour by the time that it was fed again.
+  claim if result is not none and @span.until is some(next_feeding) {
+    @peak is some(peak)
+      and @curve[peak.confirmed].at < next_feeding
+      and next_feeding - @curve[peak.fall_start].at > 1h
+  }
+
+  if @outcome() is not :observed { return none }
+  top = (try @peak).top
+  on_counter = @curve[..top + 1].filter(point => not @fridge.has_jar(point.at))
+  PeakTime {
+    fed_at: @span.from,
+    time: @fridge.time_outside(@span.from, @curve[top].at),
+    warmth: @warmth[top],
+    temperature: median(on_counter.map(point => point.temperature)),
+  }
+}

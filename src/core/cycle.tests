@@ -1,0 +1,63 @@
+import ./jars { minute, through, typical }
+import ./reading { Height }
+
+fn cycle_of(readings: [Point], fed_again: Int? = none, cold: Fridge = Fridge([])) -> Cycle {
+  Cycle(Span { from: minute(0), until: fed_again.map(minute) }, readings, cold)
+}
+
+// Smoothing flattens the tip at minute 360, so the curve is highest from minute 355.
+test "a full cycle gives a time to peak" {
+  expect cycle_of(through(typical, temperature: 14)).peak_time()
+    == PeakTime { fed_at: minute(0), time: 355m, warmth: 355m / 4, temperature: 14 }
+}
+
+test "a cycle that's fed again before its fall is sustained is cut short" {
+  cycle = cycle_of(through(typical), fed_again: each(1, 200, 360, 470))
+  expect cycle.outcome() == :cut_short and cycle.peak_time() is none
+  expect cycle_of(through(typical), fed_again: 500).outcome() == :observed
+  expect cycle_of(through(typical)[..80]).outcome() == :open
+}
+
+test "rise is measured from this cycle's start, even if the feeding was posted early" {
+  emptied_at = each(0, 10, 30)
+  readings = through([(-120, 20), (-1, 140), (emptied_at, 140)])
+    + through([(emptied_at, 40), (60, 40), (300, 100), (400, 100)])
+  cycle = cycle_of(readings)
+  expect cycle.reading_count == 80 and cycle.curve[0].height == 40
+  expect cycle.rise_percent(cycle.curve.size - 1) == 150
+}
+
+test "a peak that a stir, the cold or an outage may have moved isn't observed" {
+  stirred = through([(0, 50), (300, 95), (301, 60), (450, 85), (900, 50)])
+  expect cycle_of(stirred).outcome() == :stirred_at_peak
+  expect cycle_of(through(typical), cold: Fridge([(minute(380), :fridge)])).outcome()
+    == :chilled_at_peak
+
+  outage = each(0, 100, 330)
+  seen = through(typical).filter(point => not minute(outage) <= point.at < minute(outage + 70))
+  expect cycle_of(seen).outcome() == :sensor_gap
+}
+
+test "a silent week in the refrigerator only pauses a cycle" {
+  week = 7 * 24 * 60
+  paused = through(typical).map(point => {
+    if point.at <= minute(120) { point } else { Point { ..point, at: point.at + 1m * week } }
+  })
+
+  cold = Fridge([(minute(120), :fridge), (minute(120 + week), :counter)])
+  expect cycle_of(paused, cold: cold).peak_time() == cycle_of(through(typical)).peak_time()
+}
+
+test "any readings can be analyzed" (steps: [(u8, Height, Temperature)], chilled_at: u16) {
+  var readings = List<Point>(), now = 0
+  for (minutes, height, temperature) in steps {
+    for _ in 0..4 {
+      readings.push(Point { at: minute(now), height, temperature })
+      now += 1 + Int(minutes) % 70
+    }
+  }
+
+  cycle = cycle_of(readings, cold: Fridge([(minute(chilled_at), :fridge)]))
+  expect cycle.curve.map(point => point.at).is_sorted()
+  expect cycle.warmth.size == cycle.curve.size and cycle.warmth.is_sorted()
+}
