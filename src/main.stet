@@ -9,12 +9,14 @@ import ./access { Household }
 import ./routes/feedings
 import ./routes/readings
 import ./routes/moves
+import ./routes/cycles
 import ./state { database }
 
 fn add_routes(edit router: http.Router<Text>) {
   feedings.add_routes(edit router)
   readings.add_routes(edit router)
   moves.add_routes(edit router)
+  cycles.add_routes(edit router)
   router.health("/healthz", () => true)
 }
 

@@ -3,6 +3,8 @@
 import json
 import tasks
 import server/scenarios { Reply, TestClient, anonymous, as_user, kill, start }
+import ./core/jars { through, typical }
+import ./core/curve { Point }
 
 with scenarios
 
@@ -142,5 +144,67 @@ test "a member can take back a feeding or a move" {
       expect client("bo").delete(path).status() == 204
       expect client("bo").delete(path).status() == 404
     }
+  })
+}
+
+const scene_start = Moment.from_seconds(1_803_891_600)
+
+fn hours_ago(hours: Int) -> Text { "{scene_start - 1h * hours}" }
+
+// Posts a made-up jar's readings, as if they began that many hours ago. Those still to come are
+// left out.
+fn post_jar(hours: Int, points: [Point]) {
+  sent = points.filter_map(point => {
+    at = scene_start - 1h * hours + (point.at - Moment.epoch())
+    if at > scene_start { return none }
+    some(reading_json("{at}", F64(point.height.units) / 10.0, F64(point.temperature.units) / 10.0))
+  })
+
+  expect post_batch(sent).status() == 200
+}
+
+test "a cycle shows its lag, peak and collapse, in whatever order its entries came" {
+  with_server(() => {
+    post_jar(20, through(typical).reversed())
+    _ = feed(hours_ago(20))
+    cycle = client("ann").get("/cycles/{hours_ago(20)}")
+    expect cycle.text_at("outcome") == "observed" and cycle.json_at("ended_at") == "null"
+    expect cycle.json_at("start.height_mm") == "50.0"
+    expect cycle.json_at("lag_end.hours") == "1.50"
+    expect cycle.json_at("peak.hours") == "5.92" and cycle.int_at("peak.rise_percent") == 98
+    expect cycle.json_at("collapse.hours") == "11.17"
+    expect client("ann").get("/cycles/{hours_ago(19)}").status() == 404
+  })
+}
+
+test "a feeding that's posted late splits a cycle, and taking it back joins it again" {
+  with_server(() => {
+    ann = client("ann")
+    _ = feed(hours_ago(20))
+    post_jar(20, through([(-60, 10), (0, 10)]) + through(typical))
+    whole = ann.get("/cycles")
+    expect whole.int_at("cycles.0.readings") == 192
+
+    _ = feed(hours_ago(16))
+    split = ann.get("/cycles")
+    expect split.int_at("cycles.1.readings") == 48 and split.int_at("cycles.0.readings") == 144
+    expect split.text_at("cycles.1.outcome") == "cut_short"
+      and split.json_at("cycles.1.peak") == "null"
+    expect split.json_at("cycles.0.start.height_mm") == "82.5"
+    expect split.int_at("cycles.0.peak.rise_percent") == 20
+
+    _ = ann.delete("/feedings/{hours_ago(16)}")
+    expect ann.get("/cycles").body == whole.body
+  })
+}
+
+test "a cycle with no readings has no start, and the jar stays where it was before the feeding" {
+  with_server(() => {
+    _ = move_jar(hours_ago(40), "counter")
+    _ = move_jar(hours_ago(30), "fridge")
+    _ = feed(hours_ago(20))
+    expect client("ann").get("/cycles").json_at("cycles.0.start") == "null"
+    post_jar(20, through(typical))
+    expect client("ann").get("/cycles").text_at("cycles.0.outcome") == "chilled_at_peak"
   })
 }
