@@ -1,7 +1,8 @@
 // Works out cycles from the stored entries.
 import ./core/curve { Point }
-import ./core/cycle { Cycle }
+import ./core/cycle { Cycle, PeakTime }
 import ./core/fridge { Fridge }
+import ./core/recipe { Recipe }
 import ./core/span { Span }
 import ./state { State }
 
@@ -20,6 +21,18 @@ pub fn History.cycle(self, fed_at: Moment) -> Cycle {
   })
 
   Cycle(span, readings, fridge_during(@state, span))
+}
+
+// The observed peaks of feedings like this recipe, newest first.
+pub fn History.observed_peaks(self, recipe: Recipe, at_most: Int? = none) -> List<PeakTime> {
+  var peaks = List<PeakTime>()
+  for row in @state.feedings.all().reversed() {
+    if at_most == peaks.size { break }
+    if not row.value().recipe.is_like(recipe) { continue }
+    if @cycle(row.key()).peak_time() is some(peak) { peaks.push(peak) }
+  }
+
+  peaks
 }
 
 fn fridge_during(state: State, span: Span) -> Fridge {

@@ -10,6 +10,7 @@ import ./routes/feedings
 import ./routes/readings
 import ./routes/moves
 import ./routes/cycles
+import ./routes/insights
 import ./state { database }
 
 fn add_routes(edit router: http.Router<Text>) {
@@ -17,6 +18,7 @@ fn add_routes(edit router: http.Router<Text>) {
   readings.add_routes(edit router)
   moves.add_routes(edit router)
   cycles.add_routes(edit router)
+  insights.add_routes(edit router)
   router.health("/healthz", () => true)
 }
 

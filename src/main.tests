@@ -5,6 +5,7 @@ import tasks
 import server/scenarios { Reply, TestClient, anonymous, as_user, kill, start }
 import ./core/jars { through, typical }
 import ./core/curve { Point }
+import ./core/reading { Temperature }
 
 with scenarios
 
@@ -206,5 +207,40 @@ test "a cycle with no readings has no start, and the jar stays where it was befo
     expect client("ann").get("/cycles").json_at("cycles.0.start") == "null"
     post_jar(20, through(typical))
     expect client("ann").get("/cycles").text_at("cycles.0.outcome") == "chilled_at_peak"
+  })
+}
+
+// Posts a feeding that many hours ago, and readings whose top comes `hours_to_peak` after it.
+fn post_cycle(hours: Int, hours_to_peak: Int, flour: Str = "rye", temperature: Temperature = 24) {
+  expect feed(hours_ago(hours), flour).status() == 201
+  top = hours_to_peak * 60
+  post_jar(
+    hours,
+    through([(0, 50), (60, 50), (top, 100), (top + 30, 100), (top + 300, 70)], 5, temperature),
+  )
+}
+
+// Of these, only two are observed peaks with rye. Each took four hours' worth of warmth.
+fn post_mixed_history() {
+  post_cycle(120, 16, temperature: 14)
+  post_cycle(96, 4)
+  post_cycle(72, 9, flour: "spelt")
+  post_cycle(48, 2)
+  _ = feed(hours_ago(45))  // This cuts that one short.
+}
+
+test "peak times are learned only from similar feedings that weren't cut short" {
+  with_server(() => {
+    expect client("ann").get("/peak-times").text_at("error") == "never_fed"
+    post_mixed_history()
+    rye = client("ann").get("/peak-times")
+    expect rye.int_at("temperatures.0.from_c") == 14
+    expect rye.json_at("temperatures.0.typical_hours") == "16.00"
+    expect rye.int_at("temperatures.1.cycles") == 1
+    expect rye.json_at("temperatures.1.typical_hours") == "4.00"
+
+    spelt = client("ann").get("/peak-times?like={hours_ago(72)}")
+    expect spelt.json_at("temperatures.0.typical_hours") == "9.00"
+    expect client("ann").get("/peak-times?like={hours_ago(71)}").status() == 404
   })
 }

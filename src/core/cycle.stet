@@ -60,7 +60,7 @@ pub fn Cycle.rise_percent(self, index: Size) -> Int? {
 }
 
 // An observed peak. Its time and its temperature leave out any stay in the refrigerator.
-pub data PeakTime { fed_at: Moment, time: Duration, warmth: Warmth, temperature: Temperature }
+pub data PeakTime { time: Duration, warmth: Warmth, temperature: Temperature }
 
 // In the last three, a peak was confirmed, but the starter might otherwise have gone on rising, or
 // its warmth isn't known.
@@ -105,7 +105,6 @@ pub fn Cycle.peak_time(self) -> PeakTime? {
   top = (try @peak).top
   on_counter = @curve[..top + 1].filter(point => not @fridge.has_jar(point.at))
   PeakTime {
-    fed_at: @span.from,
     time: @fridge.time_outside(@span.from, @curve[top].at),
     warmth: @warmth[top],
     temperature: median(on_counter.map(point => point.temperature)),

@@ -8,7 +8,7 @@ fn cycle_of(readings: [Point], fed_again: Int? = none, cold: Fridge = Fridge([])
 // Smoothing flattens the tip at minute 360, so the curve is highest from minute 355.
 test "a full cycle gives a time to peak" {
   expect cycle_of(through(typical, temperature: 14)).peak_time()
-    == PeakTime { fed_at: minute(0), time: 355m, warmth: 355m / 4, temperature: 14 }
+    == PeakTime { time: 355m, warmth: 355m / 4, temperature: 14 }
 }
 
 test "a cycle that's fed again before its fall is sustained is cut short" {

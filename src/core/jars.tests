@@ -1,6 +1,8 @@
 // Made-up jars for tests. Times are minutes after the feeding, and heights are millimeters.
 import ./curve { Point }
+import ./cycle { PeakTime }
 import ./reading { Mm, Temperature }
+import ./warmth
 
 pub fn minute(n: Int) -> Moment { Moment.epoch() + 1m * n }
 
@@ -25,3 +27,7 @@ pub fn through(
 
 // It lags for an hour, has doubled after six, and is back down after sixteen.
 pub const typical = [(0, 50), (60, 50), (360, 100), (960, 50)]
+
+pub fn peak_after(time: Duration, temperature: Temperature = 24) -> PeakTime {
+  PeakTime { time, warmth: warmth.gained(time, temperature), temperature }
+}

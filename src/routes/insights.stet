@@ -1,0 +1,51 @@
+// The routes that compare similar feedings.
+import error
+import json { Json }
+import server/http { Request, Staff }
+import server/verbs { Verbs }
+import /src/core/learning
+import /src/history { History }
+import /src/state { database, Feeding, State }
+import ./feedings { FeedingView }
+import ./outputs { hours, Hours }
+
+pub fn add_routes(edit router: http.Router<Text>) { router.read("GET /peak-times", peak_times) }
+
+data Comparison is http.Query { like: Moment? }
+
+// The feeding at that time, or the latest if no time is given.
+fn chosen_feeding(state: State, at: Moment?) -> (Moment, Feeding) {
+  fed_at = at
+    else state.feedings.all().reversed().limit(1).keys().first()
+    else fail error.new(404, "the starter hasn't been fed yet", code: "never_fed")
+  (fed_at, error.found(state.feedings.get(fed_at)))
+}
+
+data BandView {
+  from_c: Int,
+  below_c: Int,
+  cycles: Int,
+  shortest_hours: Hours,
+  typical_hours: Hours,
+  longest_hours: Hours,
+}
+
+data PeakTimesView is Json { like: FeedingView, temperatures: List<BandView> }
+
+fn peak_times(_: Staff<Text>, request: Request, comparison: Comparison) -> PeakTimesView {
+  database.read(request, state => {
+    (fed_at, feeding) = chosen_feeding(state, comparison.like)
+    bands = learning.by_temperature(History(state).observed_peaks(feeding.recipe))
+    PeakTimesView {
+      like: feedings.view(fed_at, feeding),
+      temperatures: bands.map(band => BandView {
+        from_c: band.from_degrees,
+        below_c: band.from_degrees + learning.band_degrees,
+        cycles: band.cycles,
+        shortest_hours: hours(band.shortest),
+        typical_hours: hours(band.typical),
+        longest_hours: hours(band.longest),
+      }),
+    }
+  })
+}
