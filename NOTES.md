@@ -12,5 +12,5 @@
 3. I'm never told that it has peaked until it has been seen to fall and stay down.
 4. Stirring the jar, or a brief spike from the sensor, never makes a peak.
 5. A cycle that I cut short by feeding again never counts as a time to peak.
-6. A peak window comes only from similar feedings, and a warmer jar never gets a later one.
+6. A peak window comes only from the observed peaks of similar feedings.
 7. What the service has acknowledged is never lost or overwritten.

@@ -244,3 +244,25 @@ test "peak times are learned only from similar feedings that weren't cut short" 
     expect client("ann").get("/peak-times?like={hours_ago(71)}").status() == 404
   })
 }
+
+test "the forecast goes by the warmth that similar feedings needed" {
+  with_server(() => {
+    ann = client("ann")
+    _ = feed(hours_ago(2))
+    post_jar(2, through(typical))
+    expect ann.get("/forecast").text_at("status") == "learning"
+
+    post_mixed_history()
+    expected = ann.get("/forecast")
+    expect expected.text_at("status") == "expected" and expected.int_at("window.cycles") == 2
+    expect expected.text_at("window.earliest") == "2027-03-01T10:12:00.000Z"
+    expect expected.text_at("window.likely") == "2027-03-01T11:00:00.000Z"
+    expect expected.text_at("window.latest") == "2027-03-01T11:48:00.000Z"
+
+    _ = move_jar(hours_ago(0), "fridge")
+    expect ann.get("/forecast").text_at("status") == "refrigerated"
+    expect ann.get("/forecast?temperature_c=14").text_at("window.likely")
+      == "2027-03-01T17:00:00.000Z"
+    expect ann.get("/forecast?temperature_c=NaN").status() == 400
+  })
+}

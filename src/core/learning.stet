@@ -1,6 +1,8 @@
 // What the observed peaks of similar feedings say about the starter.
 import ./cycle { PeakTime }
 import ./median { median }
+import ./reading { Temperature }
+import ./warmth { Warmth }
 
 pub const band_degrees = 2
 
@@ -30,4 +32,31 @@ pub fn by_temperature(peaks: [PeakTime]) -> List<Band> {
 
 fn band_of(peak: PeakTime) -> Int {
   peak.temperature.units.floor_div(band_degrees * 10) * band_degrees
+}
+
+// Forecasts and trends go by this many of the latest peaks, since a starter changes with time.
+pub const recent_peaks = 20
+
+pub data WarmthNeeded { least: Warmth, likely: Warmth, most: Warmth, cycles: Size }
+
+// The peaks are newest first. This goes by the seven nearest in temperature, which makes up for a
+// starter that doesn't follow the model of warmth.
+pub fn warmth_needed(peaks: [PeakTime], temperature: Temperature) -> WarmthNeeded? {
+  claim (result is none) == peaks.is_empty()
+
+  if peaks.is_empty() { return none }
+  nearest =
+    peaks.sorted_by(peak => (peak.temperature - temperature).abs().units / (band_degrees * 10))
+  needs = nearest.first_items(7).map(peak => peak.warmth).sorted()
+  usual = if needs.size >= 5 { needs[1..needs.size - 1] } else { needs[..] }
+  likely = median(usual)
+
+  // A few cycles that happen to agree don't make the next one certain.
+  margin = if needs.size < 3 { likely / 5 } else { likely / 10 }
+  WarmthNeeded {
+    least: min(usual[0], likely - margin),
+    likely,
+    most: max(usual[usual.size - 1], likely + margin),
+    cycles: needs.size,
+  }
 }

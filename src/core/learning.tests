@@ -8,3 +8,18 @@ test "peaks are grouped in bands of two degrees" {
   ]
   expect by_temperature([]).is_empty()
 }
+
+test "the warmth needed is wide at first, and ignores one odd cycle later" {
+  expect warmth_needed([peak_after(5h)], 24)
+    == WarmthNeeded { least: 4h, likely: 5h, most: 6h, cycles: 1 }
+  peaks = [1h, 5h, 5h, 7h, 20h].map(time => peak_after(time))
+  expect warmth_needed(peaks, 24) == WarmthNeeded { least: 4.5h, likely: 5h, most: 7h, cycles: 5 }
+}
+
+test "the warmth needed prefers cycles near in temperature, and then newer ones" {
+  peaks = List.filled(7, peak_after(5h))
+    + List.filled(6, peak_after(9h, 24.5))
+    + List.filled(7, peak_after(12h, 14))
+  expect warmth_needed(peaks, 24.5)?.likely == 5h
+  expect warmth_needed(peaks, 15)?.likely == 3h
+}

@@ -3,13 +3,19 @@ import error
 import json { Json }
 import server/http { Request, Staff }
 import server/verbs { Verbs }
+import /src/core/forecast { predict, Window }
 import /src/core/learning
+import /src/core/reading { Celsius }
 import /src/history { History }
 import /src/state { database, Feeding, State }
 import ./feedings { FeedingView }
+import ./inputs { SentTemperature }
 import ./outputs { hours, Hours }
 
-pub fn add_routes(edit router: http.Router<Text>) { router.read("GET /peak-times", peak_times) }
+pub fn add_routes(edit router: http.Router<Text>) {
+  router.read("GET /peak-times", show_peak_times)
+  router.read("GET /forecast", show_forecast)
+}
 
 data Comparison is http.Query { like: Moment? }
 
@@ -32,7 +38,7 @@ data BandView {
 
 data PeakTimesView is Json { like: FeedingView, temperatures: List<BandView> }
 
-fn peak_times(_: Staff<Text>, request: Request, comparison: Comparison) -> PeakTimesView {
+fn show_peak_times(_: Staff<Text>, request: Request, comparison: Comparison) -> PeakTimesView {
   database.read(request, state => {
     (fed_at, feeding) = chosen_feeding(state, comparison.like)
     bands = learning.by_temperature(History(state).observed_peaks(feeding.recipe))
@@ -46,6 +52,46 @@ fn peak_times(_: Staff<Text>, request: Request, comparison: Comparison) -> PeakT
         typical_hours: hours(band.typical),
         longest_hours: hours(band.longest),
       }),
+    }
+  })
+}
+
+data Plan is http.Query { temperature_c: SentTemperature? }
+
+data WindowView {
+  earliest: Moment,
+  likely: Moment,
+  latest: Moment,
+  temperature_c: Celsius,
+  cycles: Int,
+}
+
+fn window_view(window: Window) -> WindowView {
+  Window { earliest, likely, latest, temperature, cycles } = window
+  WindowView { earliest, likely, latest, temperature_c: temperature, cycles }
+}
+
+data ForecastView {
+  fed_at: Moment,
+  status: Text,
+  window: WindowView? = none,
+  peaked_at: Moment? = none,
+}
+
+ForecastView is Json { writes_null = true }
+
+fn show_forecast(_: Staff<Text>, request: Request, plan: Plan) -> ForecastView {
+  now = Clock.now().round_down(1s)
+  planned = plan.temperature_c.map(inputs.temperature)
+  database.read(request, state => {
+    (fed_at, feeding) = chosen_feeding(state, none)
+    log = History(state)
+    peaks = log.observed_peaks(feeding.recipe, at_most: learning.recent_peaks)
+    match predict(log.cycle(fed_at), peaks, now, planned) {
+      :peaked(at) => ForecastView { fed_at, status: "peaked", peaked_at: at }
+      :expected(window) => ForecastView { fed_at, status: "expected", window: window_view(window) }
+      :overdue(window) => ForecastView { fed_at, status: "overdue", window: window_view(window) }
+      :unknown(obstacle) => ForecastView { fed_at, status: obstacle.name }
     }
   })
 }

@@ -1,0 +1,50 @@
+import ./fridge { Fridge }
+import ./jars { minute, peak_after, through, typical }
+import ./span { Span }
+
+const peaks = List.filled(3, peak_after(5h))
+const open = Span { from: minute(0), until: none }
+
+fn rising_for(minutes: Int, temperature: Temperature = 24, cold: Fridge = Fridge([])) -> Cycle {
+  Cycle(open, through([(0, 50), (minutes + 1, 80)], 5, temperature), cold)
+}
+
+fn window(earliest: Int, likely: Int, latest: Int, temperature: Temperature = 24) -> Window {
+  Window {
+    earliest: minute(earliest),
+    likely: minute(likely),
+    latest: minute(latest),
+    temperature,
+    cycles: 3,
+  }
+}
+
+test "at a steady temperature, the window stays put until it's overdue" {
+  now = each(10, 120, 280, 330)
+  expect predict(rising_for(now), peaks, minute(now)) == :expected(window(270, 300, 330))
+  expect predict(rising_for(400), peaks, minute(400)) == :overdue(window(270, 300, 330))
+}
+
+test "a cool jar takes longer, unless the baker plans to warm it" {
+  cool = rising_for(120, 14)
+  expect predict(cool, peaks, minute(120)) == :expected(window(1080, 1200, 1320, 14))
+  expect predict(cool, peaks, minute(120), planned: 24) == :expected(window(360, 390, 420))
+}
+
+test "a refrigerated jar has a window only if it's to be taken out" {
+  chilled = rising_for(120, cold: Fridge([(minute(120), :fridge)]))
+  expect predict(chilled, peaks, minute(5000)) == :unknown(:refrigerated)
+  expect predict(chilled, peaks, minute(5000), planned: 24) == :expected(window(5150, 5180, 5210))
+}
+
+test "there's no window without readings, warmth and an observed peak" {
+  expect predict(Cycle(open, [], Fridge([])), peaks, minute(1)) == :unknown(:no_recent_readings)
+  expect predict(rising_for(120), peaks, minute(181)) == :unknown(:no_recent_readings)
+  expect predict(rising_for(120, 4), peaks, minute(120)) == :unknown(:too_cold)
+  expect predict(rising_for(120), [], minute(120)) == :unknown(:learning)
+}
+
+test "a confirmed peak replaces the window" {
+  expect predict(Cycle(open, through(typical), Fridge([])), [], minute(5000))
+    == :peaked(minute(355))
+}
