@@ -266,3 +266,17 @@ test "the forecast goes by the warmth that similar feedings needed" {
     expect ann.get("/forecast?temperature_c=NaN").status() == 400
   })
 }
+
+test "a starter that needs less and less warmth is getting livelier" {
+  with_server(() => {
+    for days in 1..=4 {
+      post_cycle(24 * days, 3 + days)
+      expect client("ann").get("/trend").text_at("trend")
+        == if days < 4 { "learning" } else { "livelier" }
+    }
+
+    trend = client("ann").get("/trend")
+    expect trend.json_at("recent_warmth_hours") == "4.00"
+    expect trend.json_at("earlier_warmth_hours") == "6.00"
+  })
+}

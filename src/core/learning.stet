@@ -60,3 +60,25 @@ pub fn warmth_needed(peaks: [PeakTime], temperature: Temperature) -> WarmthNeede
     cycles: needs.size,
   }
 }
+
+pub type Direction = livelier | steady | slower
+pub data Trend { direction: Direction, recent: Warmth, earlier: Warmth }
+
+// Compares the warmth that the latest two to five peaks needed with that of as many before them, so
+// that a warm week isn't taken for a livelier starter. The peaks are newest first.
+pub fn trend(peaks: [PeakTime]) -> Trend? {
+  half = min(peaks.size / 2, 5)
+  if half < 2 { return none }
+
+  needs = peaks.map(peak => peak.warmth)
+  (recent, earlier) = (median(needs[..half]), median(needs[half..2 * half]))
+  direction: Direction = if (recent - earlier).abs() * 10 <= earlier {
+    :steady
+  } else if recent < earlier {
+    :livelier
+  } else {
+    :slower
+  }
+
+  Trend { direction, recent, earlier }
+}

@@ -23,3 +23,25 @@ test "the warmth needed prefers cycles near in temperature, and then newer ones"
   expect warmth_needed(peaks, 24.5)?.likely == 5h
   expect warmth_needed(peaks, 15)?.likely == 3h
 }
+
+fn direction_of(minutes: [Int]) -> Direction? {
+  trend(minutes.map(n => peak_after(1m * n)))?.direction
+}
+
+test "a trend takes four peaks, and a change of over a tenth" {
+  expect direction_of([100, 300, 300]) is none
+  expect direction_of([269, 269, 300, 300]) == :livelier
+  expect direction_of([270, 270, 300, 300]) == :steady
+  expect direction_of([330, 330, 300, 300]) == :steady
+  expect direction_of([331, 331, 300, 300]) == :slower
+}
+
+test "neither one odd cycle nor a warm week is a trend" {
+  expect direction_of([100, 300, 300, 300, 300, 300]) == :steady
+  expect trend([
+    peak_after(4h),
+    peak_after(4h),
+    peak_after(16h, 14),
+    peak_after(16h, 14),
+  ])?.direction == :steady
+}

@@ -15,6 +15,7 @@ import ./outputs { hours, Hours }
 pub fn add_routes(edit router: http.Router<Text>) {
   router.read("GET /peak-times", show_peak_times)
   router.read("GET /forecast", show_forecast)
+  router.read("GET /trend", show_trend)
 }
 
 data Comparison is http.Query { like: Moment? }
@@ -92,6 +93,29 @@ fn show_forecast(_: Staff<Text>, request: Request, plan: Plan) -> ForecastView {
       :expected(window) => ForecastView { fed_at, status: "expected", window: window_view(window) }
       :overdue(window) => ForecastView { fed_at, status: "overdue", window: window_view(window) }
       :unknown(obstacle) => ForecastView { fed_at, status: obstacle.name }
+    }
+  })
+}
+
+data TrendView {
+  like: FeedingView,
+  trend: Text,
+  recent_warmth_hours: Hours?,
+  earlier_warmth_hours: Hours?,
+}
+
+TrendView is Json { writes_null = true }
+
+fn show_trend(_: Staff<Text>, request: Request, comparison: Comparison) -> TrendView {
+  database.read(request, state => {
+    (fed_at, feeding) = chosen_feeding(state, comparison.like)
+    peaks = History(state).observed_peaks(feeding.recipe, at_most: learning.recent_peaks)
+    trend = learning.trend(peaks)
+    TrendView {
+      like: feedings.view(fed_at, feeding),
+      trend: if trend is some(known) { known.direction.name } else { "learning" },
+      recent_warmth_hours: trend.map(known => hours(known.recent)),
+      earlier_warmth_hours: trend.map(known => hours(known.earlier)),
     }
   })
 }
