@@ -17,6 +17,11 @@ pub data Point { at: Moment, height: Height, temperature: Temperature }
 
 pub fn is_gap(earlier: Point, later: Point) -> Bool { later.at - earlier.at > max_silence }
 
+// The newest points have too few neighbors after them, so more readings may still move them.
+pub fn is_provisional(point: Point, newest: Point) -> Bool {
+  newest.at - point.at < slot * max_neighbors
+}
+
 // The readings are in order of time, and so is the result.
 pub fn smooth(readings: [Point]) -> List<Point> {
   claim every point in result { has_time(readings, point.at) }

@@ -12,9 +12,9 @@ test "a full cycle gives a time to peak" {
 }
 
 test "a cycle that's fed again before its fall is sustained is cut short" {
-  cycle = cycle_of(through(typical), fed_again: each(1, 200, 360, 470))
+  cycle = cycle_of(through(typical), fed_again: each(1, 200, 360, 470, 510))
   expect cycle.outcome() == :cut_short and cycle.peak_time() is none
-  expect cycle_of(through(typical), fed_again: 500).outcome() == :observed
+  expect cycle_of(through(typical), fed_again: 511).outcome() == :observed
   expect cycle_of(through(typical)[..80]).outcome() == :open
 }
 

@@ -1,6 +1,6 @@
 // Finds the lag, the peak and the collapse of a smoothed curve, whose first point has the cycle's
 // starting height. Each is given as a position in the curve.
-import ./curve { is_gap, Point }
+import ./curve { is_gap, is_provisional, Point }
 import ./fridge { Fridge }
 
 const sustained = 1h
@@ -72,6 +72,7 @@ pub fn find_peak(curve: [Point], fridge: Fridge) -> Peak? {
     invariant every i in crest..index - 1 { is_gradual(curve[i], curve[i + 1]) }
 
     point = curve[index]
+    if is_provisional(point, curve[curve.size - 1]) { break }
     if point.height > curve[top].height { top = index }
     if is_new_crest(curve[crest], curve[index - 1], point, fridge) { crest = index }
 

@@ -67,3 +67,11 @@ test "noise and spikes move the peak by less than an hour" (seed: u64, pace: u8)
   (top, confirmed) = peak_of(readings) else panic("no peak")
   expect 300 < top < 420 and confirmed > 420
 }
+
+test "a dip of under an hour isn't confirmed, even while its recovery is coming in" {
+  readings = through(
+    [(0, 50), (300, 100), (330, 100), (360, 94), (405, 94), (415, 100), (500, 110)],
+    each(1, 5, 10, 15),
+  )
+  for count in 0..=readings.size { expect peak_of(readings[..count]) is none }
+}
