@@ -2,6 +2,8 @@
 // 2027-03-01T09:00:00Z.
 import json
 import tasks
+import server/access_test { Customer }
+import server/request_search
 import server/scenarios { Reply, TestClient, anonymous, as_user, kill, start }
 import ./core/jars { through, typical }
 import ./core/curve { Point }
@@ -278,5 +280,43 @@ test "a starter that needs less and less warmth is getting livelier" {
     trend = client("ann").get("/trend")
     expect trend.json_at("recent_warmth_hours") == "4.00"
     expect trend.json_at("earlier_warmth_hours") == "6.00"
+  })
+}
+
+test "only a member can read the log or move the jar" {
+  with_server(() => {
+    _ = feed(hours_ago(1))
+    for path in [
+      "/cycles",
+      "/cycles/{hours_ago(1)}",
+      "/readings",
+      "/moves",
+      "/forecast",
+      "/peak-times",
+      "/trend",
+    ] {
+      expect anonymous().get(path).status() == 401
+      expect client("jar").get(path).status() == 403
+      expect client("bo").get(path).status() == 200
+    }
+
+    expect client("jar").post("/moves", `{"to":"fridge"}`).status() == 403
+    expect anonymous().post("/readings", reading_json(hours_ago(1), 50.0)).status() == 401
+  })
+}
+
+// This sends generated requests, and fails if one breaks a rule in state.stet, panics or gets
+// a 500.
+test "no sequence of requests breaks a rule" (seed: request_search.Seed) {
+  request_search.run(with_server, seed, _ => {
+    _ = feed(hours_ago(3))
+    _ = move_jar(hours_ago(2), "counter")
+    _ = client("jar").post("/readings", reading_json(hours_ago(1), 70.0))
+    post_jar(3, through([(0, 50), (15, 50)]))
+    _ = feed(hours_ago(4))
+    _ = client("ann").delete("/feedings/{hours_ago(4)}")
+    _ = move_jar(hours_ago(4), "fridge")
+    _ = client("ann").delete("/moves/{hours_ago(4)}")
+    Customer { people: [client("ann"), client("bo"), client("jar")] }
   })
 }

@@ -1,0 +1,76 @@
+// Sends the built server a year of readings, one a minute, in the largest batches that it takes.
+// Then it's killed, and has to answer from what it saved.
+import exec
+import json { Json }
+import settings
+import web
+
+const weeks = 52
+const minutes_in_week = 7 * 24 * 60
+const token = "ann-0123456789abcdef"
+
+data Feeding is Json { at: Moment, starter_g: Int, flour_g: Int, water_g: Int, flour: Text }
+data Reading { at: Moment, height_mm: F64, temperature_c: F64 }
+data Batch is Json { readings: List<Reading> }
+
+fn start() -> exec.Child {
+  program = settings.program("PROGRAM") else panic("PROGRAM isn't set")
+  options = exec.Start {
+    output: :pipe,
+    env: [
+      exec.Variable { name: "MEMBER_TOKENS", value: "ann:{token}" },
+      exec.Variable { name: "SENSOR_TOKENS", value: "jar:jar-0123456789abcdef" },
+    ],
+    overrides: exec.any_environment(),
+  }
+
+  :started(server) = exec.start(program, options) else panic("the server didn't start")
+  if Exec.stream(server, :output)?.next() is none { panic("the server didn't get ready") }
+  server
+}
+
+// It doubles in five hours, stays there for half an hour, and sinks back in five more.
+fn height(minute: Int) -> F64 { 50.0 + F64(min(minute, 630 - minute).clamp(0, 300)) / 6.0 }
+
+fn post_week(api: web.Client, fed_at: Moment) {
+  feeding = Feeding { at: fed_at, starter_g: 50, flour_g: 50, water_g: 50, flour: "rye" }
+  _ = api.post_json<json.Tree>("/feedings", json.encode(feeding))
+  readings = List.filled_by(minutes_in_week, minute => {
+    Reading { at: fed_at + 1m * minute, height_mm: height(minute), temperature_c: 24.0625 }
+  })
+
+  for batch in readings.chunks(5_000) {
+    _ = api.post_json<json.Tree>("/readings/batch", json.encode(Batch { readings: batch }))
+  }
+}
+
+fn main() {
+  url = settings.url("URL") else panic("URL isn't set")
+  api = web.Client { site: web.site(url), auth: web.bearer_from_secret(token, url) }
+  var server = start()
+  today = Clock.now().round_down(24h)
+  for week in 1..=weeks { post_week(api, today - 1m * (minutes_in_week * week)) }
+
+  _ = exec.stop(server, :kill, 0s)
+  server = start()
+
+  cycles = api.get_json<json.Tree>("/cycles?limit=200")
+  var readings = 0
+  for cycle in cycles.at("cycles").items() { readings += cycle.at("readings").int() }
+  if readings != weeks * minutes_in_week { panic("a reading was lost or counted twice") }
+
+  peak_times = api.get_json<json.Tree>("/peak-times")
+  band = peak_times.at("temperatures").item(0)
+  if band.at("cycles").int() != weeks { panic("a peak wasn't observed") }
+  if band.at("typical_hours").float() != 5.03 { panic("the peak isn't in the top's first slot") }
+
+  if api.get_json<json.Tree>("/trend").at("trend").text() != "steady" {
+    panic("the trend is wrong")
+  }
+
+  if api.get_json<json.Tree>("/forecast").at("status").text() != "peaked" {
+    panic("the forecast is wrong")
+  }
+
+  if exec.stop(server, :term, 10s) is not :exited(0) { panic("the server didn't stop cleanly") }
+}
