@@ -5,6 +5,8 @@
 - **What is a sustained fall?** SPEC.md gives no numbers. Here it's 5% of the height, for an hour.
 - **What if a feeding comes after the top, but before the fall is sustained?** Here that cycle is
   cut short, so a baker who always feeds right at the top teaches the service nothing.
+- **Does a feeding mean that the jar is out of the refrigerator?** Here it doesn't. Only a posted move
+  changes where the jar is, whatever its temperature, and a forgotten one can be posted later.
 
 ## Rules that must always hold
 1. A reading never counts toward two feedings.
@@ -13,4 +15,39 @@
 4. Stirring the jar, or a brief spike from the sensor, never makes a peak.
 5. A cycle that I cut short by feeding again never counts as a time to peak.
 6. A peak window comes only from the observed peaks of similar feedings.
-7. What the service has acknowledged is never lost or overwritten.
+7. What the service has acknowledged is never overwritten, or lost unless a member deletes it.
+
+## Other rules
+Entries
+- Times are cut to the second, and heights and temperatures rounded to tenths.
+- An entry may be of any age, and come in any order. One over 5 minutes in the future gets 400.
+- A second entry of one kind in the same second gets 409, but an exact repeat of a reading is
+  accepted. A batch is saved whole or not at all.
+- Any member may delete any feeding or move. Readings are kept for good.
+- A reading at a feeding's very second is in the new cycle. One before the first feeding is in none.
+
+Cycles
+- Readings are thinned to a point every 5 minutes, each a median over about half an hour. That
+  removes a spike of up to 10 minutes, or of one reading. A longer one may be taken as real.
+- Over an hour without a point is a gap. One or two points alone between gaps are ignored.
+- The starting height is the lowest point in the first hour, or else the first point.
+- The lag ends at 10% above the start. The collapse is when a falling starter has lost half its rise.
+- A stir is a drop between two points of at least 5% and 3 mm, at 0.5% a minute or faster. A small
+  one on a steep rise is smoothed away, and isn't listed.
+- A fall is measured from the highest point since the last stir, gap or move out of the refrigerator.
+  In the refrigerator it has to be 20%. The newest 15 minutes of the curve don't count toward it.
+- The first peak to be confirmed is the cycle's peak. On a flat top, its time is when that began.
+- A peak isn't observed if the jar was stirred or refrigerated between the top and its confirmation,
+  or if a gap before then had over an hour outside the refrigerator.
+
+Learning
+- Warmth grows with the square of the degrees above 4 °C, and no faster above 32 °C. In a gap, time
+  in the refrigerator adds none, and the rest counts at the warmer end's temperature.
+- Feedings are similar if their flour has the same name, in any case, their flour to starter is
+  within 25%, and their water to flour is within 15%.
+- Peak times leave out time in the refrigerator, and are grouped by median temperature in 2 °C bands.
+- A window uses the 7 nearest in temperature of the last 20 observed peaks. It spans the warmth that
+  they needed, less the two extremes if there are 5 or more. It's at least 10% either side of their
+  median, or 20% if there are under 3. There's none below 10 °C.
+- A trend compares the median warmth of the last 2 to 5 observed peaks with as many before them.
+  Within 10% is steady. The median of an even count is the lower middle value.

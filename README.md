@@ -1,3 +1,75 @@
 # Sourdough Starter Rise Log
 
-An HTTP service that logs a sourdough starter's feedings. SPEC.md says where it's headed.
+An HTTP service for one household's sourdough starter. A jar sensor posts height and temperature,
+and members post feedings and refrigerator moves. It finds each feeding's lag, rise, peak and
+collapse, tells you when the next peak is likely, and shows whether the starter is getting livelier.
+
+## Running it
+
+Choose your own random tokens, of 16 characters or more.
+
+    stet build
+    export MEMBER_TOKENS=ann:ann-example-token,bo:bo-example-token
+    export SENSOR_TOKENS=jar:jar-example-token
+    tmp/main
+
+It listens on `HOST`:`PORT` (127.0.0.1:8080), and keeps its data in the folder `DATA` (data/). If
+it's called by a domain name, list that in `HOSTS`. In another terminal:
+
+    ann='Authorization: Bearer ann-example-token'
+    jar='Authorization: Bearer jar-example-token'
+    curl 127.0.0.1:8080/feedings -H "$ann" --json '{"starter_g":50,"flour_g":50,"water_g":50,"flour":"rye"}'
+    curl 127.0.0.1:8080/readings -H "$jar" --json '{"height_mm":42,"temperature_c":23.5}'
+    curl 127.0.0.1:8080/cycles -H "$ann"
+    curl 127.0.0.1:8080/forecast -H "$ann"
+
+Height is measured from the bottom of the jar. Have the sensor post at least every 15 minutes. A
+forecast needs a few readings, and one observed peak after a similar feeding.
+
+## Routes
+
+| Route | What it does |
+|-|-|
+| `POST /readings` | Saves `{height_mm, temperature_c, at}` |
+| `POST /readings/batch` | Saves `{readings: […]}`, up to 5,000, each with its `at` |
+| `POST /feedings` | Saves `{starter_g, flour_g, water_g, flour, at}`, in whole grams, and so begins a cycle |
+| `POST /moves` | Saves `{to, at}`, where `to` is `"fridge"` or `"counter"` |
+| `DELETE /feedings/:at`, `/moves/:at` | Takes back a mistake |
+| `GET /readings`, `/moves`, `/cycles` | Lists them, newest first. Pass `next` as `?from=` for more, and a `limit` of up to 200 |
+| `GET /cycles/:at` | That feeding's `start`, `lag_end`, `peak`, `collapse`, `latest` point, `stirs` and `outcome`. The rise is from `lag_end` to `peak` |
+| `GET /forecast` | The `earliest`, `likely` and `latest` time of the peak, if the temperature holds. With `?temperature_c=26`, if the jar is at that from now on, out of the refrigerator |
+| `GET /peak-times` | The observed hours to peak at each temperature |
+| `GET /trend` | `livelier`, `steady`, `slower`, or still `learning` |
+
+A sensor's token opens only the first two. `at` is an RFC 3339 time, and is now if it's left out.
+The last two compare feedings like the latest, or like the one at `?like=TIME`. `warmth_hours` is
+accumulated warmth, as the hours that the same fermentation would take at 24 °C.
+
+A cycle's `outcome` is `open` until it has a peak, or `cut_short` if it was fed again first. With a
+peak it's `observed`, unless the time is in doubt: `stirred_at_peak`, `chilled_at_peak` or
+`sensor_gap`. The service learns only from `observed` cycles.
+
+A forecast's `status` is `expected` or `overdue` with a `window`, or `peaked` with `peaked_at`.
+Otherwise it says why there's no window: `refrigerated`, `no_recent_readings`, `too_cold` or
+`learning`. A peak is confirmed well over an hour afterward, so mix your dough by the window.
+NOTES.md has the thresholds.
+
+## What's proved, and what's tested
+
+Proved, for every input:
+- Given feedings in order of time, no moment is in two cycles, and a cycle smooths only the readings
+  from its own time.
+- Rise is the percentage above the first point of the cycle's own curve, to within one.
+- A cycle has a peak only if its smoothed curve rose by a fifth, and then stayed at least 5% and 3 mm
+  down for an hour. That fall has no silence of over an hour in it, and no step from one point to
+  the next that drops so far within ten minutes, as a stir does. No point up to then is higher.
+- A cycle gives a time to peak only if its peak was confirmed before the next feeding.
+- A forecast says `peaked` just when there's a confirmed peak, and has no window if it's given no
+  earlier peaks.
+- No route changes or removes a saved reading, or overwrites a feeding or a move. This trusts the
+  store, and is also checked at each write.
+
+Only tested: that smoothing removes spikes, that real peaks are found, the choice of the starting
+height, the lag and the collapse, warmth, which feedings are compared, the window's times, the trend,
+fetching a cycle's entries, what the replies hold, who may call what, and surviving a crash. The
+tests use made-up jars, and the thresholds haven't been tried on a real sensor.
