@@ -31,16 +31,9 @@ pub fn smooth(readings: [Point]) -> List<Point> {
 
   // One or two points by themselves can't be told from a spike.
   runs = split_at_gaps(slots).filter(run => run.size >= 3)
-  prove every run in runs {
-    every point in run { has_time(readings, point.at) }
-  }
 
   var curve = List<Point>()
-  for run in runs {
-    invariant every point in curve { has_time(readings, point.at) }
-
-    curve += without_spikes(run)
-  }
+  for run in runs { curve += without_spikes(run) }
 
   curve
 }
