@@ -62,7 +62,8 @@ Proved, for every input:
 - Rise is the percentage above the first point of the cycle's own curve, to within one.
 - A cycle has a peak only if its smoothed curve rose by a fifth, and then stayed at least 5% and 3 mm
   down for an hour. That fall has no silence of over an hour in it, and no step from one point to
-  the next that drops so far within ten minutes, as a stir does. No point up to then is higher.
+  the next that drops so far within ten minutes, as a stir does. The peak is the highest point
+  until then.
 - A cycle gives a time to peak only if its peak was confirmed before the next feeding.
 - A forecast says `peaked` just when there's a confirmed peak, and has no window if it's given no
   earlier peaks.
