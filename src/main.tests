@@ -2,9 +2,10 @@
 // 2027-03-01T09:00:00Z.
 import json
 import tasks
+import time
 import server/access_test { Customer }
 import server/request_search
-import server/scenarios { Reply, TestClient, anonymous, as_user, kill, start }
+import server/scenarios { Reply, TestClient, anonymous, as_user, kill, start, wait }
 import ./core/jars { through, typical }
 import ./core/curve { Point }
 import ./core/reading { Temperature }
@@ -159,7 +160,7 @@ fn hours_ago(hours: Int) -> Text { "{scene_start - 1h * hours}" }
 fn post_jar(hours: Int, points: [Point]) {
   sent = points.filter_map(point => {
     at = scene_start - 1h * hours + (point.at - Moment.epoch())
-    if at > scene_start { return none }
+    if at > Clock.now() { return none }
     some(reading_json("{at}", F64(point.height.units) / 10.0, F64(point.temperature.units) / 10.0))
   })
 
@@ -209,6 +210,93 @@ test "a cycle with no readings has no start, and the jar stays where it was befo
     expect client("ann").get("/cycles").json_at("cycles.0.start") == "null"
     post_jar(20, through(typical))
     expect client("ann").get("/cycles").text_at("cycles.0.outcome") == "chilled_at_peak"
+  })
+}
+
+// Posts a feeding 20 hours ago with these readings, and returns its cycle.
+fn cycle_with(readings: [Point]) -> Reply {
+  _ = feed(hours_ago(20))
+  post_jar(20, readings)
+  client("ann").get("/cycles/{hours_ago(20)}")
+}
+
+fn is_about(cycle: Reply, path: Str, minutes: Int) -> Bool {
+  at = time.parse(cycle.text_at(path)) else panic("not a time")
+  (at - (scene_start - 20h + 1m * minutes)).abs() <= 20m
+}
+
+fn expect_observed(cycle: Reply, peak_hours: Int, stirs: Int) {
+  expect cycle.text_at("outcome") == "observed"
+  expect is_about(cycle, "peak.at", peak_hours * 60)
+  expect cycle.int_at("stirs.size") == stirs
+}
+
+test "a gentle stir between two readings is listed, and the peak comes later" {
+  with_server(() => {
+    corners = [(0, 50), (60, 50), (240, 80), (255, 72), (345, 72), (540, 110), (1140, 50)]
+    cycle = cycle_with(through(corners, 15))
+    expect_observed(cycle, peak_hours: 9, stirs: 1)
+    expect is_about(cycle, "stirs.0", 255)
+  })
+}
+
+test "a gentle stir over several readings is listed, whichever minute it falls on" {
+  at = each(241..=245)
+  with_server(() => {
+    corners = [
+      (0, 50),
+      (60, 50),
+      (200, 80),
+      (at, 80),
+      (at + 2, 73),
+      (330, 73),
+      (540, 110),
+      (1140, 50),
+    ]
+    expect_observed(cycle_with(through(corners, 1)), peak_hours: 9, stirs: 1)
+  })
+}
+
+test "a starter that rests after a gentle stir isn't forecast to have peaked" {
+  with_server(() => {
+    _ = feed(hours_ago(6))
+    wait(45m)
+    post_jar(6, through([(0, 50), (60, 50), (240, 80), (255, 72), (391, 72)], 15))
+    cycle = client("ann").get("/cycles/{hours_ago(6)}")
+    expect cycle.text_at("outcome") == "open" and cycle.json_at("peak") == "null"
+    expect client("ann").get("/forecast").text_at("status") == "learning"
+  })
+}
+
+test "no time to peak is learned from a gentle stir" {
+  with_server(() => {
+    cycle =
+      cycle_with(through([(0, 50), (60, 50), (300, 100), (341, 100), (343, 92), (601, 92)], 1))
+    expect cycle.text_at("outcome") == "open" and cycle.json_at("peak") == "null"
+    expect cycle.int_at("stirs.size") == 1
+    expect client("ann").get("/peak-times").int_at("temperatures.size") == 0
+  })
+}
+
+test "jitter and brief spikes are no stirs" {
+  with_server(() => {
+    var readings = through(typical, 1)
+    for minute, edit point in readings {
+      point.height = match minute {
+        400..=409 => 200
+        450..=459 => 0
+        else => if minute % 2 == 1 { point.height + 1 } else { point.height - 1 }
+      }
+    }
+
+    expect_observed(cycle_with(readings), peak_hours: 6, stirs: 0)
+  })
+}
+
+test "a brisk fall is no stir" {
+  with_server(() => {
+    cycle = cycle_with(through([(0, 50), (60, 50), (300, 120), (480, 75), (700, 70)], 15))
+    expect_observed(cycle, peak_hours: 5, stirs: 0)
   })
 }
 
