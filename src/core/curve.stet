@@ -10,6 +10,9 @@ const slot = 5m
 const min_window = 25m
 const max_neighbors = 3
 
+// So the curve can show a change up to this much later than the readings did.
+pub const max_delay = slot * max_neighbors
+
 // After a longer silence, there's no telling what the starter did meanwhile.
 pub const max_silence = 1h
 
@@ -18,16 +21,13 @@ pub data Point { at: Moment, height: Height, temperature: Temperature }
 pub fn is_gap(earlier: Point, later: Point) -> Bool { later.at - earlier.at > max_silence }
 
 // The newest points have too few neighbors after them, so more readings may still move them.
-pub fn is_provisional(point: Point, newest: Point) -> Bool {
-  newest.at - point.at < slot * max_neighbors
-}
+pub fn is_provisional(point: Point, newest: Point) -> Bool { newest.at - point.at < max_delay }
 
 // The readings are in order of time, and so is the result.
 pub fn smooth(readings: [Point]) -> List<Point> {
   claim every point in result { has_time(readings, point.at) }
 
-  slots = readings.chunks_by(reading => reading.at.round_down(slot)).map(middle_of)
-  prove every point in slots { has_time(readings, point.at) }
+  slots = thin(readings)
 
   // One or two points by themselves can't be told from a spike.
   runs = split_at_gaps(slots).filter(run => run.size >= 3)
@@ -36,6 +36,13 @@ pub fn smooth(readings: [Point]) -> List<Point> {
   for run in runs { curve += without_spikes(run) }
 
   curve
+}
+
+// One point for each slot that has readings. It may still have spikes.
+pub fn thin(readings: [Point]) -> List<Point> {
+  claim every point in result { has_time(readings, point.at) }
+
+  readings.chunks_by(reading => reading.at.round_down(slot)).map(middle_of)
 }
 
 spec fn has_time(points: [Point], at: Moment) -> Bool {
@@ -53,7 +60,7 @@ fn middle_of(readings: [Point]) -> Point {
   }
 }
 
-fn split_at_gaps(points: [Point]) -> List<[Point]> {
+pub fn split_at_gaps(points: [Point]) -> List<[Point]> {
   claim every run in result {
     every point in run { points.has(point) }
   }

@@ -5,6 +5,7 @@ import ./median { median }
 import ./reading { Temperature }
 import ./shape { Peak }
 import ./span { Span }
+import ./stir { find_stirs, has_dropped, Stir }
 import ./warmth { Warmth }
 
 // A feeding may be posted before the jar has been emptied and refilled, so the starting height is
@@ -17,11 +18,13 @@ pub type Cycle {
   pub readonly reading_count: Size,
   pub readonly curve: List<Point>,    // It begins at the starting height.
   pub readonly warmth: List<Warmth>,  // at each point of the curve
+  pub readonly stirs: List<Stir>,
   pub readonly peak: Peak?,
 }
   // Every height, the first included, was taken after this feeding and before the next.
   claim every point in @curve { @span.has(point.at) }
   claim if @peak is some(peak) { shape.is_confirmed(@curve, peak) }
+  claim if @peak is some(peak) { shape.is_unstirred_fall(@curve, @stirs, peak) }
 
 // The readings are in order of time. Any from outside the span are ignored.
 pub fn Cycle.new(span: Span, readings: [Point], take fridge: Fridge) -> Cycle {
@@ -34,14 +37,29 @@ pub fn Cycle.new(span: Span, readings: [Point], take fridge: Fridge) -> Cycle {
   settling = whole.first_items(whole.count(point => point.at - span.from <= settling_time))
   start = settling.find_min_by(point => point.height) else 0
   curve = whole[start..]
+  stirs = find_stirs(own).filter(stir => not is_emptying(stir, span))
   Cycle {
     span,
     reading_count: own.size,
     curve,
     warmth: warmth.accumulate(span.from, whole, fridge)[start..],
-    peak: shape.find_peak(curve, fridge),
+    peak: shape.find_peak(curve, stirs, fridge),
+    stirs,
     fridge,
   }
+}
+
+// A starter that's just been fed has little gas to lose, so a large drop then is the jar being
+// emptied.
+fn is_emptying(stir: Stir, span: Span) -> Bool {
+  stir.to.at - span.from <= settling_time and has_dropped(stir.from, stir.to, 25)
+}
+
+// These are times on the curve, except for a stir that came before the starting height.
+pub fn Cycle.stir_times(self) -> List<Moment> {
+  @stirs.map(
+    stir => shape.find_steepest_drop(@curve, stir).map(index => @curve[index].at) else stir.to.at
+  )
 }
 
 // How far above the starting height a point is. An empty jar has no answer.
@@ -74,11 +92,15 @@ pub fn Cycle.outcome(self) -> Outcome {
     :sensor_gap
   } else if @fridge.time_inside(@curve[peak.top].at, @curve[peak.confirmed].at) > 0s {
     :chilled_at_peak
-  } else if not shape.find_stirs(@curve[peak.top..peak.confirmed]).is_empty() {
+  } else if @was_stirred_between(peak.top, peak.confirmed) {
     :stirred_at_peak
   } else {
     :observed
   }
+}
+
+fn Cycle.was_stirred_between(self, start: Size, end: Size) -> Bool {
+  @stirs.any(stir => stir.to.at >= @curve[start].at and stir.from.at < @curve[end].at)
 }
 
 fn Cycle.was_unwatched_before(self, index: Size) -> Bool {

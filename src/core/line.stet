@@ -8,6 +8,10 @@ pub type Rate = Mm
 
 pub data Line { at: Moment, height: Mm, rate: Rate }
 
+pub fn Line.through(point: Point, rate: Rate) -> Line {
+  Line { at: point.at, height: point.height, rate }
+}
+
 pub fn Line.height_at(self, at: Moment) -> Mm {
   @height + Mm.units(@rate.units * (at - @at).seconds() / 3600)
 }
@@ -31,13 +35,14 @@ pub fn usual_rate(points: [Point]) -> Rate? {
 }
 
 // The line at this rate that runs through the middle of the points. It takes a mean, which evens
-// out jitter better than a median does, but first leaves out the spikes.
-pub fn Line.fit(points: [Point], rate: Rate) -> Line {
+// out jitter better than a median does, but first leaves out the spikes, which are over 5 mm off,
+// and more than the sensor's `jitter`.
+pub fn Line.fit(points: [Point], rate: Rate, jitter: Mm = 0) -> Line {
   require not points.is_empty()
 
   guess = Line { at: points[0].at, height: 0, rate }
   heights = points.map(point => guess.excess(point))
   middle = median(heights)
-  usual = heights.filter(height => (height - middle).abs() <= 5)
+  usual = heights.filter(height => (height - middle).abs() <= max(jitter, 5))
   Line { ..guess, height: Mm.units(usual.sum(height => height.units) / usual.size) }
 }

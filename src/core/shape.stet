@@ -1,7 +1,8 @@
 // Finds the lag, the peak and the collapse of a smoothed curve, whose first point has the cycle's
 // starting height. Each is given as a position in the curve.
-import ./curve { is_gap, is_provisional, Point }
+import ./curve { is_gap, is_provisional, max_delay, Point }
 import ./fridge { Fridge }
+import ./stir { has_dropped, Stir }
 
 const sustained = 1h
 
@@ -17,41 +18,42 @@ fn has_risen(start: Point, point: Point, percent: u8) -> Bool {
   rise > 0 and rise * 100 >= start.height * Int(percent)
 }
 
-// Less than 3 mm could be the sensor's noise, however small the starter is.
-fn has_dropped(from: Point, to: Point, percent: u8) -> Bool {
-  drop = from.height - to.height
-  drop >= 3 and drop * 100 >= from.height * Int(percent)
-}
-
-// Stirring knocks the gas out at once. A starter doesn't sink by itself at 1% in two minutes.
-fn is_stir(earlier: Point, later: Point) -> Bool {
-  has_dropped(earlier, later, 5)
-    and not is_gap(earlier, later)
-    and (earlier.height - later.height) * (100 * 120)
-      >= earlier.height * (later.at - earlier.at).seconds()
-}
-
 // Cold shrinks the gas in a starter that has yet to peak, so it takes more to count there.
 fn has_fallen(crest: Point, point: Point, fridge: Fridge) -> Bool {
   has_dropped(crest, point, 20) or (has_dropped(crest, point, 5) and not fridge.has_jar(point.at))
 }
 
 // The crest is the highest point since the jar was last stirred, unwatched or taken out of the
-// refrigerator. Falls are measured from it, so that height lost in those ways isn't a fall.
-fn is_new_crest(crest: Point, previous: Point, point: Point, fridge: Fridge) -> Bool {
+// refrigerator. Falls are measured from it, so that height lost in those ways isn't a fall. Nor is
+// a sudden drop of the curve itself, which may be a stir that was too noisy to make out.
+fn is_new_crest(
+  crest: Point,
+  previous: Point,
+  point: Point,
+  stirs: [Stir],
+  fridge: Fridge,
+) -> Bool {
   point.height > crest.height
-    or is_stir(previous, point)
+    or stirs.any(stir => shows_stir(previous, point, stir))
+    or (point.at - previous.at <= 10m and has_dropped(previous, point, 5))
     or is_gap(previous, point)
     or (fridge.has_jar(previous.at) and not fridge.has_jar(point.at))
 }
 
-pub fn find_stirs(curve: [Point]) -> List<Size> {
-  var stirs = List<Size>()
-  for index in 1..curve.size {
-    if is_stir(curve[index - 1], curve[index]) { stirs.push(index) }
-  }
+// Whether the curve may show some of a stir's loss in this step.
+fn shows_stir(previous: Point, point: Point, stir: Stir) -> Bool {
+  is_delayed = previous.at < stir.to.at + max_delay and previous.height > stir.to.height
+  stir.from.at < point.at and (previous.at < stir.to.at or is_delayed)
+}
 
-  stirs
+// The point that the curve drops furthest to during a stir.
+pub fn find_steepest_drop(curve: [Point], stir: Stir) -> Int? {
+  first = max(curve.partition_point(point => point.at <= stir.from.at), 1)
+  end = min(curve.partition_point(point => point.at < stir.to.at) + 1, curve.size)
+  if end <= first { return none }
+
+  drops = List.filled_by(end - first, i => curve[first + i - 1].height - curve[first + i].height)
+  first + try drops.find_max_by(drop => drop)
 }
 
 pub fn find_lag_end(curve: [Point]) -> Int? {
@@ -59,8 +61,10 @@ pub fn find_lag_end(curve: [Point]) -> Int? {
 }
 
 // Finds the first peak to be confirmed, so a second rise after a later stir doesn't replace it.
-pub fn find_peak(curve: [Point], fridge: Fridge) -> Peak? {
-  claim if result is some(peak) { is_confirmed(curve, peak) }
+pub fn find_peak(curve: [Point], stirs: [Stir], fridge: Fridge) -> Peak? {
+  claim if result is some(peak) {
+    is_confirmed(curve, peak) and is_unstirred_fall(curve, stirs, peak)
+  }
 
   if curve.is_empty() { return none }
 
@@ -70,11 +74,12 @@ pub fn find_peak(curve: [Point], fridge: Fridge) -> Peak? {
     invariant every i in 0..index { curve[i].height <= curve[top].height }
     invariant every i in fall_start..index { is_well_below(curve[i], curve[crest]) }
     invariant every i in crest..index - 1 { is_gradual(curve[i], curve[i + 1]) }
+    invariant every i in crest..index - 1 { is_unstirred(curve[i], curve[i + 1], stirs) }
 
     point = curve[index]
     if is_provisional(point, curve[curve.size - 1]) { break }
     if point.height > curve[top].height { top = index }
-    if is_new_crest(curve[crest], curve[index - 1], point, fridge) { crest = index }
+    if is_new_crest(curve[crest], curve[index - 1], point, stirs, fridge) { crest = index }
 
     if not has_fallen(curve[crest], point, fridge) {
       fall_start = index + 1
@@ -87,11 +92,11 @@ pub fn find_peak(curve: [Point], fridge: Fridge) -> Peak? {
 }
 
 // The starter has collapsed once it's falling, and has lost half of its rise.
-pub fn find_collapse(curve: [Point], fridge: Fridge, peak: Peak) -> Int? {
+pub fn find_collapse(curve: [Point], stirs: [Stir], fridge: Fridge, peak: Peak) -> Int? {
   var crest = peak.crest
   for index in peak.crest + 1..curve.size {
     point = curve[index]
-    if is_new_crest(curve[crest], curve[index - 1], point, fridge) { crest = index }
+    if is_new_crest(curve[crest], curve[index - 1], point, stirs, fridge) { crest = index }
 
     has_lost_half = point.height * 2 <= curve[peak.top].height + curve[0].height
     if has_lost_half and has_fallen(curve[crest], point, fridge) { return index }
@@ -123,6 +128,15 @@ spec fn is_sustained_fall(curve: [Point], peak: Peak) -> Bool {
 spec fn is_gradual_fall(curve: [Point], peak: Peak) -> Bool {
   peak.confirmed < curve.size
     and every i in peak.crest..peak.confirmed { is_gradual(curve[i], curve[i + 1]) }
+}
+
+pub spec fn is_unstirred_fall(curve: [Point], stirs: [Stir], peak: Peak) -> Bool {
+  peak.confirmed < curve.size
+    and every i in peak.crest..peak.confirmed { is_unstirred(curve[i], curve[i + 1], stirs) }
+}
+
+spec fn is_unstirred(earlier: Point, later: Point, stirs: [Stir]) -> Bool {
+  every stir in stirs { stir.to.at <= earlier.at or later.at <= stir.from.at }
 }
 
 spec fn is_well_below(point: Point, crest: Point) -> Bool {

@@ -1,19 +1,13 @@
 // These go from posted readings to a cycle, as the baker sees it.
 import random { Rng }
-import ./curve { Point }
 import ./cycle { Cycle }
 import ./fridge { Fridge }
 import ./jars { minute, through, typical }
-import ./reading { Mm }
-import ./shape
+import ./reading { Height }
 import ./span { Span }
 
 fn cycle_of(readings: [Point]) -> Cycle {
   Cycle(Span { from: minute(0), until: none }, readings, Fridge([]))
-}
-
-fn stirs_of(cycle: Cycle) -> List<Moment> {
-  shape.find_stirs(cycle.curve).map(index => cycle.curve[index].at)
 }
 
 fn has_observed_peak(cycle: Cycle, at: Moment, within: Duration) -> Bool {
@@ -23,7 +17,7 @@ fn has_observed_peak(cycle: Cycle, at: Moment, within: Duration) -> Bool {
 }
 
 // A jar that has risen and been stirred, whose sensor posts at any pace up to 15 minutes. The stir
-// runs from one reading to another, and half the time it loses just what the rule asks.
+// is between the readings at `from` and `to`, which half the time lose just what the rule asks.
 type StirredJar {
   pace: Duration,
   from: Moment,
@@ -88,7 +82,7 @@ test "any stir is listed once, and the peak is still the starter's own" (seed: u
   readings = jar.readings()
   cycle = cycle_of(readings)
   expect has_observed_peak(cycle, top_at, within: 20m)
-  expect stirs_of(cycle) is [at] and jar.from < at <= jar.to + 10m
+  expect cycle.stir_times() is [at] and jar.from < at <= jar.to + 10m
 
   now = jar.from + 1m * rng.below(300)
   expect cycle_of(readings.filter(reading => reading.at <= now)).peak is none
@@ -99,7 +93,7 @@ test "no part of any stir counts toward a fall" (seed: u64) {
   jar.then(2h, percent_of(jar.low, 96))
   jar.then(4h, percent_of(jar.low, 96))
   cycle = cycle_of(jar.readings())
-  expect cycle.peak is none and stirs_of(cycle).size == 1
+  expect cycle.peak is none and cycle.stir_times().size == 1
 }
 
 test "a peak that any stir may have moved isn't observed" (seed: u64) {
@@ -107,7 +101,11 @@ test "a peak that any stir may have moved isn't observed" (seed: u64) {
   jar.then(3h, percent_of(jar.low, 70))
   jar.then(2h, percent_of(jar.low, 70))
   cycle = cycle_of(jar.readings())
-  expect cycle.outcome() == :stirred_at_peak and stirs_of(cycle).size == 1
+  expect cycle.outcome() == :stirred_at_peak and cycle.stir_times().size == 1
+}
+
+test "a stir that a reading catches partway doesn't count toward a fall" {
+  expect cycle_of(through([(0, 50), (300, 100), (315, 80), (330, 76), (700, 76)], 15)).peak is none
 }
 
 // Moves each reading by up to a millimeter, at random or by turns.
@@ -141,7 +139,7 @@ test "amid jitter and a spike, a stir is listed once and makes no peak" (seed: u
   }
 
   cycle = cycle_of(readings)
-  expect cycle.peak is none and stirs_of(cycle).size == 1
+  expect cycle.peak is none and cycle.stir_times().size == 1
 }
 
 const brisk = [(0, 50), (60, 50), (300, 120), (480, 75), (700, 70)]
@@ -156,6 +154,60 @@ test "a starter that's left alone has its peak and no stir, despite jitter and a
   add_spike(edit readings, minute(rng.below(680)), edit rng)
   cycle = cycle_of(readings)
   expect has_observed_peak(cycle, minute(corners[2].0), within: 45m)
-  expect stirs_of(cycle).is_empty()
-  expect stirs_of(cycle_of(readings[..rng.below(readings.size)])).is_empty()
+  expect cycle.stir_times().is_empty()
+  expect cycle_of(readings[..rng.below(readings.size)]).stir_times().is_empty()
+}
+
+// A jar whose readings are high and low by turns, with a spike from that minute for ten more.
+fn jittery(corners: [(Int, Int)], pace: Int, jitter: Mm, spike_at: Int, spike: Height) -> Cycle {
+  var readings = through(corners, pace)
+  for index, edit reading in readings {
+    reading.height += if index % 2 == 1 { jitter } else { -jitter }
+    if minute(spike_at) <= reading.at <= minute(spike_at + 10) { reading.height = spike }
+  }
+
+  cycle_of(readings)
+}
+
+test "a spike as the lag ends is no stir" {
+  expect jittery(typical, each(5, 9, 15), 1, each(30, 35, 45), 100).stirs.is_empty()
+}
+
+test "jitter late in a brisk fall is no stir, even after a spike" {
+  expect jittery(brisk, 9, 1, 414, 181).stirs.is_empty()
+}
+
+test "a spike shortly before a stir isn't a second one" {
+  corners = [(0, 50), (260, 100), (352, 100), (353, 83), (700, 83)]
+  expect jittery(corners, each(2, 8), 1, each(310, 320, 330), 0).stirs.size == 1
+}
+
+test "jitter as large as a stir isn't one" {
+  cycle = jittery(typical, each(1, 2, 5), 3, 400, 200)
+  expect cycle.outcome() == :observed and cycle.stirs.is_empty()
+}
+
+test "two stirs half an hour apart are both listed" {
+  corners = [(0, 50), (240, 100), (300, 100), (301, 92), (330, 92), (331, 84), (700, 84)]
+  cycle = cycle_of(through(corners, each(1, 5, 15)))
+  expect cycle.peak is none and cycle.stir_times().size == 2
+}
+
+test "a loss just short of the rule is no stir" {
+  (high, low, minutes) = each((100, 96, 1), (40, 38, 1), (100, 90, 25))
+  corners = [(0, 20), (240, high), (300, high), (300 + minutes, low), (700, low)]
+  expect cycle_of(through(corners, 1)).stirs.is_empty()
+}
+
+test "emptying the jar just after a feeding is no stir" {
+  at = each(15..=55)
+  corners = [(0, 140), (at, 140), (at + 1, 40), (70, 40), (300, 100)]
+  expect cycle_of(through(corners, each(1, 2, 3, 5))).stirs.is_empty()
+}
+
+test "a gentle stir just after a feeding is listed" {
+  at = each(15, 30, 45)
+  corners = [(0, 50), (at, 50), (at + 1, 45), (90, 45), (300, 100)]
+  expect cycle_of(through(corners, each(1, 5, 15))).stir_times() is [listed]
+    and minute(at) < listed <= minute(at + 15)
 }

@@ -57,7 +57,7 @@ CycleView is Json { writes_null = true }
 fn view(cycle: Cycle, feeding: Feeding) -> CycleView {
   curve = cycle.curve
   collapse = if cycle.peak is some(peak) {
-    shape.find_collapse(curve, cycle.fridge, peak)
+    shape.find_collapse(curve, cycle.stirs, cycle.fridge, peak)
   } else {
     none
   }
@@ -73,7 +73,7 @@ fn view(cycle: Cycle, feeding: Feeding) -> CycleView {
     peak_confirmed_at: cycle.peak.map(peak => curve[peak.confirmed].at),
     collapse: collapse.map(index => point_view(cycle, index)),
     latest: if curve.is_empty() { none } else { point_view(cycle, curve.size - 1) },
-    stirs: shape.find_stirs(curve).map(index => curve[index].at),
+    stirs: cycle.stir_times(),
   }
 }
 

@@ -1,0 +1,191 @@
+// Finds stirs in the readings as they were posted. The smoothed curve won't do, since smoothing
+// clips the top of a stir, and spreads its loss over several points.
+import ./curve { is_gap, Point, split_at_gaps, thin }
+import ./line { Line, Rate, usual_rate }
+import ./median { median }
+import ./reading { Mm }
+
+const longest_spike = 10m
+
+// The starter's level beside a drop is taken over this time, and its rate over the longer one.
+const level_window = 40m
+const rate_window = 100m
+
+// Less than 3 mm could be the sensor's noise, however small the starter is.
+pub fn has_dropped(from: Point, to: Point, percent: u8) -> Bool {
+  drop = from.height - to.height
+  drop >= 3 and drop * 100 >= from.height * Int(percent)
+}
+
+// Stirring knocks the gas out at once. A starter doesn't sink by itself at 1% in two minutes.
+fn is_sudden_drop(earlier: Point, later: Point) -> Bool {
+  has_dropped(earlier, later, 5)
+    and (earlier.height - later.height) * (100 * 120)
+      >= earlier.height * (later.at - earlier.at).seconds()
+}
+
+// The fastest that a starter is taken to sink by itself, which is 0.4% a minute.
+fn fastest_sinking(height: Mm) -> Rate { Mm.units(height.units * -24 / 100) }
+
+// The readings on each side of a stir. It's clear if there was no jitter or spike beside it.
+pub data Stir { from: Point, to: Point, is_clear: Bool }
+
+// The readings are in order of time, and so is the result.
+pub fn find_stirs(readings: [Point]) -> List<Stir> {
+  split_at_gaps(readings).flat_map(stirs_in_run)
+}
+
+fn stirs_in_run(readings: [Point]) -> List<Stir> {
+  drops = find_drops(readings)
+  if drops.is_empty() { return [] }
+
+  slots = thin(readings)
+  var stirs = List<Stir>()
+  for drop in drops {
+    // A drop that overlaps a stir is more of that stir.
+    if edit stirs.last() is some(last) and readings[drop.from].at <= last.to.at {
+      if readings[drop.to].at > last.to.at { last.to = bottom(readings[drop.to..]) }
+      continue
+    }
+
+    stir = as_stir(readings, slots, drop) else continue
+    if edit stirs.last() is some(last) and is_same_stir(last, stir) {
+      last = Stir { ..stir, from: last.from }
+    } else {
+      stirs.push(stir)
+    }
+  }
+
+  stirs
+}
+
+// A spike near a stir can pass for a second one, since the level differs on its two sides too.
+fn is_same_stir(earlier: Stir, later: Stir) -> Bool {
+  later.from.at - earlier.to.at
+    <= if earlier.is_clear and later.is_clear { longest_spike } else { level_window }
+}
+
+// Follows a stir down to its last reading. It goes on for as long as the heights drop faster than a
+// starter sinks. If it ended between two readings, that step is gentler, but steeper than the next.
+fn bottom(readings: [Point]) -> Point {
+  var rest = readings
+  while rest is [last, next, ..]
+      and Line.through(last, fastest_sinking(last.height)).excess(next) < 0 {
+    rest = rest[1..]
+  }
+
+  if rest is [last, next, then, ..]
+      and last.height - next.height > max(next.height - then.height, 0) + 0.2 {
+    return next
+  }
+
+  rest[0]
+}
+
+// Positions of two readings with a sudden drop between them, which may be jitter or a spike.
+data Drop { from: Size, to: Size }
+
+// Finds each drop that has no shorter one inside it.
+fn find_drops(readings: [Point]) -> List<Drop> {
+  var drops = List<Drop>()
+  var tops = List<Size>()  // where a drop may yet begin: the readings higher than all since
+  for to, reading in readings {
+    while tops.last() is some(top) and readings[top].height <= reading.height { _ = tops.pop() }
+    for place, from in reverse tops {
+      if is_gap(readings[from], reading) { break }
+      if is_sudden_drop(readings[from], reading) {
+        drops.push(Drop { from, to })
+        tops.remove_range(0, place + 1)
+        break
+      }
+    }
+
+    tops.push(to)
+  }
+
+  drops
+}
+
+// Returns none if the drop is only jitter or a spike, or if it's too soon to tell.
+fn as_stir(readings: [Point], slots: [Point], drop: Drop) -> Stir? {
+  (from, to) = (readings[drop.from], readings[drop.to])
+  first = readings.partition_point(reading => reading.at < from.at - longest_spike) - 1
+  last = readings.partition_point(reading => reading.at <= to.at + longest_spike)
+  if first < 0 or last == readings.size { return none }
+
+  earlier = between(slots, from.at - rate_window, from.at)
+  later = between(slots, to.at, to.at + rate_window)
+
+  // The rate after the drop makes do with fewer readings, so that a stir is listed sooner.
+  before = Side(from, readings[first..drop.from + 1], earlier, rate_needs: 1h)
+  after = Side(to, readings[drop.to..last + 1], later, rate_needs: level_window)
+  jitter = jitter_near(readings, drop)
+  is_clear = from.height - to.height >= jitter * 10 and stays_down(before, after)
+  around = between(slots, from.at - 1h, to.at + 1h)
+  if is_clear or lowers_level(before, after, around, jitter) {
+    Stir { from, to: bottom(readings[drop.to..]), is_clear }
+  } else {
+    none
+  }
+}
+
+fn between(points: [Point], start: Moment, end: Moment) -> [Point] {
+  later = points[points.partition_point(point => point.at < start)..]
+  later[..later.partition_point(point => point.at <= end)]
+}
+
+// How much one step from reading to reading usually differs from the next.
+fn jitter_near(readings: [Point], drop: Drop) -> Mm {
+  near = readings[max(drop.from - 12, 0)..min(drop.to + 13, readings.size)]
+  median(List.filled_by(near.size - 2, i => {
+    (near[i].height + near[i + 2].height - near[i + 1].height * 2).abs()
+  }))
+}
+
+// What came just before a drop, or just after it.
+type Side {
+  edge: Point,        // the drop's reading on this side
+  readings: [Point],  // the edge and its neighbors, which outlast a spike
+  slots: [Point],     // the thinned readings in the rate window
+  rate: Rate?,        // none if those cover too short a time
+}
+
+fn Side.new(edge: Point, readings: [Point], slots: [Point], rate_needs: Duration) -> Side {
+  // A spike at the edge would make the starter seem to be rising.
+  beyond = slots.filter(slot => (slot.at - edge.at).abs() > longest_spike)
+  is_covered = beyond.any(slot => (slot.at - edge.at).abs() >= rate_needs)
+  Side { edge, readings, slots, rate: if is_covered { usual_rate(beyond) } else { none } }
+}
+
+// The highest that the starter would go from the edge by itself.
+fn Side.rising(self) -> Line { Line.through(@edge, max(@rate else 0, 0)) }
+
+fn Side.level(self, rate: Rate, jitter: Mm) -> Line {
+  near = @slots.filter(slot => (slot.at - @edge.at).abs() <= level_window)
+  Line.fit(if near.size >= 3 { near[..] } else { @slots }, rate, jitter)
+}
+
+// A spike or jitter has a jump up as well, just before the drop or just after it. A stir has none.
+fn stays_down(before: Side, after: Side) -> Bool {
+  slack = Mm.units((before.edge.height - after.edge.height).units / 8)
+  before.readings.all(reading => before.rising().excess(reading) >= -slack)
+    and after.readings.all(reading => after.rising().excess(reading) <= slack)
+}
+
+// Jitter or a spike may have a stir among it. If so, the level after the drop is lower than the
+// starter's own sinking explains. That's only an estimate, so four fifths of a stir is enough.
+fn lowers_level(before: Side, after: Side, around: [Point], jitter: Mm) -> Bool {
+  (rate_before, rate_after) = (before.rate else return false, after.rate else return false)
+  at = before.edge.at
+
+  // Both sides get the lowest rate, since carrying a rise on past its top would invent a drop.
+  lowest = min(min(rate_before, rate_after), usual_rate(around) else rate_before)
+  rate = max(lowest, fastest_sinking(before.level(0, jitter).height))
+  low = after.level(rate, jitter).height_at(at)
+
+  // But a rise that was seen to go on right up to the drop does count.
+  rise = before.level(max(rate_before, rate), jitter)
+  was_rising = before.readings.all(reading => rise.excess(reading).abs() <= 1.5)
+  high = if was_rising { rise.height_at(at) } else { before.level(rate, jitter).height_at(at) }
+  high - low >= 2.4 and (high - low) * 100 >= high * 4
+}
