@@ -7,15 +7,21 @@
   cut short, so a baker who always feeds right at the top teaches the service nothing.
 - **Does a feeding mean that the jar is out of the refrigerator?** Here it doesn't. Only a posted move
   changes where the jar is, whatever its temperature, and a forgotten one can be posted later.
+- **Is emptying the jar a stir?** Its heights meet the rule for one. Here a loss of a quarter or more
+  in a cycle's first hour is taken for emptying, and isn't listed.
+- **Where does jitter end and a stir begin?** Both can meet the rule. Here a drop with jitter or a
+  spike beside it is a stir only if the starter's level is lower afterward. README.md has the limits.
 
 ## Rules that must always hold
 1. A reading never counts toward two feedings.
 2. My starter's rise is measured from where it stood after this feeding, not an earlier one.
 3. I'm never told that it has peaked until it has been seen to fall and stay down.
-4. Stirring the jar, or a brief spike from the sensor, never makes a peak.
+4. Stirring the jar, or a brief spike from the sensor, never makes a peak, whenever I stir and however
+   often the sensor posts, within README.md's limits. Height lost in a stir never counts toward a fall.
 5. A cycle that I cut short by feeding again never counts as a time to peak.
 6. A peak window comes only from the observed peaks of similar feedings.
 7. What the service has acknowledged is never overwritten, or lost unless a member deletes it.
+8. A starter that I leave alone gets its observed peak, with a jittery sensor and brief spikes too.
 
 ## Other rules
 Entries
@@ -32,10 +38,16 @@ Cycles
 - Over an hour without a point is a gap. One or two points alone between gaps are ignored.
 - The starting height is the lowest point in the first hour, or else the first point.
 - The lag ends at 10% above the start. The collapse is when a falling starter has lost half its rise.
-- A stir is a drop between two points of at least 5% and 3 mm, at 0.5% a minute or faster. A small
-  one on a steep rise is smoothed away, and isn't listed.
+- Stirs are found in the readings as posted, by README.md's rule, over at most an hour. A stir goes
+  on while the heights drop at over 0.4% a minute, and takes in a gentler last step.
+- A stir is listed once the starter has stayed down for over 10 minutes, at the curve's steepest drop.
+  Two within 10 minutes are listed as one.
+- With jitter or a spike beside it, a drop has to lower the level by 4% and 2.4 mm more than the
+  starter was sinking. That takes an hour of readings before it and 40 minutes after, and another
+  stir within 40 minutes is listed with it as one.
 - A fall is measured from the highest point since the last stir, gap or move out of the refrigerator.
-  In the refrigerator it has to be 20%. The newest 15 minutes of the curve don't count toward it.
+  In the refrigerator it has to be 20%. The newest 15 minutes of the curve don't count toward it. Nor
+  does a step of the curve that loses 5% and 3 mm within 10 minutes, even if no stir is listed.
 - The first peak to be confirmed is the cycle's peak. On a flat top, its time is when that began.
 - A peak isn't observed if the jar was stirred or refrigerated between the top and its confirmation,
   or if a gap before then had over an hour outside the refrigerator.

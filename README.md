@@ -54,6 +54,20 @@ Otherwise it says why there's no window: `refrigerated`, `no_recent_readings`, `
 `learning`. A peak is confirmed well over an hour afterward, so mix your dough by the window.
 NOTES.md has the thresholds.
 
+## Stirs
+
+When the posted heights lose at least 5% and 3 mm, at 0.5% a minute or faster, that's a stir, whether
+it shows between two readings or over several. Height lost in a stir never counts toward a fall, and
+a stir that leaves the starter down is listed once in `stirs`. A brief spike, up or down, is no stir,
+and nor is the sensor's jitter.
+
+Heights alone can't tell a slower loss from a real fall, so that may be taken as one. If the sensor
+posts every 15 minutes, a stir has to lose 7.5% between two readings.
+
+Noise blurs the rule at its edge. A stir that only just meets it can be missed if there's jitter, a
+spike or both beside it, most of all on a steep rise or close to another stir, and may then be taken
+for a fall. Jitter or a small spike on a brisk fall can, rarely, pass for a stir.
+
 ## What's proved, and what's tested
 
 Proved, for every input:
@@ -62,15 +76,16 @@ Proved, for every input:
 - Rise is the percentage above the first point of the cycle's own curve, to within one.
 - A cycle has a peak only if its smoothed curve rose by a fifth, and then stayed at least 5% and 3 mm
   down for an hour. That fall has no silence of over an hour in it, and no step from one point to
-  the next that drops so far within ten minutes, as a stir does. The peak is the highest point
-  until then.
+  the next that drops so far within ten minutes. It overlaps none of the stirs that were found. The
+  peak is the highest point until then.
 - A cycle gives a time to peak only if its peak was confirmed before the next feeding.
 - A forecast says `peaked` just when there's a confirmed peak, and has no window if it's given no
   earlier peaks.
 - No route changes or removes a saved reading, or overwrites a feeding or a move. This trusts the
   store, and is also checked at each write.
 
-Only tested: that smoothing removes spikes, that real peaks are found, the choice of the starting
-height, the lag and the collapse, warmth, which feedings are compared, the window's times, the trend,
-fetching a cycle's entries, what the replies hold, who may call what, and surviving a crash. The
-tests use made-up jars, and the thresholds haven't been tried on a real sensor.
+Only tested: finding stirs and telling them from jitter and spikes, that smoothing removes spikes,
+that real peaks are found, the choice of the starting height, the lag and the collapse, warmth, which
+feedings are compared, the window's times, the trend, fetching a cycle's entries, what the replies
+hold, who may call what, and surviving a crash. The tests use made-up jars, and the thresholds
+haven't been tried on a real sensor.
