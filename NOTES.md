@@ -39,7 +39,8 @@ Cycles
 - The starting height is the lowest point in the first hour, or else the first point.
 - The lag ends at 10% above the start. The collapse is when a falling starter has lost half its rise.
 - Stirs are found in the readings as posted, by README.md's rule, over at most an hour. A stir goes
-  on while the heights drop at over 0.4% a minute, and takes in a gentler last step.
+  on while the heights drop at over 0.4% a minute, and takes in a gentler last step. A drop that
+  steep in the next 15 minutes doesn't count toward a fall either.
 - A stir is listed once the starter has stayed down for over 10 minutes, at the curve's steepest drop.
   Two within 10 minutes are listed as one.
 - With jitter or a spike beside it, a drop has to lower the level by 4% and 2.4 mm more than the

@@ -2,7 +2,7 @@
 // starting height. Each is given as a position in the curve.
 import ./curve { is_gap, is_provisional, max_delay, Point }
 import ./fridge { Fridge }
-import ./stir { has_dropped, Stir }
+import ./stir { has_dropped, is_steep, Stir }
 
 const sustained = 1h
 
@@ -40,10 +40,11 @@ fn is_new_crest(
     or (fridge.has_jar(previous.at) and not fridge.has_jar(point.at))
 }
 
-// Whether the curve may show some of a stir's loss in this step.
+// Whether the curve may show some of a stir's loss in this step. Just after the stir, that's so if
+// the curve has yet to come down, or is still dropping steeply.
 fn shows_stir(previous: Point, point: Point, stir: Stir) -> Bool {
-  is_delayed = previous.at < stir.to.at + max_delay and previous.height > stir.to.height
-  stir.from.at < point.at and (previous.at < stir.to.at or is_delayed)
+  if point.at <= stir.from.at or previous.at >= stir.to.at + max_delay { return false }
+  previous.at < stir.to.at or previous.height > stir.to.height or is_steep(previous, point)
 }
 
 // The point that the curve drops furthest to during a stir.

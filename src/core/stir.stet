@@ -27,6 +27,10 @@ fn is_sudden_drop(earlier: Point, later: Point) -> Bool {
 // The fastest that a starter is taken to sink by itself, which is 0.4% a minute.
 fn fastest_sinking(height: Mm) -> Rate { Mm.units(height.units * -24 / 100) }
 
+pub fn is_steep(earlier: Point, later: Point) -> Bool {
+  Line.through(earlier, fastest_sinking(earlier.height)).excess(later) < 0
+}
+
 // The readings on each side of a stir. It's clear if there was no jitter or spike beside it.
 pub data Stir { from: Point, to: Point, is_clear: Bool }
 
@@ -69,10 +73,7 @@ fn is_same_stir(earlier: Stir, later: Stir) -> Bool {
 // starter sinks. If it ended between two readings, that step is gentler, but steeper than the next.
 fn bottom(readings: [Point]) -> Point {
   var rest = readings
-  while rest is [last, next, ..]
-      and Line.through(last, fastest_sinking(last.height)).excess(next) < 0 {
-    rest = rest[1..]
-  }
+  while rest is [last, next, ..] and is_steep(last, next) { rest = rest[1..] }
 
   if rest is [last, next, then, ..]
       and last.height - next.height > max(next.height - then.height, 0) + 0.2 {

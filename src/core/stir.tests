@@ -108,6 +108,11 @@ test "a stir that a reading catches partway doesn't count toward a fall" {
   expect cycle_of(through([(0, 50), (300, 100), (315, 80), (330, 76), (700, 76)], 15)).peak is none
 }
 
+test "the last of a stir's loss doesn't count toward a fall, even after a pause" {
+  corners = [(0, 50), (300, 100), (330, 100), (331, 80), (339, 80), (340, 77), (400, 75), (700, 75)]
+  expect cycle_of(through(corners, each(1, 5))).peak is none
+}
+
 // Moves each reading by up to a millimeter, at random or by turns.
 fn add_jitter(edit readings: [Point], edit rng: Rng) {
   by_turns = rng.below(2) == 0
@@ -144,6 +149,8 @@ test "amid jitter and a spike, a stir is listed once and makes no peak" (seed: u
 
 const brisk = [(0, 50), (60, 50), (300, 120), (480, 75), (700, 70)]
 
+// About once in 100,000 seeds, the jitter on the brisk fall lines up into a smooth loss that meets
+// the rule for a stir, which no program could tell from one.
 test "a starter that's left alone has its peak and no stir, despite jitter and a spike" (
   seed: u64,
 ) {
