@@ -33,8 +33,9 @@ Entries
 - A reading at a feeding's very second is in the new cycle. One before the first feeding is in none.
 
 Cycles
-- Readings are thinned to a point every 5 minutes, each a median over about half an hour. That
-  removes a spike of up to 10 minutes, or of one reading. A longer one may be taken as real.
+- Spikes are first brought between the heights on their two sides. A move of under 3 mm is jitter,
+  and so is one of under 7 mm from a sensor that's as unsteady. Readings are then thinned to a point
+  every 5 minutes, each a median over about half an hour.
 - Over an hour without a point is a gap. One or two points alone between gaps are ignored.
 - The starting height is the lowest point in the first hour, or else the first point.
 - The lag ends at 10% above the start. The collapse is when a falling starter has lost half its rise.

@@ -54,6 +54,12 @@ Otherwise it says why there's no window: `refrigerated`, `no_recent_readings`, `
 `learning`. A peak is confirmed well over an hour afterward, so mix your dough by the window.
 NOTES.md has the thresholds.
 
+## Spikes
+
+A brief spike is one reading, or up to 10 minutes of them, away from the usual height, which is the
+median of the two hours around. One good reading between two spikes is enough to keep them apart. A
+longer spike may be taken as real, and so may spikes that fill half of those two hours.
+
 ## Stirs
 
 When the posted heights lose at least 5% and 3 mm, at 0.5% a minute or faster, that's a stir, whether

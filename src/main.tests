@@ -6,7 +6,7 @@ import time
 import server/access_test { Customer }
 import server/request_search
 import server/scenarios { Reply, TestClient, anonymous, as_user, kill, start, wait }
-import ./core/jars { through, typical }
+import ./core/jars { through, typical, with_spikes }
 import ./core/curve { Point }
 import ./core/reading { Temperature }
 
@@ -290,6 +290,14 @@ test "jitter and brief spikes are no stirs" {
     }
 
     expect_observed(cycle_with(readings), peak_hours: 6, stirs: 0)
+  })
+}
+
+test "two spikes close together make no peak" {
+  (pace, minutes) = each((1, [(180, 189), (195, 204)]), (15, [(180, 180), (210, 210)]))
+  with_server(() => {
+    cycle = cycle_with(with_spikes(through(typical, pace), minutes, 200))
+    expect_observed(cycle, peak_hours: 6, stirs: 0)
   })
 }
 

@@ -1,12 +1,13 @@
 // Turns a cycle's readings into a curve that has no brief spikes.
 import ./median { median }
-import ./reading { Height, Temperature }
+import ./reading { Celsius, Height, Mm, Temperature }
+import ./spike { flatten_spikes }
 
 // Readings are thinned to one point in each slot, so it doesn't matter how fast the sensor posts.
 const slot = 5m
 
-// A point's height is the median of enough neighbors to cover this time, which outvote a spike of
-// ten minutes. That never takes more than `max_neighbors` on each side.
+// A point is the median of enough neighbors to cover this time, which even out jitter, and outvote
+// what's left of a spike. That never takes more than `max_neighbors` on each side.
 const min_window = 25m
 const max_neighbors = 3
 
@@ -27,13 +28,13 @@ pub fn is_provisional(point: Point, newest: Point) -> Bool { newest.at - point.a
 pub fn smooth(readings: [Point]) -> List<Point> {
   claim every point in result { has_time(readings, point.at) }
 
-  slots = thin(readings)
+  slots = thin(flatten_spikes(readings))
 
   // One or two points by themselves can't be told from a spike.
   runs = split_at_gaps(slots).filter(run => run.size >= 3)
 
   var curve = List<Point>()
-  for run in runs { curve += without_spikes(run) }
+  for run in runs { curve += running_median(run) }
 
   curve
 }
@@ -42,22 +43,33 @@ pub fn smooth(readings: [Point]) -> List<Point> {
 pub fn thin(readings: [Point]) -> List<Point> {
   claim every point in result { has_time(readings, point.at) }
 
-  readings.chunks_by(reading => reading.at.round_down(slot)).map(middle_of)
+  in_slots(readings).map(middle_of)
+}
+
+pub fn in_slots(readings: [Point]) -> List<[Point]> {
+  readings.chunks_by(reading => reading.at.round_down(slot))
 }
 
 spec fn has_time(points: [Point], at: Moment) -> Bool {
   any point in points { point.at == at }
 }
 
-fn middle_of(readings: [Point]) -> Point {
+pub fn middle_of(readings: [Point]) -> Point {
   require not readings.is_empty()
   claim has_time(readings, result.at)
 
   Point {
-    at: median(readings.map(reading => reading.at)),
-    height: median(readings.map(reading => reading.height)),
-    temperature: median(readings.map(reading => reading.temperature)),
+    at: readings[(readings.size - 1) / 2].at,
+    height: median_height(readings),
+    temperature: Celsius.units(median(readings.map(reading => reading.temperature.units))),
   }
+}
+
+// This goes by whole tenths, which sort much faster than decimals.
+pub fn median_height(points: [Point]) -> Height {
+  require not points.is_empty()
+
+  Mm.units(median(points.map(point => point.height.units)))
 }
 
 pub fn split_at_gaps(points: [Point]) -> List<[Point]> {
@@ -76,19 +88,23 @@ pub fn split_at_gaps(points: [Point]) -> List<[Point]> {
   runs
 }
 
-fn without_spikes(run: [Point]) -> List<Point> {
+fn running_median(run: [Point]) -> List<Point> {
   claim every point in result { has_time(run, point.at) }
 
-  List.filled_by(run.size, index => Point { ..middle_of(window(run, index)), at: run[index].at })
+  List.filled_by(run.size, index => Point {
+    ..middle_of(window(run, index, min_window, max_neighbors)),
+    at: run[index].at,
+  })
 }
 
-fn window(run: [Point], index: Int) -> [Point] {
-  for each_side in 1..max_neighbors {
+// The fewest points around this one that cover that time, up to a limit.
+pub fn window(run: [Point], index: Int, covering: Duration, max_each_side: Int) -> [Point] {
+  for each_side in 1..max_each_side {
     near = neighbors(run, index, each_side)
-    if near[near.size - 1].at - near[0].at >= min_window { return near }
+    if near[near.size - 1].at - near[0].at >= covering { return near }
   }
 
-  neighbors(run, index, max_neighbors)
+  neighbors(run, index, max_each_side)
 }
 
 // Near an end of the run these shift inward, and don't shrink, so a spike there is outvoted too.

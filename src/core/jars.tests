@@ -1,7 +1,10 @@
 // Made-up jars for tests. Times are minutes after the feeding, and heights are millimeters.
+import random { Rng }
 import ./curve { Point }
-import ./cycle { PeakTime }
-import ./reading { Mm, Temperature }
+import ./cycle { Cycle, PeakTime }
+import ./fridge { Fridge }
+import ./reading { Height, Mm, Temperature }
+import ./span { Span }
 import ./warmth
 
 pub fn minute(n: Int) -> Moment { Moment.epoch() + 1m * n }
@@ -30,4 +33,32 @@ pub const typical = [(0, 50), (60, 50), (360, 100), (960, 50)]
 
 pub fn peak_after(time: Duration, temperature: Temperature = 24) -> PeakTime {
   PeakTime { time, warmth: warmth.gained(time, temperature), temperature }
+}
+
+pub fn percent_of(height: Mm, percent: Int) -> Mm { Mm.units(height.units * percent / 100) }
+
+// Moves each reading by up to a millimeter, at random or by turns.
+pub fn add_jitter(edit readings: [Point], edit rng: Rng) {
+  by_turns = rng.below(2) == 0
+  for index, edit reading in readings {
+    reading.height += Mm.units(if by_turns { index % 2 * 20 - 10 } else { rng.below(21) - 10 })
+  }
+}
+
+// Gives that height to the readings from the first to the last minute of each pair.
+pub fn with_spikes(readings: [Point], minutes: [(Int, Int)], height: Height) -> List<Point> {
+  readings.map(reading => {
+    is_hit = minutes.any(((first, last)) => minute(first) <= reading.at <= minute(last))
+    if is_hit { Point { ..reading, height } } else { reading }
+  })
+}
+
+pub fn cycle_of(readings: [Point]) -> Cycle {
+  Cycle(Span { from: minute(0), until: none }, readings, Fridge([]))
+}
+
+pub fn has_observed_peak(cycle: Cycle, at: Moment, within: Duration) -> Bool {
+  cycle.outcome() is :observed
+    and cycle.peak is some(peak)
+    and (cycle.curve[peak.top].at - at).abs() <= within
 }

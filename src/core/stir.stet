@@ -2,10 +2,8 @@
 // clips the top of a stir, and spreads its loss over several points.
 import ./curve { is_gap, Point, split_at_gaps, thin }
 import ./line { Line, Rate, usual_rate }
-import ./median { median }
 import ./reading { Mm }
-
-const longest_spike = 10m
+import ./spike { jitter_near, longest_spike, without_spikes }
 
 // The starter's level beside a drop is taken over this time, and its rate over the longer one.
 const level_window = 40m
@@ -43,7 +41,7 @@ fn stirs_in_run(readings: [Point]) -> List<Stir> {
   drops = find_drops(readings)
   if drops.is_empty() { return [] }
 
-  slots = thin(readings)
+  slots = thin(without_spikes(readings))
   var stirs = List<Stir>()
   for drop in drops {
     // A drop that overlaps a stir is more of that stir.
@@ -120,7 +118,7 @@ fn as_stir(readings: [Point], slots: [Point], drop: Drop) -> Stir? {
   // The rate after the drop makes do with fewer readings, so that a stir is listed sooner.
   before = Side(from, readings[first..drop.from + 1], earlier, rate_needs: 1h)
   after = Side(to, readings[drop.to..last + 1], later, rate_needs: level_window)
-  jitter = jitter_near(readings, drop)
+  jitter = jitter_near(readings, drop.from, drop.to)
   is_clear = from.height - to.height >= jitter * 10 and stays_down(before, after)
   around = between(slots, from.at - 1h, to.at + 1h)
   if is_clear or lowers_level(before, after, around, jitter) {
@@ -135,19 +133,11 @@ fn between(points: [Point], start: Moment, end: Moment) -> [Point] {
   later[..later.partition_point(point => point.at <= end)]
 }
 
-// How much one step from reading to reading usually differs from the next.
-fn jitter_near(readings: [Point], drop: Drop) -> Mm {
-  near = readings[max(drop.from - 12, 0)..min(drop.to + 13, readings.size)]
-  median(List.filled_by(near.size - 2, i => {
-    (near[i].height + near[i + 2].height - near[i + 1].height * 2).abs()
-  }))
-}
-
 // What came just before a drop, or just after it.
 type Side {
   edge: Point,        // the drop's reading on this side
   readings: [Point],  // the edge and its neighbors, which outlast a spike
-  slots: [Point],     // the thinned readings in the rate window
+  slots: [Point],     // the thinned readings in the rate window, less the spikes
   rate: Rate?,        // none if those cover too short a time
 }
 
@@ -163,7 +153,8 @@ fn Side.rising(self) -> Line { Line.through(@edge, max(@rate else 0, 0)) }
 
 fn Side.level(self, rate: Rate, jitter: Mm) -> Line {
   near = @slots.filter(slot => (slot.at - @edge.at).abs() <= level_window)
-  Line.fit(if near.size >= 3 { near[..] } else { @slots }, rate, jitter)
+  if near.size >= 3 { return Line.fit(near, rate, jitter) }
+  Line.fit(@slots.sorted_by(slot => (slot.at - @edge.at).abs()).first_items(3), rate, jitter)
 }
 
 // A spike or jitter has a jump up as well, just before the drop or just after it. A stir has none.
@@ -178,6 +169,9 @@ fn stays_down(before: Side, after: Side) -> Bool {
 fn lowers_level(before: Side, after: Side, around: [Point], jitter: Mm) -> Bool {
   (rate_before, rate_after) = (before.rate else return false, after.rate else return false)
   at = before.edge.at
+
+  // A burst of spikes can hide an hour of a rise, which is too far to carry a rate.
+  if after.slots[0].height - before.slots[before.slots.size - 1].height >= 5 { return false }
 
   // Both sides get the lowest rate, since carrying a rise on past its top would invent a drop.
   lowest = min(min(rate_before, rate_after), usual_rate(around) else rate_before)

@@ -1,20 +1,8 @@
 // These go from posted readings to a cycle, as the baker sees it.
 import random { Rng }
 import ./cycle { Cycle }
-import ./fridge { Fridge }
-import ./jars { minute, through, typical }
+import ./jars { add_jitter, cycle_of, has_observed_peak, minute, percent_of, through, typical }
 import ./reading { Height }
-import ./span { Span }
-
-fn cycle_of(readings: [Point]) -> Cycle {
-  Cycle(Span { from: minute(0), until: none }, readings, Fridge([]))
-}
-
-fn has_observed_peak(cycle: Cycle, at: Moment, within: Duration) -> Bool {
-  cycle.outcome() is :observed
-    and cycle.peak is some(peak)
-    and (cycle.curve[peak.top].at - at).abs() <= within
-}
 
 // A jar that has risen and been stirred, whose sensor posts at any pace up to 15 minutes. The stir
 // is between the readings at `from` and `to`, which half the time lose just what the rule asks.
@@ -70,8 +58,6 @@ fn StirredJar.readings(self) -> List<Point> {
   readings
 }
 
-fn percent_of(height: Mm, percent: Int) -> Mm { Mm.units(height.units * percent / 100) }
-
 test "any stir is listed once, and the peak is still the starter's own" (seed: u64) {
   var rng = random.new(seed), jar = StirredJar(edit rng)
   jar.then(1m * (rng.below(2) * rng.below(200)), jar.low)
@@ -111,14 +97,6 @@ test "a stir that a reading catches partway doesn't count toward a fall" {
 test "the last of a stir's loss doesn't count toward a fall, even after a pause" {
   corners = [(0, 50), (300, 100), (330, 100), (331, 80), (339, 80), (340, 77), (400, 75), (700, 75)]
   expect cycle_of(through(corners, each(1, 5))).peak is none
-}
-
-// Moves each reading by up to a millimeter, at random or by turns.
-fn add_jitter(edit readings: [Point], edit rng: Rng) {
-  by_turns = rng.below(2) == 0
-  for index, edit reading in readings {
-    reading.height += Mm.units(if by_turns { index % 2 * 20 - 10 } else { rng.below(21) - 10 })
-  }
 }
 
 // Moves the first reading from that time on, and any in up to ten minutes after it.

@@ -1,0 +1,99 @@
+// Takes brief spikes out of the readings. The curve's medians won't do, since two spikes close
+// together outvote the readings between them.
+//
+// Those readings look like a spike themselves, in the other direction. What tells them apart is the
+// usual height around them: a spike is a brief move away from it.
+import ./curve { in_slots, median_height, middle_of, Point, split_at_gaps, window }
+import ./median { median }
+import ./reading { Height, Mm }
+
+pub const longest_spike = 10m
+
+// Jitter is left for the medians, which even it out better. Between these two sizes, it depends on
+// the sensor whether a move is jitter or a spike.
+const least_spike: Mm = 3
+const sure_spike: Mm = 7
+
+// The readings are in order of time. Each keeps its time and its temperature.
+pub fn flatten_spikes(readings: [Point]) -> List<Point> {
+  split_at_gaps(readings).flat_map(flatten_run)
+}
+
+// Brings each spike between the heights on its two sides.
+fn flatten_run(run: [Point]) -> List<Point> {
+  kept = without_spikes(run)
+  if kept.is_empty() or kept.size == run.size { return kept }
+
+  var flattened = copy run, next = 0
+  for edit reading in flattened {
+    if next < kept.size - 1 and kept[next].at < reading.at { next += 1 }
+    reading.height = clamp_between(reading.height, kept[max(next - 1, 0)].height, kept[next].height)
+  }
+
+  flattened
+}
+
+fn clamp_between(height: Height, a: Height, b: Height) -> Height {
+  height.clamp(min(a, b), max(a, b))
+}
+
+// A run is in order of time, and has no gap.
+pub fn without_spikes(run: [Point]) -> List<Point> {
+  var kept = List<Point>()
+  for index, usual in usual_heights(run) {
+    if not is_spike(run, index, usual) { kept.push(run[index]) }
+  }
+
+  kept
+}
+
+// For each reading, the median of the two hours around it.
+fn usual_heights(run: [Point]) -> List<Height> {
+  slots = in_slots(run)
+  points = slots.map(middle_of)
+  var usual = List<Height>()
+  for index, readings in slots {
+    around = window(points, index, covering: 2h, max_each_side: 12)
+    usual.grow_by(readings.size, median_height(around))
+  }
+
+  usual
+}
+
+fn is_spike(run: [Point], index: Size, usual: Height) -> Bool {
+  height = run[index].height
+  if (height - usual).abs() < least_spike { return false }
+
+  size = (height - held_height(run, index, usual)).abs()
+  size >= sure_spike or (size >= least_spike and size > jitter_near(run, index, index))
+}
+
+// How far from the usual height toward this reading's the sensor stayed for longer than a spike.
+fn held_height(run: [Point], index: Size, usual: Height) -> Height {
+  var first = index, last = index, held = run[index].height
+  while run[last].at - run[first].at <= longest_spike {
+    earlier = clamp_between(run.get(first - 1)?.height else usual, usual, held)
+    later = clamp_between(run.get(last + 1)?.height else usual, usual, held)
+    if earlier == usual and later == usual { return usual }
+
+    if (earlier - usual).abs() > (later - usual).abs() {
+      first -= 1
+      held = earlier
+    } else {
+      last += 1
+      held = later
+    }
+  }
+
+  held
+}
+
+// How much one step from reading to reading usually differs from the next, near these positions.
+pub fn jitter_near(run: [Point], from: Size, to: Size) -> Mm {
+  near = run[max(from - 12, 0)..min(to + 13, run.size)]
+  if near.size < 3 { return 0 }
+
+  Mm.units(median(List.filled_by(near.size - 2, i => {
+    (near[i].height + near[i + 2].height - near[i + 1].height * 2).abs().units
+  })))
+}
