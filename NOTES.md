@@ -45,8 +45,8 @@ Cycles
 - A stir is listed once the starter has stayed down for over 10 minutes, at the curve's steepest drop.
   Two within 10 minutes are listed as one.
 - With jitter or a spike beside it, a drop has to lower the level by 4% and 2.4 mm more than the
-  starter was sinking. That takes an hour of readings before it and 40 minutes after, and another
-  stir within 40 minutes is listed with it as one.
+  starter was sinking, and by the jitter too if there's under an hour of readings before it. That
+  takes 40 minutes of readings after it, and another stir within 40 minutes is listed with it as one.
 - A fall is measured from the highest point since the last stir, gap or move out of the refrigerator.
   In the refrigerator it has to be 20%. The newest 15 minutes of the curve don't count toward it. Nor
   does a step of the curve that loses 5% and 3 mm within 10 minutes, even if no stir is listed.

@@ -257,6 +257,15 @@ test "a gentle stir over several readings is listed, whichever minute it falls o
   })
 }
 
+test "a stir on the rise in the first hour is listed" {
+  with_server(() => {
+    corners = [(0, 50), (55, 66), (56, 59), (150, 59), (420, 110), (1000, 55)]
+    cycle = cycle_with(through(corners, 1))
+    expect_observed(cycle, peak_hours: 7, stirs: 1)
+    expect is_about(cycle, "stirs.0", 56)
+  })
+}
+
 test "a starter that rests after a gentle stir isn't forecast to have peaked" {
   with_server(() => {
     _ = feed(hours_ago(6))

@@ -25,6 +25,9 @@ fn is_sudden_drop(earlier: Point, later: Point) -> Bool {
 // The fastest that a starter is taken to sink by itself, which is 0.4% a minute.
 fn fastest_sinking(height: Mm) -> Rate { Mm.units(height.units * -24 / 100) }
 
+// The same for rising, which is 1% a minute.
+fn fastest_rising(height: Mm) -> Rate { Mm.units(height.units * 60 / 100) }
+
 pub fn is_steep(earlier: Point, later: Point) -> Bool {
   Line.through(earlier, fastest_sinking(earlier.height)).excess(later) < 0
 }
@@ -112,11 +115,12 @@ fn as_stir(readings: [Point], slots: [Point], drop: Drop) -> Stir? {
   last = readings.partition_point(reading => reading.at <= to.at + longest_spike)
   if first < 0 or last == readings.size { return none }
 
+  leading = readings[..drop.from + 1].last_items(max(drop.from + 1 - first, 3))
   earlier = between(slots, from.at - rate_window, from.at)
   later = between(slots, to.at, to.at + rate_window)
 
   // The rate after the drop makes do with fewer readings, so that a stir is listed sooner.
-  before = Side(from, readings[first..drop.from + 1], earlier, rate_needs: 1h)
+  before = Side(from, leading, earlier, rate_needs: 1h)
   after = Side(to, readings[drop.to..last + 1], later, rate_needs: level_window)
   jitter = jitter_near(readings, drop.from, drop.to)
   is_clear = from.height - to.height >= jitter * 10 and stays_down(before, after)
@@ -135,21 +139,23 @@ fn between(points: [Point], start: Moment, end: Moment) -> [Point] {
 
 // What came just before a drop, or just after it.
 type Side {
-  edge: Point,        // the drop's reading on this side
-  readings: [Point],  // the edge and its neighbors, which outlast a spike
-  slots: [Point],     // the thinned readings in the rate window, less the spikes
-  rate: Rate?,        // none if those cover too short a time
+  edge: Point,         // the drop's reading on this side
+  readings: [Point],   // the edge and its neighbors, which outlast a spike
+  slots: [Point],      // the thinned readings in the rate window, less the spikes
+  rate: Rate,          // 0 if there's nothing to go by
+  is_rate_sure: Bool,  // false if the slots cover too short a time
 }
 
 fn Side.new(edge: Point, readings: [Point], slots: [Point], rate_needs: Duration) -> Side {
   // A spike at the edge would make the starter seem to be rising.
   beyond = slots.filter(slot => (slot.at - edge.at).abs() > longest_spike)
   is_covered = beyond.any(slot => (slot.at - edge.at).abs() >= rate_needs)
-  Side { edge, readings, slots, rate: if is_covered { usual_rate(beyond) } else { none } }
+  rate = usual_rate(beyond)
+  Side { edge, readings, slots, rate: rate else 0, is_rate_sure: is_covered and rate is not none }
 }
 
 // The highest that the starter would go from the edge by itself.
-fn Side.rising(self) -> Line { Line.through(@edge, max(@rate else 0, 0)) }
+fn Side.rising(self) -> Line { Line.through(@edge, max(@rate, 0)) }
 
 fn Side.level(self, rate: Rate, jitter: Mm) -> Line {
   near = @slots.filter(slot => (slot.at - @edge.at).abs() <= level_window)
@@ -159,28 +165,53 @@ fn Side.level(self, rate: Rate, jitter: Mm) -> Line {
 
 // A spike or jitter has a jump up as well, just before the drop or just after it. A stir has none.
 fn stays_down(before: Side, after: Side) -> Bool {
-  slack = Mm.units((before.edge.height - after.edge.height).units / 8)
-  before.readings.all(reading => before.rising().excess(reading) >= -slack)
-    and after.readings.all(reading => after.rising().excess(reading) <= slack)
+  loss = before.edge.height - after.edge.height
+  slack = Mm.units(loss.units / 8)
+  was_up = before.readings.all(reading => before.rising().excess(reading) >= -slack)
+  is_down = after.readings.all(reading => after.rising().excess(reading) <= slack)
+  is_sinking = before.rate < 0 or after.rate < 0
+  is_down and (was_up or (not is_sinking and before.rises_evenly(loss)))
+}
+
+// The rate doesn't show a rise that has only just begun, or only just been seen. That's no jump if
+// a starter could rise so fast, and no step stands out from the rest by half of the loss.
+fn Side.rises_evenly(self, loss: Mm) -> Bool {
+  if @readings.size < 3 { return false }
+
+  var steps = List<Mm>()
+  for index in 1..@readings.size {
+    (earlier, later) = (@readings[index - 1], @readings[index])
+    if Line.through(earlier, fastest_rising(earlier.height)).excess(later) > 0.1 { return false }
+    steps.push(later.height - earlier.height)
+  }
+
+  steps.sort()
+  (steps[steps.size - 1] - steps[0]) * 2 < loss
 }
 
 // Jitter or a spike may have a stir among it. If so, the level after the drop is lower than the
 // starter's own sinking explains. That's only an estimate, so four fifths of a stir is enough.
 fn lowers_level(before: Side, after: Side, around: [Point], jitter: Mm) -> Bool {
-  (rate_before, rate_after) = (before.rate else return false, after.rate else return false)
-  at = before.edge.at
+  was_seen = before.slots.any(slot => before.edge.at - slot.at > longest_spike)
+  if not (was_seen and after.is_rate_sure) { return false }
 
   // A burst of spikes can hide an hour of a rise, which is too far to carry a rate.
   if after.slots[0].height - before.slots[before.slots.size - 1].height >= 5 { return false }
 
+  rate_before = if before.is_rate_sure { before.rate } else { min(before.rate, 0) }
+  at = before.edge.at
+
   // Both sides get the lowest rate, since carrying a rise on past its top would invent a drop.
-  lowest = min(min(rate_before, rate_after), usual_rate(around) else rate_before)
+  lowest = min(min(rate_before, after.rate), usual_rate(around) else rate_before)
   rate = max(lowest, fastest_sinking(before.level(0, jitter).height))
   low = after.level(rate, jitter).height_at(at)
 
   // But a rise that was seen to go on right up to the drop does count.
-  rise = before.level(max(rate_before, rate), jitter)
+  rise = before.level(max(before.rate, rate), jitter)
   was_rising = before.readings.all(reading => rise.excess(reading).abs() <= 1.5)
   high = if was_rising { rise.height_at(at) } else { before.level(rate, jitter).height_at(at) }
-  high - low >= 2.4 and (high - low) * 100 >= high * 4
+
+  // Soon after a feeding or a gap, there are too few readings to even out the jitter.
+  loss = high - low - if before.is_rate_sure { 0 } else { jitter }
+  loss >= 2.4 and loss * 100 >= high * 4
 }

@@ -196,3 +196,39 @@ test "a gentle stir just after a feeding is listed" {
   expect cycle_of(through(corners, each(1, 5, 15))).stir_times() is [listed]
     and minute(at) < listed <= minute(at + 15)
 }
+
+test "a stir early in the rise is listed once, and makes no peak" (seed: u64) {
+  var rng = random.new(seed)
+  pace = 1 + rng.below(15)
+  lag = rng.below(2) * rng.below(90)
+
+  // A rise that shows in one reading, or for just ten minutes, is a spike.
+  at = (lag + max(11, 2 * pace) + rng.below(90)).round_up(pace)
+  high = 50 + (at - lag) * rng.below(35) / 100
+  low = high - max(3, (high * max(pace, 10)).ceil_div(200)) - rng.below(6)
+  rest_until = at + pace + rng.below(2) * 100
+  corners = [
+    (0, 50),
+    (lag, 50),
+    (at, high),
+    (at + 1, low),
+    (rest_until, low),
+    (540, 130),
+    (1000, 60),
+  ]
+  readings = through(corners, pace)
+  cycle = cycle_of(readings)
+  expect has_observed_peak(cycle, minute(540), within: 20m)
+  expect cycle.stir_times() is [listed] and minute(at) < listed <= minute(at + pace + 10)
+}
+
+test "a stir soon after a gap makes no peak, even with jitter" (seed: u64) {
+  var rng = random.new(seed)
+  (pace, low) = (1 + rng.below(15), 75 + rng.below(11))
+  at = (630 + rng.below(60)).round_up(pace)
+  var readings = through([(0, 50), (120, 60)], pace)
+    + through([(600, 100), (at, 100), (at + 1, low), (1000, low)], pace)
+  if rng.below(3) > 0 { add_jitter(edit readings, edit rng) }
+  cycle = cycle_of(readings)
+  expect cycle.peak is none and cycle.stir_times().size == 1
+}
