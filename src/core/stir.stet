@@ -44,7 +44,7 @@ fn stirs_in_run(readings: [Point]) -> List<Stir> {
   drops = find_drops(readings)
   if drops.is_empty() { return [] }
 
-  slots = thin(without_spikes(readings))
+  slots = thin(credible(readings))
   var stirs = List<Stir>()
   for drop in drops {
     // A drop that overlaps a stir is more of that stir.
@@ -62,6 +62,29 @@ fn stirs_in_run(readings: [Point]) -> List<Stir> {
   }
 
   stirs
+}
+
+// Leaves out the spikes, except where the heights came to one gently. That's the top of a rise,
+// which looks like a spike once a stir has cut it off.
+fn credible(readings: [Point]) -> List<Point> {
+  sure = without_spikes(readings)
+  var kept = List<Point>(), next = 0, is_kept = false
+  for index, reading in readings {
+    is_sure = sure.get(next)?.at == reading.at
+    if is_sure { next += 1 }
+
+    is_kept = is_sure or (is_kept and is_gentle(readings[index - 1], reading))
+    if is_kept { kept.push(reading) }
+  }
+
+  kept
+}
+
+// It's no more than jitter, or a rise of 0.5% a minute.
+fn is_gentle(earlier: Point, later: Point) -> Bool {
+  rise = later.height - earlier.height
+  -3 < rise
+    and (rise < 3 or rise * (100 * 120) <= earlier.height * (later.at - earlier.at).seconds())
 }
 
 // A spike near a stir can pass for a second one, since the level differs on its two sides too.

@@ -1,7 +1,9 @@
 // These go from posted readings to a cycle, as the baker sees it.
 import random { Rng }
 import ./cycle { Cycle }
-import ./jars { add_jitter, cycle_of, has_observed_peak, minute, percent_of, through, typical }
+import ./jars {
+  add_jitter, cycle_of, has_observed_peak, minute, percent_of, through, typical, with_spikes,
+}
 import ./reading { Height }
 
 // A jar that has risen and been stirred, whose sensor posts at any pace up to 15 minutes. The stir
@@ -231,4 +233,11 @@ test "a stir soon after a gap makes no peak, even with jitter" (seed: u64) {
   if rng.below(3) > 0 { add_jitter(edit readings, edit rng) }
   cycle = cycle_of(readings)
   expect cycle.peak is none and cycle.stir_times().size == 1
+}
+
+// README.md's limit applies: with the spike right beside it, the stir may not be listed.
+test "a stir that cuts off a steep rise makes no peak, despite a spike on the way up" {
+  (low, hit, height) = (each(92, 94, 96), each(195, 210, 225, 270), each(Height(0), Height(200)))
+  readings = through([(0, 50), (60, 50), (240, 104), (241, low), (700, low)], 15)
+  expect cycle_of(with_spikes(readings, [(hit, hit)], height)).peak is none
 }
