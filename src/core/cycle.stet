@@ -18,7 +18,7 @@ pub type Cycle {
   pub readonly reading_count: Size,
   pub readonly curve: List<Point>,    // It begins at the starting height.
   pub readonly warmth: List<Warmth>,  // at each point of the curve
-  pub readonly stirs: List<Stir>,
+  pub readonly stirs: List<Stir>,     // including the emptying of the jar, which is no fall either
   pub readonly peak: Peak?,
 }
   // Every height, the first included, was taken after this feeding and before the next.
@@ -37,7 +37,7 @@ pub fn Cycle.new(span: Span, readings: [Point], take fridge: Fridge) -> Cycle {
   settling = whole.first_items(whole.count(point => point.at - span.from <= settling_time))
   start = settling.find_min_by(point => point.height) else 0
   curve = whole[start..]
-  stirs = find_stirs(own).filter(stir => not is_emptying(stir, span))
+  stirs = find_stirs(own)
   Cycle {
     span,
     reading_count: own.size,
@@ -57,7 +57,8 @@ fn is_emptying(stir: Stir, span: Span) -> Bool {
 
 // These are times on the curve, except for a stir that came before the starting height.
 pub fn Cycle.stir_times(self) -> List<Moment> {
-  @stirs.map(
+  listed = @stirs.filter(stir => not is_emptying(stir, @span))
+  listed.map(
     stir => shape.find_steepest_drop(@curve, stir).map(index => @curve[index].at) else stir.to.at
   )
 }

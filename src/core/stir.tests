@@ -189,7 +189,13 @@ test "a loss just short of the rule is no stir" {
 test "emptying the jar just after a feeding is no stir" {
   at = each(15..=55)
   corners = [(0, 140), (at, 140), (at + 1, 40), (70, 40), (300, 100)]
-  expect cycle_of(through(corners, each(1, 2, 3, 5))).stirs.is_empty()
+  expect cycle_of(through(corners, each(1, 2, 3, 5))).stir_times().is_empty()
+}
+
+test "emptying the jar doesn't put the peak in doubt" {
+  at = each(15, 30, 45)
+  corners = [(0, 140), (at, 140), (at + 1, 50), (70, 50), (360, 100), (960, 50)]
+  expect has_observed_peak(cycle_of(through(corners, each(1, 5, 15))), minute(360), within: 20m)
 }
 
 test "a gentle stir just after a feeding is listed" {
@@ -240,4 +246,10 @@ test "a stir that cuts off a steep rise makes no peak, despite a spike on the wa
   (low, hit, height) = (each(92, 94, 96), each(195, 210, 225, 270), each(Height(0), Height(200)))
   readings = through([(0, 50), (60, 50), (240, 104), (241, low), (700, low)], 15)
   expect cycle_of(with_spikes(readings, [(hit, hit)], height)).peak is none
+}
+
+test "a large loss in the first hour makes no peak, though it isn't listed" {
+  corners = [(0, 40), (19, 40), (20, 100), (45, 100), (46, 70), (300, 70)]
+  cycle = cycle_of(through(corners, each(1, 5, 15)))
+  expect cycle.peak is none and cycle.stir_times().is_empty()
 }
