@@ -50,7 +50,7 @@ pub fn in_slots(readings: [Point]) -> List<[Point]> {
   readings.chunks_by(reading => reading.at.round_down(slot))
 }
 
-spec fn has_time(points: [Point], at: Moment) -> Bool {
+pub spec fn has_time(points: [Point], at: Moment) -> Bool {
   any point in points { point.at == at }
 }
 

@@ -32,10 +32,15 @@ pub fn Cycle.new(span: Span, readings: [Point], take fridge: Fridge) -> Cycle {
     every reading in given { span.has(reading.at) }
   }
 
+  // It goes by all of its own readings.
+  spec its_own = readings.filter(reading => span.has(reading.at))
+  claim result.span == span and result.fridge == fridge and result.reading_count == its_own.size
+  claim begins_at_start(result.curve, smooth(its_own), span.from)
+  claim result.stirs == find_stirs(its_own)
+
   own = readings.filter(reading => span.has(reading.at))
   whole = smooth(own)
-  settling = whole.first_items(whole.count(point => point.at - span.from <= settling_time))
-  start = settling.find_min_by(point => point.height) else 0
+  start = find_start(whole, span.from)
   curve = whole[start..]
   stirs = find_stirs(own)
   Cycle {
@@ -47,6 +52,32 @@ pub fn Cycle.new(span: Span, readings: [Point], take fridge: Fridge) -> Cycle {
     stirs,
     fridge,
   }
+}
+
+fn find_start(whole: [Point], fed_at: Moment) -> Size {
+  claim result <= whole.size and begins_at_start(whole[result..], whole, fed_at)
+
+  var start: Size = 0
+  for index, point in whole {
+    invariant start <= index and (start < whole.size or start == 0)
+    invariant start == 0 or whole[start].at - fed_at <= 1h
+    invariant every i in 0..index {
+      whole[i].at - fed_at > 1h or whole[start].height <= whole[i].height
+    }
+
+    if point.at - fed_at <= settling_time and point.height < whole[start].height { start = index }
+  }
+
+  start
+}
+
+// The curve is the whole of it from the lowest point of the first hour on, or else from its first.
+spec fn begins_at_start(curve: [Point], whole: [Point], fed_at: Moment) -> Bool {
+  start = curve.first() else return whole.size == 0
+  curve.size <= whole.size
+    and curve == whole[whole.size - curve.size..]
+    and (start.at - fed_at <= 1h or curve.size == whole.size)
+    and every point in whole { point.at - fed_at > 1h or start.height <= point.height }
 }
 
 // A starter that's just been fed has little gas to lose, so a large drop then is the jar being

@@ -4,6 +4,11 @@
 pub data Span { from: Moment, until: Moment? }
 
 pub fn Span.has(self, at: Moment) -> Bool {
+  claim result == match @until {
+    some(until) => @from <= at < until
+    none => @from <= at
+  }
+
   @from <= at and not (@until is some(until) and until <= at)
 }
 

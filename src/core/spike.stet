@@ -3,7 +3,7 @@
 //
 // Those readings look like a spike themselves, in the other direction. What tells them apart is the
 // usual height around them: a spike is a brief move away from it.
-import ./curve { in_slots, median_height, middle_of, Point, split_at_gaps, window }
+import ./curve { has_time, in_slots, median_height, middle_of, Point, split_at_gaps, window }
 import ./median { median }
 import ./reading { Height, Mm }
 
@@ -16,11 +16,15 @@ const sure_spike: Mm = 7
 
 // The readings are in order of time. Each keeps its time and its temperature.
 pub fn flatten_spikes(readings: [Point]) -> List<Point> {
+  claim every point in result { has_time(readings, point.at) }
+
   split_at_gaps(readings).flat_map(flatten_run)
 }
 
 // Brings each spike between the heights on its two sides.
 fn flatten_run(run: [Point]) -> List<Point> {
+  claim every point in result { has_time(run, point.at) }
+
   kept = without_spikes(run)
   if kept.is_empty() or kept.size == run.size { return kept }
 
@@ -39,6 +43,8 @@ fn clamp_between(height: Height, a: Height, b: Height) -> Height {
 
 // A run is in order of time, and has no gap.
 pub fn without_spikes(run: [Point]) -> List<Point> {
+  claim every point in result { run.has(point) }
+
   var kept = List<Point>()
   for index, usual in usual_heights(run) {
     if not is_spike(run, index, usual) { kept.push(run[index]) }
