@@ -1,4 +1,5 @@
 // Turns a cycle's readings into a curve that has no brief spikes.
+import ./bounds { Bounds }
 import ./median { median }
 import ./reading { Celsius, Height, Mm, Temperature }
 import ./spike { flatten_spikes }
@@ -28,6 +29,13 @@ pub fn is_provisional(point: Point, newest: Point) -> Bool { newest.at - point.a
 pub fn smooth(readings: [Point]) -> List<Point> {
   claim every point in result { has_time(readings, point.at) }
 
+  // Brief spikes don't take the curve out of the starter's bounds, however close together they are.
+  claim every bounds: Bounds {
+    if every run in split_at_gaps(readings) { bounds.has_all_but_spikes(run) } {
+      every point in result { bounds.accounts_for(readings, point.height) }
+    }
+  }
+
   slots = thin(flatten_spikes(readings))
 
   // One or two points by themselves can't be told from a spike.
@@ -41,7 +49,9 @@ pub fn smooth(readings: [Point]) -> List<Point> {
 
 // One point for each slot that has readings. It may still have spikes.
 pub fn thin(readings: [Point]) -> List<Point> {
-  claim every point in result { has_time(readings, point.at) }
+  claim every point in result {
+    has_time(readings, point.at) and has_height(readings, point.height)
+  }
 
   in_slots(readings).map(middle_of)
 }
@@ -54,9 +64,13 @@ pub spec fn has_time(points: [Point], at: Moment) -> Bool {
   any point in points { point.at == at }
 }
 
+spec fn has_height(points: [Point], height: Height) -> Bool {
+  any point in points { point.height == height }
+}
+
 pub fn middle_of(readings: [Point]) -> Point {
   require not readings.is_empty()
-  claim has_time(readings, result.at)
+  claim has_time(readings, result.at) and is_median(readings, result.height)
 
   Point {
     at: readings[(readings.size - 1) / 2].at,
@@ -68,8 +82,15 @@ pub fn middle_of(readings: [Point]) -> Point {
 // This goes by whole tenths, which sort much faster than decimals.
 pub fn median_height(points: [Point]) -> Height {
   require not points.is_empty()
+  claim is_median(points, result)
 
   Mm.units(median(points.map(point => point.height.units)))
+}
+
+pub spec fn is_median(points: [Point], height: Height) -> Bool {
+  has_height(points, height)
+    and points.count(point => point.height <= height) * 2 >= points.size
+    and points.count(point => point.height >= height) * 2 >= points.size
 }
 
 pub fn split_at_gaps(points: [Point]) -> List<[Point]> {
@@ -89,7 +110,7 @@ pub fn split_at_gaps(points: [Point]) -> List<[Point]> {
 }
 
 fn running_median(run: [Point]) -> List<Point> {
-  claim every point in result { has_time(run, point.at) }
+  claim every point in result { has_time(run, point.at) and has_height(run, point.height) }
 
   List.filled_by(run.size, index => Point {
     ..middle_of(window(run, index, min_window, max_neighbors)),
@@ -99,6 +120,12 @@ fn running_median(run: [Point]) -> List<Point> {
 
 // The fewest points around this one that cover that time, up to a limit.
 pub fn window(run: [Point], index: Int, covering: Duration, max_each_side: Int) -> [Point] {
+  require 0 <= index < run.size, max_each_side >= 1
+  claim result.size > 0
+    and any start in 0..=run.size - result.size { result == run[start..start + result.size] }
+  claim result.size == min(run.size, 2 * max_each_side + 1)
+    or result[result.size - 1].at - result[0].at >= covering
+
   for each_side in 1..max_each_side {
     near = neighbors(run, index, each_side)
     if near[near.size - 1].at - near[0].at >= covering { return near }

@@ -3,7 +3,10 @@
 //
 // Those readings look like a spike themselves, in the other direction. What tells them apart is the
 // usual height around them: a spike is a brief move away from it.
-import ./curve { has_time, in_slots, median_height, middle_of, Point, split_at_gaps, window }
+import ./bounds { Bounds, is_two_hours_before }
+import ./curve {
+  has_time, in_slots, is_median, median_height, middle_of, Point, split_at_gaps, window,
+}
 import ./median { median }
 import ./reading { Height, Mm }
 
@@ -17,6 +20,11 @@ const sure_spike: Mm = 7
 // The readings are in order of time. Each keeps its time and its temperature.
 pub fn flatten_spikes(readings: [Point]) -> List<Point> {
   claim every point in result { has_time(readings, point.at) }
+  claim every bounds: Bounds {
+    if every run in split_at_gaps(readings) { bounds.has_all_but_spikes(run) } {
+      every point in result { bounds.accounts_for(readings, point.height) }
+    }
+  }
 
   split_at_gaps(readings).flat_map(flatten_run)
 }
@@ -24,6 +32,11 @@ pub fn flatten_spikes(readings: [Point]) -> List<Point> {
 // Brings each spike between the heights on its two sides.
 fn flatten_run(run: [Point]) -> List<Point> {
   claim every point in result { has_time(run, point.at) }
+  claim every bounds: Bounds {
+    if bounds.has_all_but_spikes(run) {
+      every point in result { bounds.accounts_for(run, point.height) }
+    }
+  }
 
   kept = without_spikes(run)
   if kept.is_empty() or kept.size == run.size { return kept }
@@ -44,6 +57,11 @@ fn clamp_between(height: Height, a: Height, b: Height) -> Height {
 // A run is in order of time, and has no gap.
 pub fn without_spikes(run: [Point]) -> List<Point> {
   claim every point in result { run.has(point) }
+  claim every bounds: Bounds {
+    if bounds.has_all_but_spikes(run) {
+      every point in result { bounds.is_near(point.height) }
+    }
+  }
 
   var kept = List<Point>()
   for index, usual in usual_heights(run) {
@@ -55,12 +73,25 @@ pub fn without_spikes(run: [Point]) -> List<Point> {
 
 // For each reading, the median of the two hours around it.
 fn usual_heights(run: [Point]) -> List<Height> {
+  claim every bounds: Bounds {
+    if bounds.has_all_but_spikes(run) {
+      every height in result { bounds.has(height) }
+    }
+  }
+
   slots = in_slots(run)
   points = slots.map(middle_of)
   var usual = List<Height>()
   for index, readings in slots {
     around = window(points, index, covering: 2h, max_each_side: 12)
-    usual.grow_by(readings.size, median_height(around))
+    height = median_height(around)
+    prove every bounds: Bounds {
+      if bounds.is_usual(slots) { bounds.has(height) }
+    } by {
+      usual_is_in_bounds(bounds, slots, points, around, height)
+    }
+
+    usual.grow_by(readings.size, height)
   }
 
   usual
@@ -76,8 +107,17 @@ fn is_spike(run: [Point], index: Size, usual: Height) -> Bool {
 
 // How far from the usual height toward this reading's the sensor stayed for longer than a spike.
 fn held_height(run: [Point], index: Size, usual: Height) -> Height {
+  claim every bounds: Bounds {
+    if bounds.is_left_briefly(run) and bounds.has(usual) { bounds.has(result) }
+  }
+
   var first = index, last = index, held = run[index].height
   while run[last].at - run[first].at <= longest_spike {
+    invariant first <= last < run.size
+    invariant every i in first..=last {
+      min(usual, run[i].height) <= held <= max(usual, run[i].height)
+    }
+
     earlier = clamp_between(run.get(first - 1)?.height else usual, usual, held)
     later = clamp_between(run.get(last + 1)?.height else usual, usual, held)
     if earlier == usual and later == usual { return usual }
@@ -102,4 +142,49 @@ pub fn jitter_near(run: [Point], from: Size, to: Size) -> Mm {
   Mm.units(median(List.filled_by(near.size - 2, i => {
     (near[i].height + near[i + 2].height - near[i + 1].height * 2).abs().units
   })))
+}
+
+proof fn median_is_in_bounds(bounds: Bounds, points: [Point], height: Height) {
+  require is_median(points, height), bounds.has_most(points)
+  claim bounds.has(height)
+
+  counts_overlap(points, point => bounds.has(point.height), point => point.height <= height)
+  counts_overlap(points, point => bounds.has(point.height), point => point.height >= height)
+}
+
+proof fn usual_is_in_bounds(
+  bounds: Bounds,
+  slots: [[Point]],
+  points: [Point],
+  around: [Point],
+  height: Height,
+) {
+  require bounds.is_usual(slots), points.size == slots.size
+  require every i in 0..slots.size {
+    has_time(slots[i], points[i].at) and is_median(slots[i], points[i].height)
+  }
+
+  require around.size > 0,
+    any start in 0..=points.size - around.size { around == points[start..start + around.size] }
+  require around.size == min(points.size, 25) or around[around.size - 1].at - around[0].at >= 2h
+  require is_median(around, height)
+  claim bounds.has(height)
+
+  prove every i in 0..slots.size {
+    if bounds.has_most(slots[i]) { bounds.has(points[i].height) }
+  } by {
+    median_is_in_bounds(bounds, slots[i], points[i].height)
+  }
+
+  prove every start in 0..=points.size - around.size {
+    if around == points[start..start + around.size] { bounds.has_most(around) }
+  } by {
+    end = start + around.size
+    prove around.size >= min(points.size, 25) or is_two_hours_before(slots[start], slots[end - 1])
+    prove slots[start..end].count(slot => bounds.has_most(slot)) * 2 > around.size
+    prove slots[start..end].count(slot => bounds.has_most(slot))
+      <= around.count(point => bounds.has(point.height))
+  }
+
+  median_is_in_bounds(bounds, around, height)
 }
