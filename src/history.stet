@@ -1,26 +1,159 @@
 // Works out cycles from the stored entries.
 import ./core/curve { Point }
 import ./core/cycle { Cycle, PeakTime }
-import ./core/fridge { Fridge }
+import ./core/fridge { Fridge, Place }
+import ./core/reading { Reading }
 import ./core/recipe { Recipe }
 import ./core/span { Span }
 import ./state { State }
 
 pub type History { state: read State, feeding_times: List<Moment> }
+  claim @feeding_times.strictly_sorted((a, b) => a < b)
+  claim every at: Moment {
+    @feeding_times.has(at) == (@state.feedings.row(at) is not none)
+  }
 
 pub fn History.new(state: State) -> History {
+  claim identical(result.state, state)
+
   History { state, feeding_times: state.feedings.all().keys() }
 }
 
 pub fn History.cycle(self, fed_at: Moment) -> Cycle {
+  claim result.span.from == fed_at and is_between_feedings(@state, result.span)
+  claim result
+    == Cycle(result.span, readings_during(@state, result.span), fridge_during(@state, result.span))
+
   index = @feeding_times.find(fed_at) else panic("a cycle begins with a stored feeding")
   span = Span.after_event(@feeding_times, index)
-  readings = @state.readings.all().from(span.from).before(span.until).map(row => {
-    measured = row.value()
-    Point { at: row.key(), height: measured.height, temperature: measured.temperature }
-  })
+  Cycle(span, readings_during(@state, span), fridge_during(@state, span))
+}
 
-  Cycle(span, readings, fridge_during(@state, span))
+// It runs from one stored feeding to the next, or has no end if that's the last.
+spec fn is_between_feedings(state: State, span: Span) -> Bool {
+  state.feedings.row(span.from) is not none
+    and (if span.until is some(next) { span.from < next and state.feedings.row(next) is not none })
+    and every at: Moment {
+      if span.has(at) and at != span.from { state.feedings.row(at) is none }
+    }
+}
+
+pub proof fn cycles_never_overlap(log: History, a: Moment, b: Moment, at: Moment) {
+  require a != b
+  claim if log.cycle(a) returns first and log.cycle(b) returns second {
+    not (first.span.has(at) and second.span.has(at))
+  }
+}
+
+// Every stored reading of that time, once and in order.
+fn readings_during(state: State, span: Span) -> List<Point> {
+  claim result.strictly_sorted((a, b) => a.at < b.at)
+  claim every point in result {
+    span.has(point.at)
+      and state.readings.row(point.at)
+        == Reading { height: point.height, temperature: point.temperature }
+  }
+
+  claim every at: Moment {
+    if span.has(at) and state.readings.row(at) is not none {
+      any point in result { point.at == at }
+    }
+  }
+
+  rows = state.readings.all().from(span.from).before(span.until).to_list()
+  prove every at: Moment {
+    if span.has(at) and state.readings.row(at) is not none { rows.map(row => row.0).has(at) }
+  }
+
+  rows.map(((at, measured)) => Point {
+    at,
+    height: measured.height,
+    temperature: measured.temperature,
+  })
+}
+
+fn fridge_during(state: State, span: Span) -> Fridge {
+  claim every at: Moment {
+    if span.has(at) { result.has_jar(at) == was_chilled(state, at) }
+  }
+
+  moves = moves_during(state, span)
+  fridge = Fridge(moves)
+  prove every at: Moment {
+    if span.has(at) { fridge.has_jar(at) == was_chilled(state, at) }
+  } by {
+    last_move_decides(state, span, moves, at)
+  }
+
+  fridge
+}
+
+fn moves_during(state: State, span: Span) -> List<(Moment, Place)> {
+  claim are_moves_for(state, span, result)
+
+  last_before = state.moves.all().before(span.from).reversed().limit(1).to_list()
+  during = state.moves.all().from(span.from).before(span.until).to_list()
+  prove last_before.size <= 1 and every row in last_before { row.0 < span.from }
+  prove every at: Moment {
+    if at < span.from and state.moves.row(at) is not none {
+      last_before.size == 1 and at <= last_before[0].0
+    }
+  }
+
+  prove every row in during { span.has(row.0) }
+  prove during.strictly_sorted((a, b) => a.0 < b.0)
+  prove every at: Moment {
+    if span.has(at) and state.moves.row(at) is not none { during.map(row => row.0).has(at) }
+  }
+
+  (last_before + during).map(((at, move)) => (at, move.to))
+}
+
+// They're stored moves in order, and include all of the span's and the last one before it.
+spec fn are_moves_for(state: State, span: Span, moves: [(Moment, Place)]) -> Bool {
+  moves.strictly_sorted((a, b) => a.0 < b.0)
+    and (every move in moves { state.moves.row(move.0)?.to == move.1 })
+    and (every at: Moment {
+      if span.has(at) and state.moves.row(at) is not none {
+        any move in moves { move.0 == at }
+      }
+    })
+    and every at: Moment {
+      if at < span.from and state.moves.row(at) is not none {
+        moves.size > 0 and at <= moves[0].0 < span.from
+      }
+    }
+}
+
+proof fn last_move_decides(state: State, span: Span, moves: [(Moment, Place)], at: Moment) {
+  require are_moves_for(state, span, moves), span.has(at)
+  claim was_chilled(state, at) == any i in 0..moves.size {
+    moves[i].1 is :fridge and moves[i].0 <= at and (i + 1 == moves.size or at < moves[i + 1].0)
+  }
+
+  prove every i in 0..moves.size {
+    is_last_move(state, moves[i].0, at)
+      == (moves[i].0 <= at and (i + 1 == moves.size or at < moves[i + 1].0))
+  }
+
+  prove every moved_at: Moment {
+    if is_last_move(state, moved_at, at) {
+      any i in 0..moves.size { moves[i].0 == moved_at }
+    }
+  }
+}
+
+spec fn is_last_move(state: State, moved_at: Moment, at: Moment) -> Bool {
+  moved_at <= at and state.moves.row(moved_at) is not none and every later: Moment {
+    if moved_at < later <= at { state.moves.row(later) is none }
+  }
+}
+
+// The last stored move up to then was into the refrigerator.
+spec fn was_chilled(state: State, at: Moment) -> Bool {
+  any moved_at: Moment {
+    is_last_move(state, moved_at, at) and state.moves.row(moved_at)?.to == :fridge
+  }
 }
 
 // The observed peaks of feedings like this recipe, newest first.
@@ -33,10 +166,4 @@ pub fn History.observed_peaks(self, recipe: Recipe, at_most: Int? = none) -> Lis
   }
 
   peaks
-}
-
-fn fridge_during(state: State, span: Span) -> Fridge {
-  last_before = state.moves.all().before(span.from).reversed().limit(1).to_list()
-  during = state.moves.all().from(span.from).before(span.until).to_list()
-  Fridge((last_before + during).map(((at, move)) => (at, move.to)))
 }

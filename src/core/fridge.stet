@@ -7,6 +7,12 @@ pub type Fridge { stays: List<Span> }
 
 // The moves are in order of time, and the jar is on the counter until the first.
 pub fn Fridge.new(moves: [(Moment, Place)]) -> Fridge {
+  claim every at: Moment {
+    result.has_jar(at) == any i in 0..moves.size {
+      moves[i].1 is :fridge and moves[i].0 <= at and (i + 1 == moves.size or at < moves[i + 1].0)
+    }
+  }
+
   times = moves.map(((at, _)) => at)
   var stays = List<Span>()
   for index, (_, place) in moves {
