@@ -60,8 +60,9 @@ Learning
 - Feedings are similar if their flour has the same name, in any case, their flour to starter is
   within 25%, and their water to flour is within 15%.
 - Peak times leave out time in the refrigerator, and are grouped by median temperature in 2 °C bands.
-- A window uses the 7 nearest in temperature of the last 20 observed peaks. It spans the warmth that
-  they needed, less the two extremes if there are 5 or more. It's at least 10% either side of their
-  median, or 20% if there are under 3. There's none below 10 °C.
+- A window uses 7 of the last 20 observed peaks. They're ranked by how far their temperature is from
+  the jar's, or the planned one, in whole steps of 2 °C, and then newest first. It spans the warmth
+  that they needed, less the two extremes if there are 5 or more. It's at least 10% either side of
+  their median, or 20% if there are under 3. There's none below 10 °C.
 - A trend compares the median warmth of the last 2 to 5 observed peaks with as many before them.
   Within 10% is steady. The median of an even count is the lower middle value.

@@ -1,8 +1,10 @@
 // Works out cycles from the stored entries.
 import ./core/curve { Point }
 import ./core/cycle { Cycle, PeakTime }
+import ./core/forecast { Forecast, predict }
 import ./core/fridge { Fridge, Place }
-import ./core/reading { Reading }
+import ./core/learning { recent_peaks }
+import ./core/reading { Reading, Temperature }
 import ./core/recipe { Recipe }
 import ./core/span { Span }
 import ./state { State }
@@ -157,13 +159,51 @@ spec fn was_chilled(state: State, at: Moment) -> Bool {
 }
 
 // The observed peaks of feedings like this recipe, newest first.
-pub fn History.observed_peaks(self, recipe: Recipe, at_most: Int? = none) -> List<PeakTime> {
+pub fn History.observed_peaks(self, recipe: Recipe, at_most: Size? = none) -> List<PeakTime> {
+  claim every peak in result {
+    any fed_at in @feeding_times { @similar_peak(fed_at, recipe) == peak }
+  }
+
+  // It leaves none out, except older ones once it has enough.
+  claim any oldest in 0..=@feeding_times.size {
+    result == @similar_peaks_since(oldest, recipe) and (oldest == 0 or at_most == result.size)
+  }
+
+  claim if at_most is some(limit) { result.size <= limit }
+
   var peaks = List<PeakTime>()
-  for row in @state.feedings.all().reversed() {
+  for index, fed_at in reverse @feeding_times {
+    invariant peaks == @similar_peaks_since(index, recipe)
+
     if at_most == peaks.size { break }
-    if not row.value().recipe.is_like(recipe) { continue }
-    if @cycle(row.key()).peak_time() is some(peak) { peaks.push(peak) }
+    if @similar_peak(fed_at, recipe) is some(peak) { peaks.push(peak) }
   }
 
   peaks
+}
+
+// The observed peak of that feeding, if it's like this recipe.
+fn History.similar_peak(self, fed_at: Moment, recipe: Recipe) -> PeakTime? {
+  spec is_similar = @state.feedings.row(fed_at) is some(feeding) and feeding.recipe.is_like(recipe)
+  claim result == if is_similar { @cycle(fed_at).peak_time() } else { none }
+
+  stored = try @state.feedings.get(fed_at)
+  if stored.recipe.is_like(recipe) { @cycle(fed_at).peak_time() } else { none }
+}
+
+spec fn History.similar_peaks_since(self, oldest: Int, recipe: Recipe) -> [PeakTime] {
+  decreases @feeding_times.size - oldest
+
+  fed_at = @feeding_times.get(oldest) else return []
+  newer = @similar_peaks_since(oldest + 1, recipe)
+  if @similar_peak(fed_at, recipe) is some(peak) { newer + [peak] } else { newer }
+}
+
+pub fn History.forecast(self, fed_at: Moment, now: Moment, planned: Temperature?) -> Forecast {
+  claim @state.feedings.row(fed_at) is some(feeding)
+    and result
+      == predict(@cycle(fed_at), @observed_peaks(feeding.recipe, at_most: 20), now, planned)
+
+  stored = @state.feedings.get(fed_at) else panic("a cycle begins with a stored feeding")
+  predict(@cycle(fed_at), @observed_peaks(stored.recipe, at_most: recent_peaks), now, planned)
 }

@@ -119,6 +119,13 @@ pub type Outcome = open | cut_short | observed | sensor_gap | chilled_at_peak | 
 pub fn Cycle.outcome(self) -> Outcome {
   claim (result is :cut_short) == (@peak is none and @span.until is not none)
 
+  // No stir that was found came between an observed peak and its confirmation.
+  claim if result is :observed {
+    @peak is some(found) and every stir in @stirs {
+      stir.to.at < @curve[found.top].at or stir.from.at >= @curve[found.confirmed].at
+    }
+  }
+
   peak = @peak else return if @span.until is none { :open } else { :cut_short }
   if @was_unwatched_before(peak.confirmed) {
     :sensor_gap

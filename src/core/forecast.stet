@@ -29,6 +29,16 @@ pub fn predict(
 ) -> Forecast {
   claim (result is :peaked(_)) == (cycle.peak is not none)
   claim if result is :expected(_) | :overdue(_) { not peaks.is_empty() }
+  claim if result is :peaked(at) and cycle.peak is some(peak) { at == cycle.curve[peak.top].at }
+  claim if result is :expected(given) | :overdue(given) {
+    learning.warmth_needed(peaks, given.temperature) is some(needs)
+      and given.cycles == needs.cycles
+      and any resumed_at: Moment {
+        given.earliest == time_of(needs.least, cycle, resumed_at, given.temperature)
+          and given.likely == time_of(needs.likely, cycle, resumed_at, given.temperature)
+          and given.latest == time_of(needs.most, cycle, resumed_at, given.temperature)
+      }
+  }
 
   if cycle.peak is some(peak) { return :peaked(cycle.curve[peak.top].at) }
   if planned is none and cycle.fridge.has_jar(now) { return :unknown(:refrigerated) }

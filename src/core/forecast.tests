@@ -1,5 +1,7 @@
+import random
 import ./fridge { Fridge }
 import ./jars { minute, peak_after, through, typical }
+import ./reading { Celsius }
 import ./span { Span }
 
 const peaks = List.filled(3, peak_after(5h))
@@ -47,4 +49,20 @@ test "there's no window without readings, warmth and an observed peak" {
 test "a confirmed peak replaces the window" {
   expect predict(Cycle(open, through(typical), Fridge([])), [], minute(5000))
     == :peaked(minute(355))
+}
+
+test "a window is in order, and is overdue just when it has passed" (seed: u64) {
+  var rng = random.new(seed)
+  earlier = List.filled_by(1 + rng.below(20), _ => {
+    peak_after(1m * (60 + rng.below(900)), Celsius.units(rng.below(400)))
+  })
+
+  // A sensor's clock may be five minutes ahead.
+  minutes = 10 + rng.below(600)
+  now = minute(minutes - 5 + rng.below(60))
+  planned: Temperature? = if rng.below(2) == 0 { none } else { Celsius.units(100 + rng.below(300)) }
+  result = predict(rising_for(minutes, Celsius.units(100 + rng.below(300))), earlier, now, planned)
+  expect result is :expected(given) | :overdue(given)
+    and minute(0) <= given.earliest <= given.likely <= given.latest
+    and (result is :overdue(_)) == (given.latest < now)
 }

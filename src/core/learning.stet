@@ -39,15 +39,32 @@ pub const recent_peaks = 20
 
 pub data WarmthNeeded { least: Warmth, likely: Warmth, most: Warmth, cycles: Size }
 
+// The likely warmth is what one of the peaks needed. Each end is too, or else a margin around it.
+pub spec fn WarmthNeeded.comes_from(self, peaks: [PeakTime]) -> Bool {
+  margin = if peaks.size < 3 { @likely / 5 } else { @likely / 10 }
+  @cycles == min(peaks.size, 7)
+    and was_needed(peaks, @likely)
+    and (@least == @likely - margin or (@least < @likely - margin and was_needed(peaks, @least)))
+    and (@most == @likely + margin or (@most > @likely + margin and was_needed(peaks, @most)))
+}
+
+spec fn was_needed(peaks: [PeakTime], warmth: Warmth) -> Bool {
+  any peak in peaks { peak.warmth == warmth }
+}
+
 // The peaks are newest first. This goes by the seven nearest in temperature, which makes up for a
-// starter that doesn't follow the model of warmth.
+// starter that doesn't follow the model of warmth. Nearness is in whole bands, so that a tenth of a
+// degree doesn't put an old peak before a new one.
 pub fn warmth_needed(peaks: [PeakTime], temperature: Temperature) -> WarmthNeeded? {
   claim (result is none) == peaks.is_empty()
+  claim if result is some(needed) { needed.comes_from(peaks) }
 
   if peaks.is_empty() { return none }
   nearest =
     peaks.sorted_by(peak => (peak.temperature - temperature).abs().units / (band_degrees * 10))
+  prove every peak in nearest { peaks.has(peak) }
   needs = nearest.first_items(7).map(peak => peak.warmth).sorted()
+  prove every need in needs { was_needed(peaks, need) }
   usual = if needs.size >= 5 { needs[1..needs.size - 1] } else { needs[..] }
   likely = median(usual)
 

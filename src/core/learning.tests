@@ -24,6 +24,12 @@ test "the warmth needed prefers cycles near in temperature, and then newer ones"
   expect warmth_needed(peaks, 15)?.likely == 3h
 }
 
+test "a newer peak gives way only if it's a whole two degrees further off" {
+  newer = each(Temperature(22), Temperature(22.1), Temperature(25.9), Temperature(26))
+  peaks = List.filled(7, peak_after(9h, newer)) + List.filled(7, peak_after(5h))
+  expect (warmth_needed(peaks, 24)?.likely == 5h) == (newer == 22 or newer == 26)
+}
+
 fn direction_of(minutes: [Int]) -> Direction? {
   trend(minutes.map(n => peak_after(1m * n)))?.direction
 }

@@ -9,6 +9,11 @@ pub data Recipe { starter_g: Grams, flour_g: Grams, water_g: Grams, flour: Flour
 
 // Feedings are similar if they use the same flour in about the same proportions, at any scale.
 pub fn Recipe.is_like(self, other: Recipe) -> Bool {
+  claim result
+    == (unicode.name_key(@flour) == unicode.name_key(other.flour)
+      and is_not_much_more(self, other)
+      and is_not_much_more(other, self))
+
   unicode.name_key(@flour) == unicode.name_key(other.flour)
     and is_within(@flour_g * other.starter_g, other.flour_g * @starter_g, percent: 25)
     and is_within(@water_g * other.flour_g, other.water_g * @flour_g, percent: 15)
@@ -16,4 +21,10 @@ pub fn Recipe.is_like(self, other: Recipe) -> Bool {
 
 fn is_within(a: Int, b: Int, percent: Int) -> Bool {
   max(a, b) * 100 <= min(a, b) * (100 + percent)
+}
+
+// Its flour to starter is at most 5/4 of the other's, and its water to flour at most 23/20.
+spec fn is_not_much_more(recipe: Recipe, other: Recipe) -> Bool {
+  4 * recipe.flour_g * other.starter_g <= 5 * other.flour_g * recipe.starter_g
+    and 20 * recipe.water_g * other.flour_g <= 23 * other.water_g * recipe.flour_g
 }

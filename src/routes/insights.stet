@@ -3,7 +3,7 @@ import error
 import json { Json }
 import server/http { Request, Staff }
 import server/verbs { Verbs }
-import /src/core/forecast { predict, Window }
+import /src/core/forecast { Window }
 import /src/core/learning
 import /src/core/reading { Celsius }
 import /src/history { History }
@@ -85,10 +85,8 @@ fn show_forecast(_: Staff<Text>, request: Request, plan: Plan) -> ForecastView {
   now = Clock.now().round_down(1s)
   planned = plan.temperature_c.map(inputs.temperature)
   database.read(request, state => {
-    (fed_at, feeding) = chosen_feeding(state, none)
-    log = History(state)
-    peaks = log.observed_peaks(feeding.recipe, at_most: learning.recent_peaks)
-    match predict(log.cycle(fed_at), peaks, now, planned) {
+    (fed_at, _) = chosen_feeding(state, none)
+    match History(state).forecast(fed_at, now, planned) {
       :peaked(at) => ForecastView { fed_at, status: "peaked", peaked_at: at }
       :expected(window) => ForecastView { fed_at, status: "expected", window: window_view(window) }
       :overdue(window) => ForecastView { fed_at, status: "overdue", window: window_view(window) }
