@@ -5,7 +5,7 @@ import tasks
 import time
 import server/access_test { Customer }
 import server/request_search
-import server/scenarios { Reply, TestClient, anonymous, as_user, kill, start, wait }
+import server/scenarios { Reply, TestClient, anonymous, as_user, kill, power_loss, start, wait }
 import ./core/jars { through, typical, with_spikes }
 import ./core/curve { Point }
 import ./core/reading { Temperature }
@@ -147,6 +147,27 @@ test "a member can take back a feeding or a move" {
       expect client("jar").delete(path).status() == 403
       expect client("bo").delete(path).status() == 204
       expect client("bo").delete(path).status() == 404
+    }
+  })
+}
+
+test "whatever fails, an acknowledged feeding or move is kept" {
+  with_server(() => {
+    at = "2027-03-01T08:00:00Z"
+    replies = simulate(() => tasks.map_index(2, i => if i == 0 {
+      feed(at)
+    } else {
+      move_jar(at, "fridge")
+    }))
+
+    power_loss()
+    start([])
+    if replies[0].end is :status(201) {
+      expect client("ann").get("/cycles/{at}").json_at("feeding") == replies[0].body
+    }
+
+    if replies[1].end is :status(201) {
+      expect client("ann").get("/moves").json_at("moves.0") == replies[1].body
     }
   })
 }

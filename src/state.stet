@@ -3,6 +3,7 @@
 import error
 import server/saved_state { Tx }
 import server/store
+import ./access { member_role }
 import ./core/fridge { Place }
 import ./core/reading { Reading }
 import ./core/recipe { Recipe }
@@ -24,6 +25,10 @@ pub const database = saved_state.Database<State>.new()
 pub fn State.add_readings(edit self, timed: [(Moment, Reading)]) -> Int {
   claim every at: Moment {
     if (old @readings).row(at) is some(kept) { @readings.row(at) == some(kept) }
+  }
+
+  claim if succeeds {
+    every entry in timed { @readings.row(entry.0) == some(entry.1) }
   }
 
   var added = 0
@@ -53,5 +58,12 @@ pub State is saved_state.Stored {
     only_added = readings.all_old_rows(before.readings, _ => false)
     kept_readings = tx.keeps_rule("a reading is never changed or removed", only_added)
     proved require kept_readings
+
+    none_removed = feedings.all_old_rows(before.feedings, _ => false)
+      and moves.all_old_rows(before.moves, _ => false)
+
+    may_remove = none_removed or tx.role >= member_role
+    kept_for_members = tx.keeps_rule("only a member deletes an entry", may_remove)
+    proved require kept_for_members
   }
 }

@@ -7,12 +7,12 @@ fn feeding_by(member: Str) -> Feeding {
 }
 
 // Returns whether the rules allow this edit to a State that has an entry at noon in each table.
-fn is_allowed(make_edit: fn(edit State)) -> Bool {
+fn is_allowed(make_edit: fn(edit State), role: Int = member_role) -> Bool {
   var before = State {}
   before.feedings.insert(noon, feeding_by("ann"))
   before.moves.insert(noon, Move { to: :fridge, by: "ann" })
   before.readings.insert(noon, Reading { height: 50, temperature: 24 })
-  var after = copy before, tx = saved_state.fake_tx("ann", noon)
+  var after = copy before, tx = saved_state.fake_tx("ann", noon, role)
   make_edit(edit after)
   saved_state.run_rules(before, after, edit tx)
   tx.broken_rule is none
@@ -28,4 +28,10 @@ test "an entry is never overwritten" {
 test "a reading is never removed" {
   expect is_allowed(state => state.feedings.remove(noon))
   expect not is_allowed(state => state.readings.remove(noon))
+}
+
+test "only a member deletes an entry" {
+  role = each(0, member_role)
+  expect is_allowed(state => state.feedings.remove(noon), role) == (role == member_role)
+  expect is_allowed(state => state.moves.remove(noon), role) == (role == member_role)
 }
