@@ -395,6 +395,25 @@ test "the forecast goes by the warmth that similar feedings needed" {
   })
 }
 
+test "a forecast is overdue after its window, and says peaked only once the fall has lasted" {
+  with_server(() => {
+    post_cycle(48, 4)
+    _ = feed(hours_ago(8))
+    post_jar(8, through(typical))
+    overdue = client("ann").get("/forecast")
+    expect overdue.text_at("status") == "overdue" and overdue.json_at("peaked_at") == "null"
+    expect overdue.text_at("window.likely") == "2027-03-01T05:00:00.000Z"
+
+    wait(30m)
+    post_jar(8, through(typical))
+    peaked = client("ann").get("/forecast")
+    expect peaked.text_at("status") == "peaked" and peaked.json_at("window") == "null"
+    expect peaked.text_at("peaked_at") == "2027-03-01T06:55:00.000Z"
+    expect client("ann").get("/cycles").text_at("cycles.0.peak_confirmed_at")
+      == "2027-03-01T09:15:00.000Z"
+  })
+}
+
 test "a starter that needs less and less warmth is getting livelier" {
   with_server(() => {
     for days in 1..=4 {

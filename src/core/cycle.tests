@@ -1,3 +1,4 @@
+import random
 import ./jars { minute, through, typical }
 import ./reading { Height }
 
@@ -25,6 +26,10 @@ test "rise is measured from this cycle's start, even if the feeding was posted e
   cycle = cycle_of(readings)
   expect cycle.reading_count == 80 and cycle.curve[0].height == 40
   expect cycle.rise_percent(cycle.curve.size - 1) == 150
+}
+
+test "a jar that starts empty has no rise" {
+  expect cycle_of(through([(0, 0), (60, 0), (300, 50)])).rise_percent(40) is none
 }
 
 test "a peak that a stir, the cold or an outage may have moved isn't observed" {
@@ -60,4 +65,20 @@ test "any readings can be analyzed" (steps: [(u8, Height, Temperature)], chilled
   cycle = cycle_of(readings, cold: Fridge([(minute(chilled_at), :fridge)]))
   expect cycle.curve.map(point => point.at).is_sorted()
   expect cycle.warmth.size == cycle.curve.size and cycle.warmth.is_sorted()
+}
+
+test "stirs are listed in order and within their cycle, however wild the readings" (seed: u64) {
+  var rng = random.new(seed), readings = List<Point>(), at = minute(0)
+  heights: List<Height> = [0, 3, 50, 55, 100, 10_000]
+  for _ in 0..30 {
+    (pace, height) =
+      (1s * (1 + rng.below([5, 300, 900, 4000][rng.below(4)])), heights[rng.below(6)])
+    for _ in 0..=rng.below(6) {
+      readings.push(Point { at, height, temperature: 24 })
+      at += pace
+    }
+  }
+
+  times = cycle_of(readings).stir_times()
+  expect times.is_sorted() and times.all(time => minute(0) < time < at)
 }
