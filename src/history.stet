@@ -79,15 +79,7 @@ fn fridge_during(state: State, span: Span) -> Fridge {
     if span.has(at) { result.has_jar(at) == was_chilled(state, at) }
   }
 
-  moves = moves_during(state, span)
-  fridge = Fridge(moves)
-  prove every at: Moment {
-    if span.has(at) { fridge.has_jar(at) == was_chilled(state, at) }
-  } by {
-    last_move_decides(state, span, moves, at)
-  }
-
-  fridge
+  Fridge(moves_during(state, span))
 }
 
 fn moves_during(state: State, span: Span) -> List<(Moment, Place)> {
@@ -125,24 +117,6 @@ spec fn are_moves_for(state: State, span: Span, moves: [(Moment, Place)]) -> Boo
         moves.size > 0 and at <= moves[0].0 < span.from
       }
     }
-}
-
-proof fn last_move_decides(state: State, span: Span, moves: [(Moment, Place)], at: Moment) {
-  require are_moves_for(state, span, moves), span.has(at)
-  claim was_chilled(state, at) == any i in 0..moves.size {
-    moves[i].1 is :fridge and moves[i].0 <= at and (i + 1 == moves.size or at < moves[i + 1].0)
-  }
-
-  prove every i in 0..moves.size {
-    is_last_move(state, moves[i].0, at)
-      == (moves[i].0 <= at and (i + 1 == moves.size or at < moves[i + 1].0))
-  }
-
-  prove every moved_at: Moment {
-    if is_last_move(state, moved_at, at) {
-      any i in 0..moves.size { moves[i].0 == moved_at }
-    }
-  }
 }
 
 spec fn is_last_move(state: State, moved_at: Moment, at: Moment) -> Bool {

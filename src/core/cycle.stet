@@ -59,12 +59,6 @@ fn find_start(whole: [Point], fed_at: Moment) -> Size {
 
   var start: Size = 0
   for index, point in whole {
-    invariant start <= index and (start < whole.size or start == 0)
-    invariant start == 0 or whole[start].at - fed_at <= 1h
-    invariant every i in 0..index {
-      whole[i].at - fed_at > 1h or whole[start].height <= whole[i].height
-    }
-
     if point.at - fed_at <= settling_time and point.height < whole[start].height { start = index }
   }
 

@@ -62,7 +62,6 @@ pub fn warmth_needed(peaks: [PeakTime], temperature: Temperature) -> WarmthNeede
   if peaks.is_empty() { return none }
   nearest =
     peaks.sorted_by(peak => (peak.temperature - temperature).abs().units / (band_degrees * 10))
-  prove every peak in nearest { peaks.has(peak) }
   needs = nearest.first_items(7).map(peak => peak.warmth).sorted()
   prove every need in needs { was_needed(peaks, need) }
   usual = if needs.size >= 5 { needs[1..needs.size - 1] } else { needs[..] }

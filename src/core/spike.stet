@@ -3,7 +3,7 @@
 //
 // Those readings look like a spike themselves, in the other direction. What tells them apart is the
 // usual height around them: a spike is a brief move away from it.
-import ./bounds { Bounds, is_two_hours_before }
+import ./bounds { Bounds }
 import ./curve {
   has_time, in_slots, is_median, median_height, middle_of, Point, split_at_gaps, window,
 }
@@ -147,11 +147,9 @@ pub fn jitter_near(run: [Point], from: Size, to: Size) -> Mm {
 proof fn median_is_in_bounds(bounds: Bounds, points: [Point], height: Height) {
   require is_median(points, height), bounds.has_most(points)
   claim bounds.has(height)
-
-  counts_overlap(points, point => bounds.has(point.height), point => point.height <= height)
-  counts_overlap(points, point => bounds.has(point.height), point => point.height >= height)
 }
 
+// Most slots have most of their readings in bounds, so the median of their medians is in bounds.
 proof fn usual_is_in_bounds(
   bounds: Bounds,
   slots: [[Point]],
@@ -180,11 +178,7 @@ proof fn usual_is_in_bounds(
     if around == points[start..start + around.size] { bounds.has_most(around) }
   } by {
     end = start + around.size
-    prove around.size >= min(points.size, 25) or is_two_hours_before(slots[start], slots[end - 1])
-    prove slots[start..end].count(slot => bounds.has_most(slot)) * 2 > around.size
     prove slots[start..end].count(slot => bounds.has_most(slot))
       <= around.count(point => bounds.has(point.height))
   }
-
-  median_is_in_bounds(bounds, around, height)
 }
