@@ -8,9 +8,11 @@
 - **Does a feeding mean that the jar is out of the refrigerator?** Here it doesn't. Only a posted move
   changes where the jar is, whatever its temperature, and a forgotten one can be posted later.
 - **Is emptying the jar a stir?** Its heights meet the rule for one. Here a loss of a quarter or more
-  in a cycle's first hour is taken for emptying, and isn't listed.
+  in a cycle's first hour is taken for emptying. It isn't listed, and is no fall either.
 - **Where does jitter end and a stir begin?** Both can meet the rule. Here a drop with jitter or a
   spike beside it is a stir only if the starter's level is lower afterward. README.md has the limits.
+- **When is a burst of spikes real?** The readings between two spikes look like a spike too. Here
+  the height that most of the two hours around agree on is the starter's.
 
 ## Rules that must always hold
 1. A reading never counts toward two feedings.

@@ -60,6 +60,10 @@ A brief spike is one reading, or up to 10 minutes of them, away from the usual h
 median of the two hours around. One good reading between two spikes is enough to keep them apart. A
 longer spike may be taken as real, and so may spikes that fill half of those two hours.
 
+Several small spikes close together, of about 10%, can look like jitter or like the starter's own
+rise or fall. They may then pass for a stir, or move the top. So may a burst that hides an hour of a
+jittery sensor's readings.
+
 ## Stirs
 
 When the posted heights lose at least 5% and 3 mm, at 0.5% a minute or faster, that's a stir, whether
@@ -73,27 +77,39 @@ the end of a spike if the height was only just reached or seen: by one reading, 
 minutes after a feeding or a gap. Such a stir isn't listed, and that height is taken for a spike.
 
 Noise blurs the rule at its edge. A stir that only just meets it can be missed if there's jitter, a
-spike or both beside it, most of all on a steep rise or close to another stir, and may then be taken
-for a fall. Jitter or a small spike on a brisk fall can, rarely, pass for a stir.
+spike or both beside it, most of all on a steep rise, close to another stir, or within an hour of a
+feeding or a gap, and may then be taken for a fall. So can a larger one, if spikes hide most of the
+readings since the gap. Jitter or a small spike can, rarely, pass for a stir, on a brisk fall or in
+that first hour. Jitter that itself spans 5% of the height can pass for a fall.
 
 ## What's proved, and what's tested
 
-Proved, for every input:
-- Given feedings in order of time, no moment is in two cycles, and a cycle smooths only the readings
-  from its own time.
-- Rise is the percentage above the first point of the cycle's own curve, to within one.
+Proved, for every input. What's said of saved entries trusts the store.
+- A cycle runs from one saved feeding to the next, so no moment is in two. It's worked out from all
+  of the saved readings of that time and no others, and the jar is where the last move put it.
+- A cycle's curve begins at the lowest smoothed point of its first hour, or else at its first. Rise
+  is the percentage above that, to within one.
+- Brief spikes, of any size and however close together, never take the curve 7 mm or more outside
+  the range of the other readings. If they're all that far outside it, the curve stays inside. This
+  holds while, in any two hours, or a shorter time between gaps, most 5-minute slots have mostly good
+  readings. It doesn't say where in that range the curve goes.
 - A cycle has a peak only if its smoothed curve rose by a fifth, and then stayed at least 5% and 3 mm
   down for an hour. That fall has no silence of over an hour in it, and no step from one point to
   the next that drops so far within ten minutes. It overlaps none of the stirs that were found. The
   peak is the highest point until then.
-- A cycle gives a time to peak only if its peak was confirmed before the next feeding.
-- A forecast says `peaked` just when there's a confirmed peak, and has no window if it's given no
-  earlier peaks.
-- No route changes or removes a saved reading, or overwrites a feeding or a move. This trusts the
-  store, and is also checked at each write.
+- A cycle gives a time to peak only if its peak was confirmed before the next feeding, and no stir
+  was found between the top and that confirmation.
+- The peaks for a forecast are the last 20 observed ones of similar feedings, or all of them if
+  there are fewer. A window's likely warmth is what one of them needed, and so is each end, unless
+  NOTES.md's margin is wider. With no such peaks, there's no window.
+- A forecast says `peaked` just when there's a confirmed peak, and gives the time of its top.
+- A batch that's accepted has saved every reading. No route changes or removes a saved reading, or
+  overwrites a feeding or a move, and only a member deletes one. Those rules for routes are also
+  checked at each write.
 
-Only tested: finding stirs and telling them from jitter and spikes, that smoothing removes spikes,
-that real peaks are found, the choice of the starting height, the lag and the collapse, warmth, which
-feedings are compared, the window's times, the trend, fetching a cycle's entries, what the replies
-hold, who may call what, and surviving a crash. The tests use made-up jars, and the thresholds
-haven't been tried on a real sensor.
+Only tested: finding stirs and telling them from jitter and spikes, that spikes make no peak within
+the starter's own range, that the curve follows the readings and is in order, that real peaks are
+found, the lag and the collapse, `sensor_gap` and `chilled_at_peak`, warmth, which 7 peaks a window
+uses, turning their warmth into times, the peak times' bands, the trend, which feeding a route asks
+about, what the replies hold, who else may call what, and surviving a crash. The tests use made-up
+jars, and the thresholds haven't been tried on a real sensor.
