@@ -63,9 +63,20 @@ pub fn without_spikes(run: [Point]) -> List<Point> {
     }
   }
 
-  var kept = List<Point>()
-  for index, usual in usual_heights(run) {
-    if not is_spike(run, index, usual) { kept.push(run[index]) }
+  usuals = usual_heights(run)
+  var kept = List<Point>(), held = usuals.first() else return []
+  for index, usual in usuals {
+    invariant every bounds: Bounds {
+      if bounds.has_all_but_spikes(run) { bounds.has(held) }
+    }
+
+    // What was held at the last reading is mostly near enough, which spares a fast sensor a search
+    // of ten minutes' readings for each one.
+    height = run[index].height
+    held = if usuals.get(index - 1) == usual { clamp_between(held, usual, height) } else { usual }
+    if (height - held).abs() >= least_spike { held = held_height(run, index, usual) }
+
+    if not is_spike(run, index, held) { kept.push(run[index]) }
   }
 
   kept
@@ -97,11 +108,8 @@ fn usual_heights(run: [Point]) -> List<Height> {
   usual
 }
 
-fn is_spike(run: [Point], index: Size, usual: Height) -> Bool {
-  height = run[index].height
-  if (height - usual).abs() < least_spike { return false }
-
-  size = (height - held_height(run, index, usual)).abs()
+fn is_spike(run: [Point], index: Size, held: Height) -> Bool {
+  size = (run[index].height - held).abs()
   size >= sure_spike or (size >= least_spike and size > jitter_near(run, index, index))
 }
 
