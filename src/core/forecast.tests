@@ -33,6 +33,17 @@ test "a cool jar takes longer, unless the baker plans to warm it" {
   expect predict(cool, peaks, minute(120), planned: 24) == :expected(window(360, 390, 420))
 }
 
+test "a plan doesn't change the warmth that the jar has had since its last reading" {
+  expect predict(rising_for(120), peaks, minute(135), planned: 14)
+    == :expected(window(675, 795, 915, 14))
+}
+
+test "a window that passed while the sensor was silent stays where it was" {
+  readings = through([(0, 50), (121, 60)]) + through([(600, 90), (631, 90)])
+  expect predict(Cycle(open, readings, Fridge([])), peaks, minute(630))
+    == :overdue(window(270, 300, 330))
+}
+
 test "a refrigerated jar has a window only if it's to be taken out" {
   chilled = rising_for(120, cold: Fridge([(minute(120), :fridge)]))
   expect predict(chilled, peaks, minute(5000)) == :unknown(:refrigerated)
