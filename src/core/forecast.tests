@@ -77,3 +77,36 @@ test "a window is in order, and is overdue just when it has passed" (seed: u64) 
     and minute(0) <= given.earliest <= given.likely <= given.latest
     and (result is :overdue(_)) == (given.latest < now)
 }
+
+// The model lives through the cycle a minute at a time, whether or not the sensor saw it.
+test "a window's times are when the jar has had the warmth, seen or not" (seed: u64) {
+  var rng = random.new(seed)
+  (pace, temperature) = (1 + rng.below(15), Celsius.units(140 + rng.below(160)))
+  planned: Temperature? = if rng.below(2) == 0 { none } else { Celsius.units(140 + rng.below(160)) }
+
+  // The sensor is silent for a while, some of which the jar may spend in the refrigerator.
+  silent_from = 45 + rng.below(200)
+  chilled_from = silent_from + rng.below(200)
+  chilled_until = chilled_from + rng.below(2) * (61 + rng.below(500))
+  silent_until = chilled_until + rng.below(200)
+  last = silent_until + 45 + rng.below(100)
+  now = last + rng.below(40)
+  readings = through([(0, 50), (silent_from, 50)], pace, temperature)
+    + through([(silent_until, 50), (last, 50)], pace, temperature)
+  cold = Fridge([(minute(chilled_from), :fridge), (minute(chilled_until), :counter)])
+
+  result = predict(Cycle(open, readings, cold), peaks, minute(now), planned)
+  (:expected(given) | :overdue(given)) = result else panic("no window")
+  var so_far = 0s, n = 0
+  for (needed, at) in [(270m, given.earliest), (300m, given.likely), (330m, given.latest)] {
+    while so_far < needed {
+      if not chilled_from <= n < chilled_until {
+        so_far += warmth.gained(1m, if n < now { temperature } else { planned else temperature })
+      }
+
+      n += 1
+    }
+
+    expect minute(n - 1) <= at <= minute(n)
+  }
+}
