@@ -3,7 +3,7 @@ import ./curve { max_silence }
 import ./cycle { Cycle, PeakTime }
 import ./learning
 import ./reading { Temperature }
-import ./warmth { time_to_gain, Warmth }
+import ./warmth { gained, time_to_gain, Warmth }
 
 // Below this, a degree either way moves the peak by many hours.
 const coldest: Temperature = 10
@@ -33,19 +33,16 @@ pub fn predict(
   claim if result is :expected(given) | :overdue(given) {
     learning.warmth_needed(peaks, given.temperature) is some(needs)
       and given.cycles == needs.cycles
-      and any resumed_at: Moment {
-        given.earliest == time_of(needs.least, cycle, resumed_at, given.temperature)
-          and given.likely == time_of(needs.likely, cycle, resumed_at, given.temperature)
-          and given.latest == time_of(needs.most, cycle, resumed_at, given.temperature)
-      }
+      and given.earliest == time_of(needs.least, cycle, now, given.temperature)
+      and given.likely == time_of(needs.likely, cycle, now, given.temperature)
+      and given.latest == time_of(needs.most, cycle, now, given.temperature)
   }
 
   if cycle.peak is some(peak) { return :peaked(cycle.curve[peak.top].at) }
   if planned is none and cycle.fridge.has_jar(now) { return :unknown(:refrigerated) }
 
   seen_at = cycle.curve.last()?.at else cycle.span.from
-  unseen = cycle.fridge.time_outside(seen_at, now)
-  if unseen > max_silence { return :unknown(:no_recent_readings) }
+  if cycle.fridge.time_outside(seen_at, now) > max_silence { return :unknown(:no_recent_readings) }
 
   temperature =
     planned else cycle.curve.last()?.temperature else return :unknown(:no_recent_readings)
@@ -53,9 +50,9 @@ pub fn predict(
 
   needed = learning.warmth_needed(peaks, temperature) else return :unknown(:learning)
   window = Window {
-    earliest: time_of(needed.least, cycle, now - unseen, temperature),
-    likely: time_of(needed.likely, cycle, now - unseen, temperature),
-    latest: time_of(needed.most, cycle, now - unseen, temperature),
+    earliest: time_of(needed.least, cycle, now, temperature),
+    likely: time_of(needed.likely, cycle, now, temperature),
+    latest: time_of(needed.most, cycle, now, temperature),
     temperature,
     cycles: needed.cycles,
   }
@@ -63,12 +60,39 @@ pub fn predict(
   if now > window.latest { :overdue(window) } else { :expected(window) }
 }
 
-// When the cycle had this much warmth, or else when it will, if it gains the rest from
-// `resumed_at`.
-fn time_of(target: Warmth, cycle: Cycle, resumed_at: Moment, temperature: Temperature) -> Moment {
-  if cycle.warmth.find_where(so_far => so_far >= target) is some(index) {
-    return cycle.curve[index].at
+// The warmth that a cycle had by some time.
+data Total { at: Moment, warmth: Warmth }
+
+// When the cycle had this much warmth, or else when it will, at that temperature from now on.
+fn time_of(target: Warmth, cycle: Cycle, now: Moment, temperature: Temperature) -> Moment {
+  var earlier = Total { at: cycle.span.from, warmth: 0s }
+  if target <= 0s { return earlier.at }
+
+  for later in totals_until(cycle, now, temperature) {
+    if later.warmth >= target {
+      seconds = cycle.fridge.time_outside(earlier.at, later.at).seconds()
+      (part, whole) = (target - earlier.warmth, later.warmth - earlier.warmth)
+      taken = seconds.mul_div(part.micros(), whole.micros(), :ceiling) else panic("warmth grew")
+      return cycle.fridge.when_outside_for(1s * taken, earlier.at, later.at)
+    }
+
+    earlier = later
   }
 
-  resumed_at + time_to_gain(target - (cycle.warmth.last() else 0s), temperature)
+  earlier.at + time_to_gain(target - earlier.warmth, temperature)
+}
+
+// The total at each point of the curve, and then now. The jar is taken to have stayed at its last
+// temperature, or at the `assumed` one if it has no readings.
+fn totals_until(cycle: Cycle, now: Moment, assumed: Temperature) -> List<Total> {
+  seen = List.filled_by(cycle.curve.size, index => {
+    Total { at: cycle.curve[index].at, warmth: cycle.warmth[index] }
+  })
+
+  last = seen.last() else Total { at: cycle.span.from, warmth: 0s }
+  if now <= last.at { return seen }
+
+  temperature = cycle.curve.last()?.temperature else assumed
+  unseen = gained(cycle.fridge.time_outside(last.at, now), temperature)
+  seen + [Total { at: now, warmth: last.warmth + unseen }]
 }

@@ -33,3 +33,13 @@ pub fn Fridge.time_inside(self, start: Moment, end: Moment) -> Duration {
 pub fn Fridge.time_outside(self, start: Moment, end: Moment) -> Duration {
   end - start - @time_inside(start, end)
 }
+
+// When the jar had spent that long outside since `start`, given that it had by `end`.
+pub fn Fridge.when_outside_for(self, time: Duration, start: Moment, end: Moment) -> Moment {
+  var at = start + time
+  for stay in @stays {
+    if stay.from < at { at += stay.overlap(start, end) }
+  }
+
+  at
+}

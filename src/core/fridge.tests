@@ -13,4 +13,6 @@ test "the jar stays where it was last moved, even if a move is posted twice" {
   expect cold.has_jar(hour(n)) == [2, 3, 4, 8, 9].has(n)
   expect cold.time_inside(hour(0), hour(10)) == 5h
   expect cold.time_inside(hour(4), hour(7)) == 1h
+  expect cold.when_outside_for(2h, hour(0), hour(10)) == hour(2)
+  expect cold.when_outside_for(3h, hour(0), hour(10)) == hour(6)
 }
