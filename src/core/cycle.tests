@@ -53,6 +53,12 @@ test "a silent week in the refrigerator only pauses a cycle" {
   expect cycle_of(paused, cold: cold).peak_time() == cycle_of(through(typical)).peak_time()
 }
 
+test "a starter that's already falling after a silent stay in the refrigerator isn't observed" {
+  readings = through([(0, 50), (60, 50), (121, 60)]) + through([(5000, 90), (5400, 55)])
+  cycle = cycle_of(readings, cold: Fridge([(minute(120), :fridge), (minute(5000), :counter)]))
+  expect cycle.outcome() == :chilled_at_peak and cycle.peak_time() is none
+}
+
 test "any readings can be analyzed" (steps: [(u8, Height, Temperature)], chilled_at: u16) {
   var readings = List<Point>(), now = 0
   for (minutes, height, temperature) in steps {
