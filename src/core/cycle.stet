@@ -120,6 +120,15 @@ pub fn Cycle.outcome(self) -> Outcome {
     }
   }
 
+  // The jar was out of the refrigerator for the last of the rise, and from then on. Otherwise the
+  // starter may have had its peak in there.
+  claim if result is :observed {
+    @peak is some(found) and any low in 0..=found.top {
+      (low == 0 or shape.is_well_below(@curve[low], @curve[found.top]))
+        and @fridge.time_inside(@curve[low].at, @curve[found.confirmed].at) <= 0s
+    }
+  }
+
   peak = @peak else return if @span.until is none { :open } else { :cut_short }
   if @was_unwatched_before(peak.confirmed) {
     :sensor_gap

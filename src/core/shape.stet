@@ -140,7 +140,7 @@ spec fn is_unstirred(earlier: Point, later: Point, stirs: [Stir]) -> Bool {
   every stir in stirs { stir.to.at <= earlier.at or later.at <= stir.from.at }
 }
 
-spec fn is_well_below(point: Point, crest: Point) -> Bool {
+pub spec fn is_well_below(point: Point, crest: Point) -> Bool {
   point.height * 20 <= crest.height * 19 and point.height + 3 <= crest.height
 }
 
