@@ -54,11 +54,13 @@ Cycles
   does a step of the curve that loses 5% and 3 mm within 10 minutes, even if no stir is listed.
 - The first peak to be confirmed is the cycle's peak. On a flat top, its time is when that began.
 - A peak isn't observed if the jar was stirred or refrigerated between the top and its confirmation,
-  or if a gap before then had over an hour outside the refrigerator.
+  or if a gap before then had over an hour outside the refrigerator. Nor is it if the starter was
+  never seen 5% and 3 mm below its top between leaving the refrigerator and reaching it.
 
 Learning
 - Warmth grows with the square of the degrees above 4 °C, and no faster above 32 °C. In a gap, time
-  in the refrigerator adds none, and the rest counts at the warmer end's temperature.
+  in the refrigerator adds none, and the rest counts at the warmer end's temperature. Time
+  outside it since the curve's newest point counts at that point's temperature, whatever is planned.
 - Feedings are similar if their flour has the same name, in any case, their flour to starter is
   within 25%, and their water to flour is within 15%.
 - Peak times leave out time in the refrigerator, and are grouped by median temperature in 2 °C bands.

@@ -132,13 +132,20 @@ pub fn Cycle.outcome(self) -> Outcome {
   peak = @peak else return if @span.until is none { :open } else { :cut_short }
   if @was_unwatched_before(peak.confirmed) {
     :sensor_gap
-  } else if @fridge.time_inside(@curve[peak.top].at, @curve[peak.confirmed].at) > 0s {
+  } else if @was_chilled_near(peak) {
     :chilled_at_peak
   } else if @was_stirred_between(peak.top, peak.confirmed) {
     :stirred_at_peak
   } else {
     :observed
   }
+}
+
+// A starter that comes out within 5% of its top may have risen no further, but for jitter.
+fn Cycle.was_chilled_near(self, peak: Peak) -> Bool {
+  top = @curve[peak.top]
+  low = @curve[..peak.top].find_last_where(point => has_dropped(top, point, 5)) else 0
+  @fridge.time_inside(@curve[low].at, @curve[peak.confirmed].at) > 0s
 }
 
 fn Cycle.was_stirred_between(self, start: Size, end: Size) -> Bool {

@@ -59,6 +59,14 @@ test "a starter that's already falling after a silent stay in the refrigerator i
   expect cycle.outcome() == :chilled_at_peak and cycle.peak_time() is none
 }
 
+test "a starter has to be seen to rise after the refrigerator" {
+  height = each(95, 96)
+  readings = through([(0, 50), (60, 50), (121, 60)])
+    + through([(5000, height), (5060, height), (5200, 100), (5260, 100), (5700, 55)])
+  cycle = cycle_of(readings, cold: Fridge([(minute(120), :fridge), (minute(5000), :counter)]))
+  expect cycle.outcome() == if height == 95 { :observed } else { :chilled_at_peak }
+}
+
 test "any readings can be analyzed" (steps: [(u8, Height, Temperature)], chilled_at: u16) {
   var readings = List<Point>(), now = 0
   for (minutes, height, temperature) in steps {
