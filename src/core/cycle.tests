@@ -28,6 +28,17 @@ test "rise is measured from this cycle's start, even if the feeding was posted e
   expect cycle.rise_percent(cycle.curve.size - 1) == 150
 }
 
+test "rise isn't measured from what was left in the jar before it was refilled" {
+  corners = [(0, 100), (4, 100), (5, 17), (31, 17), (32, 50), (90, 50), (360, 100), (420, 100)]
+  cycle = cycle_of(through(corners))
+  expect cycle.curve[0].height == 50 and cycle.rise_percent(cycle.curve.size - 1) == 100
+}
+
+test "refilling the jar makes no peak" {
+  corners = [(0, 17), (20, 17), (21, 50), (90, 50), (360, 44), (960, 44)]
+  expect cycle_of(through(corners)).peak is none
+}
+
 test "a jar that starts empty has no rise" {
   expect cycle_of(through([(0, 0), (60, 0), (300, 50)])).rise_percent(40) is none
 }
