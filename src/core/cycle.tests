@@ -39,6 +39,21 @@ test "refilling the jar makes no peak" {
   expect cycle_of(through(corners)).peak is none
 }
 
+test "however the jar was emptied and refilled, rise is from where that left it" (seed: u64) {
+  var rng = random.new(seed)
+  fed = 30 + rng.below(70)
+  kept = rng.below(fed * 2 / 3)
+  was = if rng.below(2) == 0 { kept } else { fed + rng.below(100) }
+  refilled_at = 2 + rng.below(40)
+  emptied_at = rng.below(refilled_at)
+  top = fed * (1 + rng.below(2))
+  feeding = [(0, was), (emptied_at, was), (emptied_at + 1, kept), (refilled_at, kept)]
+  life = [(refilled_at + 1, fed), (120, fed), (420, top), (480, top), (1000, fed * 3 / 4)]
+  cycle = cycle_of(through(feeding[..] + life, 1 + rng.below(15)))
+  expect cycle.curve[0].height.units == fed * 10
+  expect cycle.outcome() == if top > fed { :observed } else { :open }
+}
+
 test "a jar that starts empty has no rise" {
   expect cycle_of(through([(0, 0), (60, 0), (300, 50)])).rise_percent(40) is none
 }
