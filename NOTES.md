@@ -39,7 +39,9 @@ Cycles
   and so is one of under 7 mm from a sensor that's as unsteady. Readings are then thinned to a point
   every 5 minutes, each a median over about half an hour.
 - Over an hour without a point is a gap. One or two points alone between gaps are ignored.
-- The starting height is the lowest point in the first hour, or else the first point.
+- The starting height is the lowest point in the first hour since the jar was refilled, or else the
+  first point. Refilling is a step of the curve in that hour that gains 3 mm at 2% a minute, and ends
+  a quarter and 7 mm above an earlier point.
 - The lag ends at 10% above the start. The collapse is when a falling starter has lost half its rise.
 - Stirs are found in the readings as posted, by README.md's rule, over at most an hour. A stir goes
   on while the heights drop at over 0.4% a minute, and takes in a gentler last step. A drop that

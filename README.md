@@ -87,8 +87,8 @@ that first hour. Jitter that itself spans 5% of the height can pass for a fall.
 Proved, for every input. What's said of saved entries trusts the store.
 - A cycle runs from one saved feeding to the next, so no moment is in two. It's worked out from all
   of the saved readings of that time and no others, and the jar is where the last move put it.
-- A cycle's curve begins at the lowest smoothed point of its first hour, or else at its first. Rise
-  is the percentage above that, to within one.
+- A cycle's curve begins at the lowest smoothed point of its first hour since the jar was refilled,
+  by NOTES.md's rule, or else at its first. Rise is the percentage above that, to within one.
 - Brief spikes, of any size and however close together, never take the curve 7 mm or more outside
   the range of the other readings. If they're all that far outside it, the curve stays inside. This
   holds while, in any two hours, or a shorter time between gaps, most 5-minute slots have mostly good

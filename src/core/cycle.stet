@@ -9,7 +9,7 @@ import ./stir { find_stirs, has_dropped, Stir }
 import ./warmth { Warmth }
 
 // A feeding may be posted before the jar has been emptied and refilled, so the starting height is
-// the lowest within this time.
+// the lowest within this time, once the jar is full.
 const settling_time = 1h
 
 pub type Cycle {
@@ -57,21 +57,65 @@ pub fn Cycle.new(span: Span, readings: [Point], take fridge: Fridge) -> Cycle {
 fn find_start(whole: [Point], fed_at: Moment) -> Size {
   claim result <= whole.size and begins_at_start(whole[result..], whole, fed_at)
 
+  if whole.is_empty() { return 0 }
+
   var start: Size = 0
   for index, point in whole {
-    if point.at - fed_at <= settling_time and point.height < whole[start].height { start = index }
+    invariant start <= index and is_start(whole, start, index, fed_at)
+
+    if point.at - fed_at > settling_time { continue }
+    if point.height < whole[start].height or is_refilling(whole, index) { start = index }
   }
 
   start
 }
 
-// The curve is the whole of it from the lowest point of the first hour on, or else from its first.
+// No starter rises at 2% a minute. The jar may be refilled in several steps, so it's their sum that
+// has to be too large for jitter, or for a rise that spikes hid.
+fn is_refilling(whole: [Point], index: Size) -> Bool {
+  require index < whole.size
+  claim result == was_refilled_at(whole, index)
+
+  point = whole[index]
+  previous = whole.get(index - 1) else return false
+  gain = point.height - previous.height
+  gain >= 3
+    and gain * (50 * 60) >= previous.height * (point.at - previous.at).seconds()
+    and whole[..index].any(low => point.height - low.height >= 7 and has_dropped(point, low, 20))
+}
+
+spec fn was_refilled_at(whole: [Point], index: Int) -> Bool {
+  if not 0 < index < whole.size { return false }
+
+  (from, to) = (whole[index - 1], whole[index])
+  to.height >= from.height + 3
+    and to.height * 3000 >= from.height * (3000 + (to.at - from.at).seconds())
+    and any low in whole[..index] {
+      to.height >= low.height + 7 and to.height * 4 >= low.height * 5
+    }
+}
+
+// The curve is the whole of it from the start on.
 spec fn begins_at_start(curve: [Point], whole: [Point], fed_at: Moment) -> Bool {
-  start = curve.first() else return whole.size == 0
-  curve.size <= whole.size
-    and curve == whole[whole.size - curve.size..]
-    and (start.at - fed_at <= 1h or curve.size == whole.size)
-    and every point in whole { point.at - fed_at > 1h or start.height <= point.height }
+  if curve.is_empty() { return whole.is_empty() }
+
+  start = whole.size - curve.size
+  start >= 0 and curve == whole[start..] and is_start(whole, start, whole.size, fed_at)
+}
+
+// Of the points before `end`, it's the first hour's lowest since the jar was last refilled, or else
+// the first.
+spec fn is_start(whole: [Point], start: Int, end: Int, fed_at: Moment) -> Bool {
+  0 <= start < whole.size
+    and end <= whole.size
+    and (start == 0 or whole[start].at - fed_at <= 1h)
+    and any full in 0..=start {
+      (full == 0 or was_refilled_at(whole, full)) and every i in full..end {
+        whole[i].at - fed_at > 1h
+          or (whole[start].height <= whole[i].height
+            and (i == full or not was_refilled_at(whole, i)))
+      }
+    }
 }
 
 // A starter that's just been fed has little gas to lose, so a large drop then is the jar being

@@ -54,6 +54,13 @@ test "however the jar was emptied and refilled, rise is from where that left it"
   expect cycle.outcome() == if top > fed { :observed } else { :open }
 }
 
+test "a jar may be refilled in steps, and a brisk rise is no refilling" {
+  in_steps = [(0, 17), (25, 17), (26, 43), (35, 43), (36, 50), (200, 50)]
+  expect cycle_of(through(in_steps, each(1, 5))).curve[0].height == 50
+  brisk = [(0, 50), (20, 50), (120, 100), (200, 100)]
+  expect cycle_of(through(brisk, each(1, 5, 15))).curve[0].height == 50
+}
+
 test "a jar that starts empty has no rise" {
   expect cycle_of(through([(0, 0), (60, 0), (300, 50)])).rise_percent(40) is none
 }
