@@ -249,7 +249,10 @@ test "a stir that cuts off a steep rise makes no peak, despite a spike on the wa
 }
 
 test "a large loss in the first hour makes no peak, though it isn't listed" {
-  corners = [(0, 40), (19, 40), (20, 100), (45, 100), (46, 70), (300, 70)]
+  corners = each(
+    [(0, 40), (19, 40), (20, 100), (45, 100), (46, 70), (300, 70)],
+    [(0, 60), (15, 60), (40, 86), (45, 86), (46, 62), (300, 62)],
+  )
   cycle = cycle_of(through(corners, each(1, 5, 15)))
   expect cycle.peak is none and cycle.stir_times().is_empty()
 }
