@@ -144,8 +144,9 @@ pub spec fn is_well_below(point: Point, crest: Point) -> Bool {
   point.height * 20 <= crest.height * 19 and point.height + 3 <= crest.height
 }
 
-// The sensor was watching, and the starter wasn't knocked down within ten minutes.
+// The sensor was watching, and the starter wasn't knocked down, at 1% in two minutes or faster.
 spec fn is_gradual(earlier: Point, later: Point) -> Bool {
-  later.at - earlier.at <= 1h
-    and not (later.at - earlier.at <= 10m and is_well_below(later, earlier))
+  time = later.at - earlier.at
+  is_fast = later.height * 12_000 <= earlier.height * (12_000 - time.seconds())
+  time <= 1h and not (is_well_below(later, earlier) and is_fast)
 }
