@@ -53,7 +53,7 @@ Cycles
   takes 40 minutes of readings after it, and another stir within 40 minutes is listed with it as one.
 - A fall is measured from the highest point since the last stir, gap or move out of the refrigerator.
   In the refrigerator it has to be 20%. The newest 15 minutes of the curve don't count toward it. Nor
-  does a step of the curve that loses 5% and 3 mm within 10 minutes, even if no stir is listed.
+  does a step of the curve that loses 5% and 3 mm at 0.5% a minute, even if no stir is listed.
 - The first peak to be confirmed is the cycle's peak. On a flat top, its time is when that began.
 - A peak isn't observed if the jar was stirred or refrigerated between the top and its confirmation,
   or if a gap before then had over an hour outside the refrigerator. Nor is it if the starter was

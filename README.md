@@ -95,7 +95,7 @@ Proved, for every input. What's said of saved entries trusts the store.
   readings. It doesn't say where in that range the curve goes.
 - A cycle has a peak only if its smoothed curve rose by a fifth, and then stayed at least 5% and 3 mm
   down for an hour. That fall has no silence of over an hour in it, and no step from one point to
-  the next that drops so far within ten minutes. It overlaps none of the stirs that were found. The
+  the next that drops so far at 0.5% a minute. It overlaps none of the stirs that were found. The
   peak is the highest point until then.
 - A cycle gives a time to peak only if its peak was confirmed before the next feeding, and no stir
   was found between the top and that confirmation.

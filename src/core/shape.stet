@@ -2,7 +2,7 @@
 // starting height. Each is given as a position in the curve.
 import ./curve { is_gap, is_provisional, max_delay, Point }
 import ./fridge { Fridge }
-import ./stir { has_dropped, is_steep, Stir }
+import ./stir { has_dropped, is_steep, is_sudden_drop, Stir }
 
 const sustained = 1h
 
@@ -35,7 +35,7 @@ fn is_new_crest(
 ) -> Bool {
   point.height > crest.height
     or stirs.any(stir => shows_stir(previous, point, stir))
-    or (point.at - previous.at <= 10m and has_dropped(previous, point, 5))
+    or is_sudden_drop(previous, point)
     or is_gap(previous, point)
     or (fridge.has_jar(previous.at) and not fridge.has_jar(point.at))
 }

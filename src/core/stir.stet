@@ -16,7 +16,7 @@ pub fn has_dropped(from: Point, to: Point, percent: u8) -> Bool {
 }
 
 // Stirring knocks the gas out at once. A starter doesn't sink by itself at 1% in two minutes.
-fn is_sudden_drop(earlier: Point, later: Point) -> Bool {
+pub fn is_sudden_drop(earlier: Point, later: Point) -> Bool {
   has_dropped(earlier, later, 5)
     and (earlier.height - later.height) * (100 * 120)
       >= earlier.height * (later.at - earlier.at).seconds()
