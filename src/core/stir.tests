@@ -256,3 +256,14 @@ test "a large loss in the first hour makes no peak, though it isn't listed" {
   cycle = cycle_of(through(corners, each(1, 5, 15)))
   expect cycle.peak is none and cycle.stir_times().is_empty()
 }
+
+test "a stir is found though the sensor saw the hand that stirred" {
+  corners = [(0, 50), (60, 50), (360, 100), (361, 90), (390, 90), (860, 50)]
+  cycle = cycle_of(with_spikes(through(corners, each(1, 5)), [(360, 360)], 200))
+  expect cycle.outcome() == :stirred_at_peak and cycle.stir_times().size == 1
+}
+
+test "a stir is listed though the starter soon makes up some of it" {
+  corners = [(0, 50), (60, 50), (360, 100), (361, 88), (385, 98), (480, 98), (600, 120), (900, 90)]
+  expect cycle_of(through(corners, each(1, 5))).stir_times().size == 1
+}
