@@ -267,3 +267,26 @@ test "a stir is listed though the starter soon makes up some of it" {
   corners = [(0, 50), (60, 50), (360, 100), (361, 88), (385, 98), (480, 98), (600, 120), (900, 90)]
   expect cycle_of(through(corners, each(1, 5))).stir_times().size == 1
 }
+
+test "a stir on a rise is listed if the good readings on its two sides meet the rule" (seed: u64) {
+  var rng = random.new(seed)
+  pace = 1 + rng.below(15)
+  at = (240 + rng.below(200)).round_up(pace)
+
+  // A hand may hide the jar from the stir on. Or else the starter may rise again at once.
+  has_spike = rng.below(2) == 0
+  seen_at = at + pace + if has_spike { pace + rng.below(11) / pace * pace } else { 0 }
+  (regrowth, regrowth_time) = if has_spike { (0, 1) } else { (rng.below(10), 30 + rng.below(30)) }
+  low = 100 - max(seen_at - at, 10).ceil_div(2) - regrowth - rng.below(10)
+  corners = [
+    (0, 50),
+    (60, 50),
+    (at, 100),
+    (at + 1, low),
+    (seen_at + regrowth_time, low + regrowth),
+    (700, low + regrowth),
+  ]
+  hand: Height = if rng.below(2) == 0 { 0 } else { 200 }
+  cycle = cycle_of(with_spikes(through(corners, pace), [(at + 1, seen_at - 1)], hand))
+  expect cycle.peak is none and cycle.stir_times().size == 1
+}
