@@ -51,6 +51,7 @@ Cycles
 - With jitter or a spike beside it, a drop has to lower the level by 4% and 2.4 mm more than the
   starter was sinking, and by the jitter too if there's under an hour of readings before it. That
   takes 40 minutes of readings after it, and another stir within 40 minutes is listed with it as one.
+  It's enough, though, if a spike hides the stir itself, and steady readings on its two sides meet the rule.
 - A fall is measured from the highest point since the last stir, gap or move out of the refrigerator.
   In the refrigerator it has to be 20%. The newest 15 minutes of the curve don't count toward it. Nor
   does a step of the curve that loses 5% and 3 mm at 0.5% a minute, even if no stir is listed.

@@ -72,7 +72,8 @@ a stir that leaves the starter down is listed once in `stirs`. A brief spike, up
 and nor is the sensor's jitter.
 
 Heights alone can't tell a slower loss from a real fall, so that may be taken as one. If the sensor
-posts every 15 minutes, a stir has to lose 7.5% between two readings. Nor can they tell a stir from
+posts every 15 minutes, a stir has to lose 7.5% between two readings, or up to 15% if a spike, such as
+your hand, spoils the one between. Nor can they tell a stir from
 the end of a spike if the height was only just reached or seen: by one reading, or in the first 10
 minutes after a feeding or a gap. Such a stir isn't listed, and that height is taken for a spike.
 

@@ -44,7 +44,8 @@ fn stirs_in_run(readings: [Point]) -> List<Stir> {
   drops = find_drops(readings)
   if drops.is_empty() { return [] }
 
-  slots = thin(credible(readings))
+  good = credible(readings)
+  slots = thin(good)
   var stirs = List<Stir>()
   for drop in drops {
     // A drop that overlaps a stir is more of that stir.
@@ -53,7 +54,9 @@ fn stirs_in_run(readings: [Point]) -> List<Stir> {
       continue
     }
 
-    stir = as_stir(readings, slots, drop) else continue
+    stir = as_stir(readings, slots, drop)
+      else stir_behind_spike(readings, good, slots, drop)
+      else continue
     if edit stirs.last() is some(last) and is_same_stir(last, stir) {
       last = Stir { ..stir, from: last.from }
     } else {
@@ -134,6 +137,43 @@ fn find_drops(readings: [Point]) -> List<Drop> {
 // Returns none if the drop is only jitter or a spike, or if it's too soon to tell.
 fn as_stir(readings: [Point], slots: [Point], drop: Drop) -> Stir? {
   (from, to) = (readings[drop.from], readings[drop.to])
+  (before, after) = try sides_of(readings, slots, drop)
+  jitter = jitter_near(readings, drop.from, drop.to)
+  is_clear = dwarfs_jitter(from, to, jitter) and stays_down(before, after)
+  around = between(slots, from.at - 1h, to.at + 1h)
+  if is_clear or lowers_level(before, after, around, jitter) {
+    Stir { from, to: bottom(readings[drop.to..]), is_clear }
+  } else {
+    none
+  }
+}
+
+// A hand over the jar makes a spike just where the stir is. So this widens a drop to the nearest
+// `good` readings, and asks whether those show a clear stir.
+fn stir_behind_spike(readings: [Point], good: [Point], slots: [Point], drop: Drop) -> Stir? {
+  from = try good.get(good.partition_point(point => point.at <= readings[drop.from].at) - 1)
+  to = try good.get(good.partition_point(point => point.at < readings[drop.to].at))
+  if is_gap(from, to) or not is_sudden_drop(from, to) { return none }
+
+  wider = Drop {
+    from: readings.partition_point(reading => reading.at < from.at),
+    to: readings.partition_point(reading => reading.at < to.at),
+  }
+
+  if not dwarfs_jitter(from, to, jitter_near(readings, wider.from, wider.to)) { return none }
+
+  (before, after) = try sides_of(readings, slots, wider)
+  if not stays_down(before, after) { return none }
+  Stir { from, to: bottom(readings[wider.to..]), is_clear: false }
+}
+
+fn dwarfs_jitter(from: Point, to: Point, jitter: Mm) -> Bool {
+  from.height - to.height >= jitter * 10
+}
+
+// Returns none unless the readings on each side outlast a spike.
+fn sides_of(readings: [Point], slots: [Point], drop: Drop) -> (Side, Side)? {
+  (from, to) = (readings[drop.from], readings[drop.to])
   first = readings.partition_point(reading => reading.at < from.at - longest_spike) - 1
   last = readings.partition_point(reading => reading.at <= to.at + longest_spike)
   if first < 0 or last == readings.size { return none }
@@ -145,14 +185,7 @@ fn as_stir(readings: [Point], slots: [Point], drop: Drop) -> Stir? {
   // The rate after the drop makes do with fewer readings, so that a stir is listed sooner.
   before = Side(from, leading, earlier, rate_needs: 1h)
   after = Side(to, readings[drop.to..last + 1], later, rate_needs: level_window)
-  jitter = jitter_near(readings, drop.from, drop.to)
-  is_clear = from.height - to.height >= jitter * 10 and stays_down(before, after)
-  around = between(slots, from.at - 1h, to.at + 1h)
-  if is_clear or lowers_level(before, after, around, jitter) {
-    Stir { from, to: bottom(readings[drop.to..]), is_clear }
-  } else {
-    none
-  }
+  (before, after)
 }
 
 fn between(points: [Point], start: Moment, end: Moment) -> [Point] {
@@ -193,7 +226,10 @@ fn stays_down(before: Side, after: Side) -> Bool {
   was_up = before.readings.all(reading => before.rising().excess(reading) >= -slack)
   is_down = after.readings.all(reading => after.rising().excess(reading) <= slack)
   is_sinking = before.rate < 0 or after.rate < 0
-  is_down and (was_up or (not is_sinking and before.rises_evenly(loss)))
+  is_regrowing = after.rises_evenly(loss)
+    and after.readings.all(reading => before.edge.height - reading.height >= 3)
+  (is_down or (not is_sinking and is_regrowing))
+    and (was_up or (not is_sinking and before.rises_evenly(loss)))
 }
 
 // The rate doesn't show a rise that has only just begun, or only just been seen. That's no jump if
