@@ -61,6 +61,13 @@ test "a jar may be refilled in steps, and a brisk rise is no refilling" {
   expect cycle_of(through(brisk, each(1, 5, 15))).curve[0].height == 50
 }
 
+test "a starter that rises from the first minute starts at its first reading" {
+  pace = each(5, 15)
+  doubled = cycle_of(through([(0, 50), (180, 100), (240, 100)], pace))
+  expect doubled.curve[0].height == 50 and doubled.rise_percent(doubled.curve.size - 1) == 100
+  expect cycle_of(through([(0, 50), (120, 61), (200, 61), (800, 40)], pace)).outcome() == :observed
+}
+
 test "a jar that starts empty has no rise" {
   expect cycle_of(through([(0, 0), (60, 0), (300, 50)])).rise_percent(40) is none
 }
