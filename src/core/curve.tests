@@ -19,6 +19,16 @@ test "a steady rise is left as it is, away from its ends" {
   expect smooth(rising)[3..17] == rising[3..17]
 }
 
+test "a steady rise keeps its beginning, at any pace and up to 20 mm an hour" {
+  rising = jars.through([(0, 50), (300, 50 + 5 * each(0..=20))], each(1..=15))
+  (smoothed, posted) = (smooth(rising), thin(rising))
+
+  // Heights are rounded to tenths, so a line that's drawn through two of them is a little off.
+  for index in 0..8 {
+    expect (smoothed[index].height - posted[index].height).abs() <= 0.3
+  }
+}
+
 test "heights aren't mixed across a gap, and lone readings are left out" {
   (before, after) = (jars.through([(0, 50), (15, 50)]), jars.through([(300, 90), (360, 90)]))
   lone = jars.through([(150, 400), (160, 400)])
