@@ -37,7 +37,8 @@ Entries
 Cycles
 - Spikes are first brought between the heights on their two sides. A move of under 3 mm is jitter,
   and so is one of under 7 mm from a sensor that's as unsteady. Readings are then thinned to a point
-  every 5 minutes, each a median over about half an hour.
+  every 5 minutes, each a median over about half an hour. The first points after a feeding or a gap
+  keep a lower height of their own if the rise bears it out. The newest trail by about 15 minutes.
 - Over an hour without a point is a gap. One or two points alone between gaps are ignored.
 - The starting height is the lowest point in the first hour since the jar was refilled, or else the
   first point. Refilling is a step of the curve in that hour that gains 3 mm at 2% a minute, and ends

@@ -215,8 +215,8 @@ test "a feeding that's posted late splits a cycle, and taking it back joins it a
     expect split.int_at("cycles.1.readings") == 48 and split.int_at("cycles.0.readings") == 144
     expect split.text_at("cycles.1.outcome") == "cut_short"
       and split.json_at("cycles.1.peak") == "null"
-    expect split.json_at("cycles.0.start.height_mm") == "82.5"
-    expect split.int_at("cycles.0.peak.rise_percent") == 20
+    expect split.json_at("cycles.0.start.height_mm") == "80.1"
+    expect split.int_at("cycles.0.peak.rise_percent") == 23
 
     _ = ann.delete("/feedings/{hours_ago(16)}")
     expect ann.get("/cycles").body == whole.body

@@ -1,5 +1,6 @@
 // Turns a cycle's readings into a curve that has no brief spikes.
 import ./bounds { Bounds }
+import ./line { Line, usual_rate }
 import ./median { median }
 import ./reading { Celsius, Height, Mm, Temperature }
 import ./spike { flatten_spikes }
@@ -42,7 +43,7 @@ pub fn smooth(readings: [Point]) -> List<Point> {
   runs = split_at_gaps(slots).filter(run => run.size >= 3)
 
   var curve = List<Point>()
-  for run in runs { curve += running_median(run) }
+  for run in runs { curve += smooth_run(run) }
 
   curve
 }
@@ -107,6 +108,28 @@ pub fn split_at_gaps(points: [Point]) -> List<[Point]> {
   }
 
   runs
+}
+
+// The first few points share one window, so on a rise they'd all get the height of its middle. Each
+// comes back down toward its own height, as far as the rise that follows bears that out.
+fn smooth_run(run: [Point]) -> List<Point> {
+  require not run.is_empty()
+  claim every point in result { has_time(run, point.at) and spans_height(run, point.height) }
+
+  medians = running_median(run)
+  sharing = window(run, 0, min_window, max_neighbors).size
+  middle = (sharing - 1) / 2
+  rise = Line.through(medians[middle], usual_rate(medians[middle..sharing]) else 0)
+  List.filled_by(run.size, index => {
+    point = medians[index]
+    if index >= middle { return point }
+    Point { ..point, height: min(point.height, max(run[index].height, rise.height_at(point.at))) }
+  })
+}
+
+spec fn spans_height(points: [Point], height: Height) -> Bool {
+  (any below in points { below.height <= height })
+    and any above in points { height <= above.height }
 }
 
 fn running_median(run: [Point]) -> List<Point> {

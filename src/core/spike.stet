@@ -76,7 +76,7 @@ pub fn without_spikes(run: [Point]) -> List<Point> {
     held = if usuals.get(index - 1) == usual { clamp_between(held, usual, height) } else { usual }
     if (height - held).abs() >= least_spike { held = held_height(run, index, usual) }
 
-    if not is_spike(run, index, held) { kept.push(run[index]) }
+    if not is_spike(run, index, held, usual) { kept.push(run[index]) }
   }
 
   kept
@@ -108,9 +108,14 @@ fn usual_heights(run: [Point]) -> List<Height> {
   usual
 }
 
-fn is_spike(run: [Point], index: Size, held: Height) -> Bool {
+fn is_spike(run: [Point], index: Size, held: Height, usual: Height) -> Bool {
   size = (run[index].height - held).abs()
-  size >= sure_spike or (size >= least_spike and size > jitter_near(run, index, index))
+  if size >= sure_spike { return true }
+
+  // The foot of a rise has no readings before it to hold it down, but the rise goes on well past
+  // it.
+  is_foot = run[index].at - run[0].at <= longest_spike and usual - held >= size
+  size >= least_spike and not is_foot and size > jitter_near(run, index, index)
 }
 
 // How far from the usual height toward this reading's the sensor stayed for longer than a spike.
