@@ -1,5 +1,5 @@
 // Sends the built server a year of readings, one a minute, in the largest batches that it takes.
-// Then it's killed, and has to answer from what it saved.
+// Then it's killed, and has to answer from what it saved. Last comes one very large cycle.
 import exec
 import json { Json }
 import settings
@@ -32,15 +32,27 @@ fn start() -> exec.Child {
 // It doubles in five hours, stays there for half an hour, and sinks back in five more.
 fn height(minute: Int) -> F64 { 50.0 + F64(min(minute, 630 - minute).clamp(0, 300)) / 6.0 }
 
-fn post_week(api: web.Client, fed_at: Moment) {
+fn post_cycle(api: web.Client, fed_at: Moment, pace: Duration, count: Size) {
   feeding = Feeding { at: fed_at, starter_g: 50, flour_g: 50, water_g: 50, flour: "rye" }
   _ = api.post_json<json.Tree>("/feedings", json.encode(feeding))
-  readings = List.filled_by(minutes_in_week, minute => {
-    Reading { at: fed_at + 1m * minute, height_mm: height(minute), temperature_c: 24.0625 }
+  readings = List.filled_by(count, n => {
+    Reading { at: fed_at + pace * n, height_mm: height(pace * n / 1m), temperature_c: 24.0625 }
   })
 
   for batch in readings.chunks(5_000) {
     _ = api.post_json<json.Tree>("/readings/batch", json.encode(Batch { readings: batch }))
+  }
+}
+
+// The starter wasn't fed for five weeks, and its sensor posted every second.
+fn check_long_cycle(api: web.Client, until: Moment) {
+  seconds = 5 * minutes_in_week * 60
+  fed_at = until - 1s * seconds
+  post_cycle(api, fed_at, pace: 1s, count: seconds)
+
+  cycle = api.get_json<json.Tree>("/cycles/{fed_at}")
+  if cycle.at("readings").int() != seconds or cycle.at("outcome").text() != "observed" {
+    panic("the long cycle is wrong")
   }
 }
 
@@ -49,7 +61,9 @@ fn main() {
   api = web.Client { site: web.site(url), auth: web.bearer_from_secret(token, url) }
   var server = start()
   today = Clock.now().round_down(24h)
-  for week in 1..=weeks { post_week(api, today - 1m * (minutes_in_week * week)) }
+  for week in 1..=weeks {
+    post_cycle(api, today - 1m * (minutes_in_week * week), pace: 1m, count: minutes_in_week)
+  }
 
   _ = exec.stop(server, :kill, 0s)
   server = start()
@@ -72,5 +86,6 @@ fn main() {
     panic("the forecast is wrong")
   }
 
+  check_long_cycle(api, until: today - 1m * (minutes_in_week * weeks))
   if exec.stop(server, :term, 10s) is not :exited(0) { panic("the server didn't stop cleanly") }
 }
