@@ -32,9 +32,13 @@ fn start() -> exec.Child {
 // It doubles in five hours, stays there for half an hour, and sinks back in five more.
 fn height(minute: Int) -> F64 { 50.0 + F64(min(minute, 630 - minute).clamp(0, 300)) / 6.0 }
 
-fn post_cycle(api: web.Client, fed_at: Moment, pace: Duration, count: Size) {
-  feeding = Feeding { at: fed_at, starter_g: 50, flour_g: 50, water_g: 50, flour: "rye" }
+fn feed(api: web.Client, at: Moment, flour: Str) {
+  feeding = Feeding { at, starter_g: 50, flour_g: 50, water_g: 50, flour }
   _ = api.post_json<json.Tree>("/feedings", json.encode(feeding))
+}
+
+fn post_cycle(api: web.Client, fed_at: Moment, pace: Duration, count: Size, flour: Str = "rye") {
+  feed(api, fed_at, flour)
   readings = List.filled_by(count, n => {
     Reading { at: fed_at + pace * n, height_mm: height(pace * n / 1m), temperature_c: 24.0625 }
   })
@@ -48,12 +52,19 @@ fn post_cycle(api: web.Client, fed_at: Moment, pace: Duration, count: Size) {
 fn check_long_cycle(api: web.Client, until: Moment) {
   seconds = 5 * minutes_in_week * 60
   fed_at = until - 1s * seconds
-  post_cycle(api, fed_at, pace: 1s, count: seconds)
+  post_cycle(api, fed_at, pace: 1s, count: seconds, flour: "spelt")
 
   cycle = api.get_json<json.Tree>("/cycles/{fed_at}")
   if cycle.at("readings").int() != seconds or cycle.at("outcome").text() != "observed" {
     panic("the long cycle is wrong")
   }
+
+  // Every route that looks back at it has to answer too.
+  feed(api, Clock.now(), "spelt")
+  _ = api.get_json<json.Tree>("/cycles?limit=200")
+  _ = api.get_json<json.Tree>("/forecast")
+  _ = api.get_json<json.Tree>("/peak-times")
+  _ = api.get_json<json.Tree>("/trend")
 }
 
 fn main() {
