@@ -26,6 +26,9 @@ it's called by a domain name, list that in `HOSTS`. In another terminal:
 Height is measured from the bottom of the jar. Have the sensor post at least every 15 minutes. A
 forecast needs a few readings, and one observed peak after a similar feeding.
 
+All readings are kept in memory, and working out a cycle takes about 100 bytes more for each of its
+own, which is 300 MB for five weeks of one a second. To cap the total, set `STET_MEMORY`, as in `2G`.
+
 ## Routes
 
 | Route | What it does |

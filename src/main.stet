@@ -17,8 +17,13 @@ fn add_routes(edit router: http.Router<Text>) {
   feedings.add_routes(edit router)
   readings.add_routes(edit router)
   moves.add_routes(edit router)
-  cycles.add_routes(edit router)
-  insights.add_routes(edit router)
+
+  // Working out a cycle takes about 100 bytes for each of its readings, and nothing limits those.
+  router.with(http.Options { memory: system.no_limit }, group => {
+    cycles.add_routes(edit group)
+    insights.add_routes(edit group)
+  })
+
   router.health("/healthz", () => true)
 }
 
