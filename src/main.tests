@@ -241,6 +241,12 @@ fn cycle_with(readings: [Point]) -> Reply {
   client("ann").get("/cycles/{hours_ago(20)}")
 }
 
+test "the rise of a jar that stays empty is null" {
+  with_server(() => {
+    expect cycle_with(through([(0, 0), (120, 0)])).json_at("latest.rise_percent") == "null"
+  })
+}
+
 fn is_about(cycle: Reply, path: Str, minutes: Int) -> Bool {
   at = time.parse(cycle.text_at(path)) else panic("not a time")
   (at - (scene_start - 20h + 1m * minutes)).abs() <= 20m
