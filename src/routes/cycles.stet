@@ -26,6 +26,8 @@ data PointView {
   temperature_c: Celsius,
 }
 
+PointView is Json { writes_null = true }
+
 fn point_view(cycle: Cycle, index: Size) -> PointView {
   point = cycle.curve[index]
   PointView {
