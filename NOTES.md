@@ -13,6 +13,14 @@
   spike beside it is a stir only if the starter's level is lower afterward. README.md has the limits.
 - **When is a burst of spikes real?** The readings between two spikes look like a spike too. Here
   the height that most of the two hours around agree on is the starter's.
+- **When is the peak of a long, flat top?** Here it's the first highest point, so a little jitter can
+  put it anywhere on the top. Taking the first point within, say, 1 mm would be steadier, but would
+  make every rounded peak earlier.
+- **Should temperature spikes be taken out as heights are?** Here one is ignored, but two within half
+  an hour are believed, and move the window for as long. Judging by the two hours around would stop
+  that, but a forecast would then be an hour late to follow a jar that's moved somewhere warm.
+- **Does a rise in the refrigerator spoil a time to peak?** Here it doesn't, if the last 5% came
+  outside, so such a cycle shows a short time. The alternative is to learn only from unchilled cycles.
 
 ## Rules that must always hold
 1. A reading never counts toward two feedings.
@@ -52,11 +60,11 @@ Cycles
 - With jitter or a spike beside it, a drop has to lower the level by 4% and 2.4 mm more than the
   starter was sinking, and by the jitter too if there's under an hour of readings before it. That
   takes 40 minutes of readings after it, and another stir within 40 minutes is listed with it as one.
-  It's enough, though, if a spike hides the stir itself, and steady readings on its two sides meet the rule.
+  But if a spike hides the stir itself, it's enough that steady readings on its two sides meet the rule.
 - A fall is measured from the highest point since the last stir, gap or move out of the refrigerator.
   In the refrigerator it has to be 20%. The newest 15 minutes of the curve don't count toward it. Nor
   does a step of the curve that loses 5% and 3 mm at 0.5% a minute, even if no stir is listed.
-- The first peak to be confirmed is the cycle's peak. On a flat top, its time is when that began.
+- The first peak to be confirmed is the cycle's peak. Its time is when the curve was first that high.
 - A peak isn't observed if the jar was stirred or refrigerated between the top and its confirmation,
   or if a gap before then had over an hour outside the refrigerator. Nor is it if the starter was
   never seen 5% and 3 mm below its top between leaving the refrigerator and reaching it.

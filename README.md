@@ -27,7 +27,8 @@ Height is measured from the bottom of the jar. Have the sensor post at least eve
 forecast needs a few readings, and one observed peak after a similar feeding.
 
 All readings are kept in memory, and working out a cycle takes about 100 bytes more for each of its
-own, which is 300 MB for five weeks of one a second. To cap the total, set `STET_MEMORY`, as in `2G`.
+own, which is 300 MB for five weeks of one a second. To cap the total, set `STET_MEMORY`, as in
+`2G`.
 
 ## Routes
 
@@ -65,7 +66,8 @@ longer spike may be taken as real, and so may spikes that fill half of those two
 
 Several small spikes close together, of about 10%, can look like jitter or like the starter's own
 rise or fall. They may then pass for a stir, or move the top. So may a burst that hides an hour of a
-jittery sensor's readings.
+jittery sensor's readings. If a spike hides a cycle's first readings, or the starter rises at over
+20 mm an hour from the first minute, the starting height is that of a little later.
 
 ## Stirs
 
@@ -75,16 +77,17 @@ a stir that leaves the starter down is listed once in `stirs`. A brief spike, up
 and nor is the sensor's jitter.
 
 Heights alone can't tell a slower loss from a real fall, so that may be taken as one. If the sensor
-posts every 15 minutes, a stir has to lose 7.5% between two readings, or up to 15% if a spike, such as
-your hand, spoils the one between. Nor can they tell a stir from
-the end of a spike if the height was only just reached or seen: by one reading, or in the first 10
-minutes after a feeding or a gap. Such a stir isn't listed, and that height is taken for a spike.
+posts every 15 minutes, a stir has to lose 7.5% between two readings, or up to 15% if a spike, such
+as your hand, spoils the one between. Nor can they tell a stir from the end of a spike if the height
+was only just reached or seen: by one reading, or in the first 10 minutes after a feeding or a gap.
+Such a stir isn't listed, and that height is taken for a spike.
 
-Noise blurs the rule at its edge. A stir that only just meets it can be missed if there's jitter, a
-spike or both beside it, most of all on a steep rise, close to another stir, or within an hour of a
-feeding or a gap, and may then be taken for a fall. So can a larger one, if spikes hide most of the
-readings since the gap. Jitter or a small spike can, rarely, pass for a stir, on a brisk fall or in
-that first hour. Jitter that itself spans 5% of the height can pass for a fall.
+Noise blurs the rule at its edge. A stir of up to two or three times the least can be missed if
+there's jitter, a spike or both beside it, most of all on a steep rise, close to another stir, or
+within an hour of a feeding or a gap, and may then be taken for a fall. So can a larger one, if
+spikes hide most of the readings since the gap. Jitter or a small spike can, rarely, pass for a
+stir, on a brisk fall or in that first hour. Jitter that itself spans 5% of the height can pass for
+a fall.
 
 ## What's proved, and what's tested
 
@@ -102,7 +105,8 @@ Proved, for every input. What's said of saved entries trusts the store.
   the next that drops so far at 0.5% a minute. It overlaps none of the stirs that were found. The
   peak is the highest point until then.
 - A cycle gives a time to peak only if its peak was confirmed before the next feeding, and no stir
-  was found between the top and that confirmation.
+  was found between the top and that confirmation. The jar spent no time in the refrigerator from a
+  point 5% and 3 mm below the top, or from the start, until then. Adding up that time is only tested.
 - The peaks for a forecast are the last 20 observed ones of similar feedings, or all of them if
   there are fewer. A window's likely warmth is what one of them needed, and so is each end, unless
   NOTES.md's margin is wider. With no such peaks, there's no window.
@@ -113,7 +117,8 @@ Proved, for every input. What's said of saved entries trusts the store.
 
 Only tested: finding stirs and telling them from jitter and spikes, that spikes make no peak within
 the starter's own range, that the curve follows the readings and is in order, that real peaks are
-found, the lag and the collapse, `sensor_gap` and `chilled_at_peak`, warmth, which 7 peaks a window
-uses, turning their warmth into times, the peak times' bands, the trend, which feeding a route asks
-about, what the replies hold, who else may call what, and surviving a crash. The tests use made-up
-jars, and the thresholds haven't been tried on a real sensor.
+found, the larger fall that it takes in the refrigerator, the lag and the collapse, `sensor_gap` and
+`chilled_at_peak`, warmth, which 7 peaks a window uses, turning their warmth into times, the peak
+times' bands, the trend, reading a request, which feeding a route asks about, what the replies hold,
+who else may call what, and surviving a crash. The tests use made-up jars, and the thresholds
+haven't been tried on a real sensor.
