@@ -74,6 +74,8 @@ pub fn find_peak(curve: [Point], stirs: [Stir], fridge: Fridge) -> Peak? {
     invariant top <= crest < fall_start <= index
     invariant every i in 0..index { curve[i].height <= curve[top].height }
     invariant every i in fall_start..index { is_well_below(curve[i], curve[crest]) }
+
+    // A gap, a sudden drop or a stir begins a new crest, so there has been none since.
     invariant every i in crest..index - 1 { is_gradual(curve[i], curve[i + 1]) }
     invariant every i in crest..index - 1 { is_unstirred(curve[i], curve[i + 1], stirs) }
 

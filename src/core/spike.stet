@@ -112,8 +112,7 @@ fn is_spike(run: [Point], index: Size, held: Height, usual: Height) -> Bool {
   size = (run[index].height - held).abs()
   if size >= sure_spike { return true }
 
-  // The foot of a rise has no readings before it to hold it down, but the rise goes on well past
-  // it.
+  // The foot of a rise looks brief only because nothing was seen before it.
   is_foot = run[index].at - run[0].at <= longest_spike and usual - held >= size
   size >= least_spike and not is_foot and size > jitter_near(run, index, index)
 }

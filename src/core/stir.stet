@@ -226,6 +226,8 @@ fn stays_down(before: Side, after: Side) -> Bool {
   was_up = before.readings.all(reading => before.rising().excess(reading) >= -slack)
   is_down = after.readings.all(reading => after.rising().excess(reading) <= slack)
   is_sinking = before.rate < 0 or after.rate < 0
+
+  // A starter may rise again faster than its later rate shows, but a spike would be over by then.
   is_regrowing = after.rises_evenly(loss)
     and after.readings.all(reading => before.edge.height - reading.height >= 3)
   (is_down or (not is_sinking and is_regrowing))
