@@ -1,6 +1,7 @@
 // These tests run the real server on a simulated network, disk and clock. Each begins just after
 // 2027-03-01T09:00:00Z.
 import json
+import random
 import tasks
 import time
 import server/access_test { Customer }
@@ -8,7 +9,7 @@ import server/request_search
 import server/scenarios { Reply, TestClient, anonymous, as_user, kill, power_loss, start, wait }
 import ./core/jars { through, typical, with_spikes }
 import ./core/curve { Point }
-import ./core/reading { Temperature }
+import ./core/reading { Height, Mm, Temperature }
 
 with scenarios
 
@@ -431,6 +432,37 @@ test "a starter that needs less and less warmth is getting livelier" {
     trend = client("ann").get("/trend")
     expect trend.json_at("recent_warmth_hours") == "4.00"
     expect trend.json_at("earlier_warmth_hours") == "6.00"
+  })
+}
+
+const flat_topped = [(0, 50), (120, 50), (360, 110), (600, 110), (1200, 50)]
+
+test "a bump on a flat top moves the peak only if it's over 1 mm, but gives it its height" {
+  (height, hours) = each((Height(111), 6), (Height(111.1), 8))
+  with_server(() => {
+    cycle = cycle_with(with_spikes(through(flat_topped), [(480, 540)], height))
+    expect cycle.json_at("peak.hours") == "{hours}.00"
+    expect cycle.json_at("peak.warmth_hours") == "{hours}.00"
+    expect cycle.json_at("peak.height_mm") == "{height}"
+    expect cycle.int_at("peak.rise_percent") == 122
+    expect time.parse(cycle.text_at("peak.at")) == scene_start - 20h + 1h * hours
+    expect client("ann").get("/forecast").text_at("peaked_at") == cycle.text_at("peak.at")
+  })
+}
+
+test "jitter on a flat top makes no trend" {
+  with_server(() => {
+    var rng = random.new(1)
+    for n in 1..=10 {
+      var readings = through(flat_topped)
+      for edit point in readings { point.height += Mm.units(rng.below(7) - 3) }
+      _ = feed(hours_ago(20 * n))
+      post_jar(20 * n, readings)
+      hours = client("ann").get("/cycles/{hours_ago(20 * n)}").json_at("peak.hours")
+      expect hours == "5.92" or hours == "6.00"
+    }
+
+    expect client("ann").get("/trend").text_at("trend") == "steady"
   })
 }
 
