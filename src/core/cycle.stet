@@ -216,6 +216,15 @@ pub fn Cycle.peak_time(self) -> PeakTime? {
       and next_feeding - @curve[peak.fall_start].at > 1h
   }
 
+  // It ends when the starter first came within 1 mm of its top.
+  claim if result is some(learned) {
+    @peak is some(peak) and any first in 0..=peak.top {
+      shape.is_first_near_top(@curve, peak.top, first)
+        and learned.time == @fridge.time_outside(@span.from, @curve[first].at)
+        and learned.warmth == @warmth[first]
+    }
+  }
+
   if @outcome() is not :observed { return none }
   top = (try @peak).top
   on_counter = @curve[..top + 1].filter(point => not @fridge.has_jar(point.at))

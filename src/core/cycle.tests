@@ -1,6 +1,6 @@
 import random
 import ./jars { minute, through, typical }
-import ./reading { Height }
+import ./reading { Height, Mm }
 
 fn cycle_of(readings: [Point], fed_again: Int? = none, cold: Fridge = Fridge([])) -> Cycle {
   Cycle(Span { from: minute(0), until: fed_again.map(minute) }, readings, cold)
@@ -10,6 +10,18 @@ fn cycle_of(readings: [Point], fed_again: Int? = none, cold: Fridge = Fridge([])
 test "a full cycle gives a time to peak" {
   expect cycle_of(through(typical, temperature: 14)).peak_time()
     == PeakTime { time: 355m, warmth: 355m / 4, temperature: 14 }
+}
+
+test "a flat top's peak is where it begins, whatever jitter does within 1 mm" (seed: u64) {
+  var rng = random.new(seed)
+  (pace, top, from) = (1 + rng.below(15), 100 + rng.below(50), 240 + rng.below(120))
+  until = from + 60 + rng.below(600)
+  var readings = through([(0, 50), (120, 50), (from, top), (until, top), (until + 600, 50)], pace)
+  for edit point in readings { point.height += Mm.units(rng.below(11) - 5) }
+  peak = cycle_of(readings).peak_time() else panic("no observed peak")
+
+  // The last 2 mm of the rise take up to 10 minutes, and the curve's next point is within 15.
+  expect -10m <= peak.time - 1m * from <= 15m and peak.warmth == peak.time
 }
 
 test "a cycle that's fed again before its fall is sustained is cut short" {

@@ -122,6 +122,13 @@ spec fn is_highest(curve: [Point], peak: Peak) -> Bool {
     and every i in 0..=peak.confirmed { curve[i].height <= curve[peak.top].height }
 }
 
+// It's the first point that's 1 mm or less below the top.
+pub spec fn is_first_near_top(curve: [Point], top: Int, index: Int) -> Bool {
+  0 <= index <= top < curve.size
+    and curve[index].height + 1 >= curve[top].height
+    and every i in 0..index { curve[i].height + 1 < curve[top].height }
+}
+
 spec fn is_sustained_fall(curve: [Point], peak: Peak) -> Bool {
   peak.crest < peak.fall_start < peak.confirmed < curve.size
     and curve[peak.confirmed].at - curve[peak.fall_start].at >= 1h
