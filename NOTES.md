@@ -13,9 +13,6 @@
   spike beside it is a stir only if the starter's level is lower afterward. README.md has the limits.
 - **When is a burst of spikes real?** The readings between two spikes look like a spike too. Here
   the height that most of the two hours around agree on is the starter's.
-- **When is the peak of a long, flat top?** Here it's the first highest point, so a little jitter can
-  put it anywhere on the top. Taking the first point within, say, 1 mm would be steadier, but would
-  make every rounded peak earlier.
 - **Should temperature spikes be taken out as heights are?** Here one is ignored, but two within half
   an hour are believed, and move the window for as long. Judging by the two hours around would stop
   that, but a forecast would then be an hour late to follow a jar that's moved somewhere warm.
@@ -32,6 +29,8 @@
 6. A peak window comes only from the observed peaks of similar feedings.
 7. What the service has acknowledged is never overwritten, or lost unless a member deletes it.
 8. A starter that I leave alone gets its observed peak, with a jittery sensor and brief spikes too.
+9. My peak is the first time that the starter came within 1 mm of its top, and still needs a
+   sustained fall.
 
 ## Other rules
 Entries
@@ -64,10 +63,12 @@ Cycles
 - A fall is measured from the highest point since the last stir, gap or move out of the refrigerator.
   In the refrigerator it has to be 20%. The newest 15 minutes of the curve don't count toward it. Nor
   does a step of the curve that loses 5% and 3 mm at 0.5% a minute, even if no stir is listed.
-- The first peak to be confirmed is the cycle's peak. Its time is when the curve was first that high.
-- A peak isn't observed if the jar was stirred or refrigerated between the top and its confirmation,
+- The first peak to be confirmed is the cycle's peak. Its height and rise are those of its top, the
+  highest point until then. Its time, warmth and temperature are those of the curve's first point
+  that's 1.0 mm or less below the top.
+- A peak isn't observed if the jar was stirred or refrigerated between its time and its confirmation,
   or if a gap before then had over an hour outside the refrigerator. Nor is it if the starter was
-  never seen 5% and 3 mm below its top between leaving the refrigerator and reaching it.
+  never seen 5% and 3 mm below its top between leaving the refrigerator and the peak's time.
 
 Learning
 - Warmth grows with the square of the degrees above 4 °C, and no faster above 32 °C. In a gap, time

@@ -49,6 +49,9 @@ A sensor's token opens only the first two. `at` is an RFC 3339 time, and is now 
 The last two compare feedings like the latest, or like the one at `?like=TIME`. `warmth_hours` is
 accumulated warmth, as the hours that the same fermentation would take at 24 °C.
 
+A `peak` has the height and rise of the highest point, and the time when the starter first came
+within 1 mm of that. On a rounded top, that's some 20 minutes before the highest point.
+
 A cycle's `outcome` is `open` until it has a peak, or `cut_short` if it was fed again first. With a
 peak it's `observed`, unless the time is in doubt: `stirred_at_peak`, `chilled_at_peak` or
 `sensor_gap`. The service learns only from `observed` cycles.
@@ -103,14 +106,15 @@ Proved, for every input. What's said of saved entries trusts the store.
 - A cycle has a peak only if its smoothed curve rose by a fifth, and then stayed at least 5% and 3 mm
   down for an hour. That fall has no silence of over an hour in it, and no step from one point to
   the next that drops so far at 0.5% a minute. It overlaps none of the stirs that were found. The
-  peak is the highest point until then.
+  top is the highest point until then, and the peak is timed at the first point within 1 mm of it.
 - A cycle gives a time to peak only if its peak was confirmed before the next feeding, and no stir
-  was found between the top and that confirmation. The jar spent no time in the refrigerator from a
-  point 5% and 3 mm below the top, or from the start, until then. Adding up that time is only tested.
+  was found between the peak's time and that confirmation. The jar spent no time in the refrigerator
+  from a point before the peak that's 5% and 3 mm below the top, or from the start, until then. Adding
+  up that time is only tested.
 - The peaks for a forecast are the last 20 observed ones of similar feedings, or all of them if
   there are fewer. A window's likely warmth is what one of them needed, and so is each end, unless
   NOTES.md's margin is wider. With no such peaks, there's no window.
-- A forecast says `peaked` just when there's a confirmed peak, and gives the time of its top.
+- A forecast says `peaked` just when there's a confirmed peak, and gives that peak's time.
 - A batch that's accepted has saved every reading. No route changes or removes a saved reading, or
   overwrites a feeding or a move, and only a member deletes one. Those rules for routes are also
   checked at each write.

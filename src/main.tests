@@ -197,7 +197,7 @@ test "a cycle shows its lag, peak and collapse, in whatever order its entries ca
     expect cycle.text_at("outcome") == "observed" and cycle.json_at("ended_at") == "null"
     expect cycle.json_at("start.height_mm") == "50.0"
     expect cycle.json_at("lag_end.hours") == "1.50"
-    expect cycle.json_at("peak.hours") == "5.92" and cycle.int_at("peak.rise_percent") == 98
+    expect cycle.json_at("peak.hours") == "5.83" and cycle.int_at("peak.rise_percent") == 98
     expect cycle.json_at("collapse.hours") == "11.17"
     expect client("ann").get("/cycles/{hours_ago(19)}").status() == 404
   })
@@ -355,7 +355,7 @@ fn post_cycle(hours: Int, hours_to_peak: Int, flour: Str = "rye", temperature: T
   )
 }
 
-// Of these, only two are observed peaks with rye. Each took four hours' worth of warmth.
+// Of these, only two are observed peaks with rye. Each took about four hours' worth of warmth.
 fn post_mixed_history() {
   post_cycle(120, 16, temperature: 14)
   post_cycle(96, 4)
@@ -370,12 +370,12 @@ test "peak times are learned only from similar feedings that weren't cut short" 
     post_mixed_history()
     rye = client("ann").get("/peak-times")
     expect rye.int_at("temperatures.0.from_c") == 14
-    expect rye.json_at("temperatures.0.typical_hours") == "16.00"
+    expect rye.json_at("temperatures.0.typical_hours") == "15.75"
     expect rye.int_at("temperatures.1.cycles") == 1
     expect rye.json_at("temperatures.1.typical_hours") == "4.00"
 
     spelt = client("ann").get("/peak-times?like={hours_ago(72)}")
-    expect spelt.json_at("temperatures.0.typical_hours") == "9.00"
+    expect spelt.json_at("temperatures.0.typical_hours") == "8.92"
     expect client("ann").get("/peak-times?like={hours_ago(71)}").status() == 404
   })
 }
@@ -390,14 +390,14 @@ test "the forecast goes by the warmth that similar feedings needed" {
     post_mixed_history()
     expected = ann.get("/forecast")
     expect expected.text_at("status") == "expected" and expected.int_at("window.cycles") == 2
-    expect expected.text_at("window.earliest") == "2027-03-01T10:12:00.000Z"
-    expect expected.text_at("window.likely") == "2027-03-01T11:00:00.000Z"
-    expect expected.text_at("window.latest") == "2027-03-01T11:48:00.000Z"
+    expect expected.text_at("window.earliest") == "2027-03-01T10:09:00.000Z"
+    expect expected.text_at("window.likely") == "2027-03-01T10:56:15.000Z"
+    expect expected.text_at("window.latest") == "2027-03-01T11:43:30.000Z"
 
     _ = move_jar(hours_ago(0), "fridge")
     expect ann.get("/forecast").text_at("status") == "refrigerated"
     expect ann.get("/forecast?temperature_c=14").text_at("window.likely")
-      == "2027-03-01T17:00:00.000Z"
+      == "2027-03-01T16:45:00.000Z"
     expect ann.get("/forecast?temperature_c=NaN").status() == 400
   })
 }
@@ -415,7 +415,7 @@ test "a forecast is overdue after its window, and says peaked only once the fall
     post_jar(8, through(typical))
     peaked = client("ann").get("/forecast")
     expect peaked.text_at("status") == "peaked" and peaked.json_at("window") == "null"
-    expect peaked.text_at("peaked_at") == "2027-03-01T06:55:00.000Z"
+    expect peaked.text_at("peaked_at") == "2027-03-01T06:50:00.000Z"
     expect client("ann").get("/cycles").text_at("cycles.0.peak_confirmed_at")
       == "2027-03-01T09:15:00.000Z"
   })
@@ -431,7 +431,7 @@ test "a starter that needs less and less warmth is getting livelier" {
 
     trend = client("ann").get("/trend")
     expect trend.json_at("recent_warmth_hours") == "4.00"
-    expect trend.json_at("earlier_warmth_hours") == "6.00"
+    expect trend.json_at("earlier_warmth_hours") == "5.92"
   })
 }
 

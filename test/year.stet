@@ -87,7 +87,9 @@ fn main() {
   peak_times = api.get_json<json.Tree>("/peak-times")
   band = peak_times.at("temperatures").item(0)
   if band.at("cycles").int() != weeks { panic("a peak wasn't observed") }
-  if band.at("typical_hours").float() != 5.03 { panic("the peak isn't in the top's first slot") }
+  if band.at("typical_hours").float() != 4.95 {
+    panic("the peak isn't the first point near the top")
+  }
 
   if api.get_json<json.Tree>("/trend").at("trend").text() != "steady" {
     panic("the trend is wrong")

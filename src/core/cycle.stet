@@ -160,14 +160,14 @@ pub fn Cycle.outcome(self) -> Outcome {
   // No stir that was found came between an observed peak and its confirmation.
   claim if result is :observed {
     @peak is some(found) and every stir in @stirs {
-      stir.to.at < @curve[found.top].at or stir.from.at >= @curve[found.confirmed].at
+      stir.to.at < @curve[found.reached].at or stir.from.at >= @curve[found.confirmed].at
     }
   }
 
   // The jar was out of the refrigerator for the last of the rise, and from then on. Otherwise the
   // starter may have had its peak in there.
   claim if result is :observed {
-    @peak is some(found) and any low in 0..=found.top {
+    @peak is some(found) and any low in 0..=found.reached {
       (low == 0 or shape.is_well_below(@curve[low], @curve[found.top]))
         and @fridge.time_inside(@curve[low].at, @curve[found.confirmed].at) <= 0s
     }
@@ -178,7 +178,7 @@ pub fn Cycle.outcome(self) -> Outcome {
     :sensor_gap
   } else if @was_chilled_near(peak) {
     :chilled_at_peak
-  } else if @was_stirred_between(peak.top, peak.confirmed) {
+  } else if @was_stirred_between(peak.reached, peak.confirmed) {
     :stirred_at_peak
   } else {
     :observed
@@ -188,7 +188,7 @@ pub fn Cycle.outcome(self) -> Outcome {
 // A starter that comes out within 5% of its top may have risen no further, but for jitter.
 fn Cycle.was_chilled_near(self, peak: Peak) -> Bool {
   top = @curve[peak.top]
-  low = @curve[..peak.top].find_last_where(point => has_dropped(top, point, 5)) else 0
+  low = @curve[..peak.reached].find_last_where(point => has_dropped(top, point, 5)) else 0
   @fridge.time_inside(@curve[low].at, @curve[peak.confirmed].at) > 0s
 }
 
@@ -218,19 +218,18 @@ pub fn Cycle.peak_time(self) -> PeakTime? {
 
   // It ends when the starter first came within 1 mm of its top.
   claim if result is some(learned) {
-    @peak is some(peak) and any first in 0..=peak.top {
-      shape.is_first_near_top(@curve, peak.top, first)
-        and learned.time == @fridge.time_outside(@span.from, @curve[first].at)
-        and learned.warmth == @warmth[first]
-    }
+    @peak is some(peak)
+      and shape.is_first_near_top(@curve, peak.top, peak.reached)
+      and learned.time == @fridge.time_outside(@span.from, @curve[peak.reached].at)
+      and learned.warmth == @warmth[peak.reached]
   }
 
   if @outcome() is not :observed { return none }
-  top = (try @peak).top
-  on_counter = @curve[..top + 1].filter(point => not @fridge.has_jar(point.at))
+  reached = (try @peak).reached
+  on_counter = @curve[..reached + 1].filter(point => not @fridge.has_jar(point.at))
   PeakTime {
-    time: @fridge.time_outside(@span.from, @curve[top].at),
-    warmth: @warmth[top],
+    time: @fridge.time_outside(@span.from, @curve[reached].at),
+    warmth: @warmth[reached],
     temperature: median(on_counter.map(point => point.temperature)),
   }
 }

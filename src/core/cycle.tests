@@ -6,10 +6,10 @@ fn cycle_of(readings: [Point], fed_again: Int? = none, cold: Fridge = Fridge([])
   Cycle(Span { from: minute(0), until: fed_again.map(minute) }, readings, cold)
 }
 
-// Smoothing flattens the tip at minute 360, so the curve is highest from minute 355.
+// Smoothing flattens the tip at minute 360, so the curve is within 1 mm of its top from minute 350.
 test "a full cycle gives a time to peak" {
   expect cycle_of(through(typical, temperature: 14)).peak_time()
-    == PeakTime { time: 355m, warmth: 355m / 4, temperature: 14 }
+    == PeakTime { time: 350m, warmth: 350m / 4, temperature: 14 }
 }
 
 test "a flat top's peak is where it begins, whatever jitter does within 1 mm" (seed: u64) {
@@ -93,6 +93,18 @@ test "a peak that a stir, the cold or an outage may have moved isn't observed" {
   outage = each(0, 100, 330)
   seen = through(typical).filter(point => not minute(outage) <= point.at < minute(outage + 70))
   expect cycle_of(seen).outcome() == :sensor_gap
+}
+
+test "a stir or a stay puts a peak in doubt once the starter has been within 1 mm of its top" {
+  top = each(101, 102)
+  rise = [(0, 50), (60, 50), (300, 100), (360, 100)]
+  rest = [(600, 88), (700, top), (760, top), (1300, 50)]
+  stirred = cycle_of(through(rise[..] + [(361, 88)] + rest))
+  expect stirred.outcome() == if top == 101 { :stirred_at_peak } else { :observed }
+
+  cold = Fridge([(minute(360), :fridge), (minute(600), :counter)])
+  chilled = cycle_of(through(rise[..] + rest), cold: cold)
+  expect chilled.outcome() == if top == 101 { :chilled_at_peak } else { :observed }
 }
 
 test "a silent week in the refrigerator only pauses a cycle" {

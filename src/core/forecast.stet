@@ -29,7 +29,7 @@ pub fn predict(
 ) -> Forecast {
   claim (result is :peaked(_)) == (cycle.peak is not none)
   claim if result is :expected(_) | :overdue(_) { not peaks.is_empty() }
-  claim if result is :peaked(at) and cycle.peak is some(peak) { at == cycle.curve[peak.top].at }
+  claim if result is :peaked(at) and cycle.peak is some(peak) { at == cycle.curve[peak.reached].at }
   claim if result is :expected(given) | :overdue(given) {
     learning.warmth_needed(peaks, given.temperature) is some(needs)
       and given.cycles == needs.cycles
@@ -38,7 +38,7 @@ pub fn predict(
       and given.latest == time_of(needs.most, cycle, now, given.temperature)
   }
 
-  if cycle.peak is some(peak) { return :peaked(cycle.curve[peak.top].at) }
+  if cycle.peak is some(peak) { return :peaked(cycle.curve[peak.reached].at) }
   if planned is none and cycle.fridge.has_jar(now) { return :unknown(:refrigerated) }
 
   seen_at = cycle.curve.last()?.at else cycle.span.from

@@ -59,7 +59,7 @@ test "there's no window without readings, warmth and an observed peak" {
 
 test "a confirmed peak replaces the window" {
   expect predict(Cycle(open, through(typical), Fridge([])), [], minute(5000))
-    == :peaked(minute(355))
+    == :peaked(minute(350))
 }
 
 test "a window is in order, and is overdue just when it has passed" (seed: u64) {

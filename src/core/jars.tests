@@ -57,8 +57,15 @@ pub fn cycle_of(readings: [Point]) -> Cycle {
   Cycle(Span { from: minute(0), until: none }, readings, Fridge([]))
 }
 
-pub fn has_observed_peak(cycle: Cycle, at: Moment, within: Duration) -> Bool {
+// `at` is when the starter was highest. A slow one's peak is earlier by what its `last_mm` took.
+pub fn has_observed_peak(
+  cycle: Cycle,
+  at: Moment,
+  within: Duration,
+  last_mm: Duration = 0s,
+) -> Bool {
   cycle.outcome() is :observed
     and cycle.peak is some(peak)
+    and (cycle.curve[peak.reached].at - at).abs() <= within + last_mm
     and (cycle.curve[peak.top].at - at).abs() <= within
 }

@@ -2,13 +2,18 @@
 // starting height. Each is given as a position in the curve.
 import ./curve { is_gap, is_provisional, max_delay, Point }
 import ./fridge { Fridge }
+import ./reading { Mm }
 import ./stir { has_dropped, is_steep, is_sudden_drop, Stir }
 
 const sustained = 1h
 
+// Jitter decides which point of a flat top is highest, so a peak is timed by the first this near.
+const near_top: Mm = 1
+
 pub data Peak {
-  top: Size,
-  crest: Size,  // what the fall was measured from, which is the top unless the jar was disturbed
+  reached: Size,  // which gives the peak its time, warmth and temperature
+  top: Size,      // the highest point, which gives it its height
+  crest: Size,    // what the fall was measured from, which is the top unless the jar was disturbed
   fall_start: Size,
   confirmed: Size,
 }
@@ -87,7 +92,9 @@ pub fn find_peak(curve: [Point], stirs: [Stir], fridge: Fridge) -> Peak? {
     if not has_fallen(curve[crest], point, fridge) {
       fall_start = index + 1
     } else if point.at - curve[fall_start].at >= sustained and has_risen(curve[0], curve[top], 20) {
-      return Peak { top, crest, fall_start, confirmed: index }
+      reached = curve.find_where(near => curve[top].height - near.height <= near_top)
+        else panic("the top is near itself")
+      return Peak { reached, top, crest, fall_start, confirmed: index }
     }
   }
 
@@ -112,7 +119,10 @@ pub fn find_collapse(curve: [Point], stirs: [Stir], fridge: Fridge, peak: Peak) 
 // that one slip can't change both.
 
 pub spec fn is_confirmed(curve: [Point], peak: Peak) -> Bool {
-  is_highest(curve, peak) and is_sustained_fall(curve, peak) and is_gradual_fall(curve, peak)
+  is_highest(curve, peak)
+    and is_first_near_top(curve, peak.top, peak.reached)
+    and is_sustained_fall(curve, peak)
+    and is_gradual_fall(curve, peak)
 }
 
 // The top is a fifth or more above the start, and nothing was higher before it was confirmed.

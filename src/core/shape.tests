@@ -14,7 +14,14 @@ test "a typical cycle has a lag, a peak and a collapse" {
   points = through(typical)
   peak = find_peak(points, find_stirs(points), Fridge([])) else panic("no peak")
   expect find_lag_end(points) == 90 / 5
-  expect peak == Peak { top: 360 / 5, crest: 360 / 5, fall_start: 420 / 5, confirmed: 480 / 5 }
+  expect peak == Peak {
+    reached: 355 / 5,
+    top: 360 / 5,
+    crest: 360 / 5,
+    fall_start: 420 / 5,
+    confirmed: 480 / 5,
+  }
+
   expect find_collapse(points, find_stirs(points), Fridge([]), peak) == 660 / 5
   expect find_stirs(points).is_empty()
   expect find_peak(points[..peak.confirmed], [], Fridge([])) is none

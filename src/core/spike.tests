@@ -41,7 +41,8 @@ test "a starter that's left alone has its peak, despite a burst of spikes" (seed
   if is_jittery { add_jitter(edit readings, edit rng) }
   add_burst(edit readings, minute(rng.below(700)), 2 + rng.below(2), edit rng)
   cycle = cycle_of(readings)
-  expect cycle.peak is some(peak) and (cycle.curve[peak.top].at - minute(360)).abs() <= 90m
+  expect cycle.peak is some(peak)
+    and [peak.reached, peak.top].all(index => (cycle.curve[index].at - minute(360)).abs() <= 90m)
   expect cycle.curve.all(point => 49 <= point.height <= 101)
 
   // A burst can hide an hour or more. With jitter too, what the starter lost in that time is taken

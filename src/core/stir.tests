@@ -69,7 +69,7 @@ test "any stir is listed once, and the peak is still the starter's own" (seed: u
 
   readings = jar.readings()
   cycle = cycle_of(readings)
-  expect has_observed_peak(cycle, top_at, within: 20m)
+  expect has_observed_peak(cycle, top_at, within: 20m, last_mm: 23m)
   expect cycle.stir_times() is [at] and jar.from < at <= jar.to + 10m
 
   now = jar.from + 1m * rng.below(300)

@@ -5,7 +5,7 @@ import server/http { Request, Staff }
 import server/verbs { Verbs }
 import /src/core/cycle { Cycle, Outcome }
 import /src/core/reading { Celsius, Mm }
-import /src/core/shape
+import /src/core/shape { Peak }
 import /src/history { History }
 import /src/state { database, Feeding }
 import ./feedings { FeedingView }
@@ -40,6 +40,14 @@ fn point_view(cycle: Cycle, index: Size) -> PointView {
   }
 }
 
+fn peak_view(cycle: Cycle, peak: Peak) -> PointView {
+  PointView {
+    ..point_view(cycle, peak.reached),
+    height_mm: cycle.curve[peak.top].height,
+    rise_percent: cycle.rise_percent(peak.top),
+  }
+}
+
 data CycleView {
   feeding: FeedingView,
   ended_at: Moment?,
@@ -71,7 +79,7 @@ fn view(cycle: Cycle, feeding: Feeding) -> CycleView {
     outcome: cycle.outcome(),
     start: if curve.is_empty() { none } else { point_view(cycle, 0) },
     lag_end: shape.find_lag_end(curve).map(index => point_view(cycle, index)),
-    peak: cycle.peak.map(peak => point_view(cycle, peak.top)),
+    peak: cycle.peak.map(peak => peak_view(cycle, peak)),
     peak_confirmed_at: cycle.peak.map(peak => curve[peak.confirmed].at),
     collapse: collapse.map(index => point_view(cycle, index)),
     latest: if curve.is_empty() { none } else { point_view(cycle, curve.size - 1) },
