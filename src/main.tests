@@ -7,7 +7,7 @@ import time
 import server/access_test { Customer }
 import server/request_search
 import server/scenarios { Reply, TestClient, anonymous, as_user, kill, power_loss, start, wait }
-import ./core/jars { through, typical, with_spikes }
+import ./core/jars { through, typical, with_spikes, with_temperature }
 import ./core/curve { Point }
 import ./core/reading { Height, Mm, Temperature }
 
@@ -463,6 +463,100 @@ test "jitter on a flat top makes no trend" {
     }
 
     expect client("ann").get("/trend").text_at("trend") == "steady"
+  })
+}
+
+// A cycle that lasts that many hours, and may be in the refrigerator from minute 60 to 7260.
+data Jar { hours: Int, readings: List<Point>, is_chilled: Bool = false }
+
+fn plain() -> Jar {
+  Jar { hours: 17, readings: through([(0, 50), (120, 50), (360, 110), (420, 110), (1020, 50)]) }
+}
+
+fn chilled() -> Jar {
+  chilled_until([(7260, 95), (7320, 110), (7380, 110), (7980, 50)], hours: 133)
+}
+
+fn chilled_until(ending: [(Int, Int)], hours: Int) -> Jar {
+  readings = through([(0, 50), (60, 50)][..] + ending)
+  Jar { hours, readings: with_temperature(readings, 60, 7255, 4), is_chilled: true }
+}
+
+// Posts the current cycle, which began that many hours ago, and the ones that led up to it.
+fn post_history(earlier: [Jar], current: Jar, hours: Int) {
+  expect feed(hours_ago(hours)).status() == 201
+  post_jar(hours, current.readings)
+  if current.is_chilled {
+    expect move_jar(hours_ago(hours - 1), "fridge").status() == 201
+    expect move_jar(hours_ago(hours - 121), "counter").status() == 201
+  }
+
+  if earlier.last() is some(last) {
+    post_history(earlier[..earlier.size - 1], last, hours + last.hours)
+  }
+}
+
+// The window is that many minutes after the feeding, at 24 °C, and comes from two cycles.
+fn expect_window(earliest: Int, likely: Int, latest: Int) {
+  forecast = client("ann").get("/forecast")
+  fed_at = time.parse(forecast.text_at("fed_at")) else panic("not a time")
+  for (name, minutes) in [("earliest", earliest), ("likely", likely), ("latest", latest)] {
+    expect time.parse(forecast.text_at("window.{name}")) == fed_at + 1m * minutes
+  }
+
+  expect forecast.json_at("window.temperature_c") == "24.0"
+    and forecast.int_at("window.cycles") == 2
+}
+
+test "a rise in the refrigerator gives an observed peak but no peak time, seen or not" {
+  var jar = chilled()
+  is_silent = each(false, true)
+  if is_silent { jar.readings.retain(point => point.temperature != 4) }
+  with_server(() => {
+    post_history([], jar, jar.hours)
+    cycle = client("ann").get("/cycles/{hours_ago(jar.hours)}")
+    expect cycle.text_at("outcome") == "observed" and cycle.json_at("peak.hours") == "122.00"
+    expect cycle.json_at("peak.warmth_hours") == "2.00"
+    expect client("ann").get("/peak-times").int_at("temperatures.size") == 0
+    expect cycle.json_at("rose_in_fridge") == "true"
+  })
+}
+
+test "a starter that barely rose in the refrigerator still gives a peak time" {
+  jar = chilled_until([(7260, 53), (7488, 110), (7548, 110), (8148, 50)], hours: 136)
+  with_server(() => {
+    post_history([], jar, jar.hours)
+    times = client("ann").get("/peak-times")
+    expect times.int_at("temperatures.size") == 1 and times.int_at("temperatures.0.cycles") == 1
+    expect times.json_at("temperatures.0.typical_hours") == "4.75"
+    expect client("ann").get("/cycles").json_at("cycles.0.rose_in_fridge") == "false"
+  })
+}
+
+test "rises in the refrigerator don't shape a counter feeding's window, or the trend" {
+  with_server(() => {
+    post_history([plain(), plain(), chilled(), chilled()], plain(), hours: 1)
+    expect_window(288, 360, 432)
+    times = client("ann").get("/peak-times")
+    expect times.int_at("temperatures.size") == 1 and times.int_at("temperatures.0.cycles") == 2
+    expect times.json_at("temperatures.0.typical_hours") == "6.00"
+    expect client("ann").get("/trend").text_at("trend") == "learning"
+  })
+}
+
+test "a starter that rose in the refrigerator gets its window from others that did" {
+  with_server(() => {
+    wait(30m)
+    post_history([plain(), plain(), chilled(), chilled()], chilled(), hours: 121)
+    expect_window(7296, 7320, 7344)
+  })
+}
+
+test "the first starter to rise in the refrigerator has no window" {
+  with_server(() => {
+    wait(30m)
+    post_history([plain(), plain()], chilled(), hours: 121)
+    expect client("ann").get("/forecast").text_at("status") == "learning"
   })
 }
 

@@ -53,6 +53,22 @@ pub fn with_spikes(readings: [Point], minutes: [(Int, Int)], height: Height) -> 
   })
 }
 
+// Gives that temperature to the readings from the first minute to the last.
+pub fn with_temperature(
+  readings: [Point],
+  first: Int,
+  last: Int,
+  temperature: Temperature,
+) -> List<Point> {
+  readings.map(reading => {
+    if minute(first) <= reading.at <= minute(last) {
+      Point { ..reading, temperature }
+    } else {
+      reading
+    }
+  })
+}
+
 pub fn cycle_of(readings: [Point]) -> Cycle {
   Cycle(Span { from: minute(0), until: none }, readings, Fridge([]))
 }
