@@ -1,7 +1,7 @@
 // These tests run the real server on a simulated network, disk and clock. Each begins just after
 // 2027-03-01T09:00:00Z.
 import json
-import random
+import random { Rng }
 import tasks
 import time
 import server/access_test { Customer }
@@ -557,6 +557,43 @@ test "the first starter to rise in the refrigerator has no window" {
     wait(30m)
     post_history([plain(), plain()], chilled(), hours: 121)
     expect client("ann").get("/forecast").text_at("status") == "learning"
+  })
+}
+
+// Posts a day's cycle, whose starter is still rising after ten hours. Before that, it may have had
+// a stay in the refrigerator, in which it gained a tenth only if it `rose`.
+fn post_drawn_cycle(hours: Int, rose: Bool, edit rng: Rng) {
+  (out, top) = (3 + rng.below(6), 660 + rng.below(240))
+  height = if rose { 55 + rng.below(40) } else { 50 + rng.below(5) }
+  _ = feed(hours_ago(hours))
+  post_jar(hours, through([(0, 50), (60, 50), (out * 60, height), (top, 110), (1440, 60)], 15))
+  if rose or rng.below(2) == 0 {
+    for hour in 1..out by 1 + rng.below(8) { _ = move_jar(hours_ago(hours - hour), "fridge") }
+    _ = move_jar(hours_ago(hours - out), "counter")
+  }
+}
+
+test "no number of cycles of the other kind changes a window, chilled or not" (seed: u64) {
+  with_server(() => {
+    var rng = random.new(seed)
+    (ann, rose) = (client("ann"), rng.below(2) == 0)
+    days = 2 + rng.below(30)
+    alike = [days, 1 + rng.below(days - 1)]
+    post_drawn_cycle(10, rose, edit rng)
+    for day in alike { post_drawn_cycle(10 + 24 * day, rose, edit rng) }
+    [forecast, times, trend] = [ann.get("/forecast"), ann.get("/peak-times"), ann.get("/trend")]
+    expect forecast.int_at("window.cycles") == 2
+
+    for day in 1..days {
+      if not alike.has(day) { post_drawn_cycle(10 + 24 * day, not rose, edit rng) }
+    }
+
+    expect ann.get("/forecast").body == forecast.body
+    if rose {
+      expect times.int_at("temperatures.size") == 0
+    } else {
+      expect ann.get("/peak-times").body == times.body and ann.get("/trend").body == trend.body
+    }
   })
 }
 
