@@ -69,6 +69,12 @@ Cycles
 - A peak isn't observed if the jar was stirred or refrigerated between its time and its confirmation,
   or if a gap before then had over an hour outside the refrigerator. Nor is it if the starter was
   never seen 5% and 3 mm below its top between leaving the refrigerator and the peak's time.
+- A cycle rose in the refrigerator if one stay gained at least 3 mm and 10% of the starting height,
+  and began before the peak's time, if there's a peak. The gain runs from the curve's last point at or
+  before going in, or else its start, to the first at or after coming out, or else its newest. A
+  repeated move to the refrigerator doesn't begin another stay.
+- It also did if the jar spent over an hour inside between the feeding and the starting point. A
+  cycle with no points didn't.
 
 Learning
 - Warmth grows with the square of the degrees above 4 °C, and no faster above 32 °C. In a gap, time

@@ -40,7 +40,7 @@ own, which is 300 MB for five weeks of one a second. To cap the total, set `STET
 | `POST /moves` | Saves `{to, at}`, where `to` is `"fridge"` or `"counter"` |
 | `DELETE /feedings/:at`, `/moves/:at` | Takes back a mistake |
 | `GET /readings`, `/moves`, `/cycles` | Lists them, newest first. Pass `next` as `?from=` for more, and a `limit` of up to 200 |
-| `GET /cycles/:at` | That feeding's `start`, `lag_end`, `peak`, `collapse`, `latest` point, `stirs` and `outcome`. The rise is from `lag_end` to `peak` |
+| `GET /cycles/:at` | That feeding's `start`, `lag_end`, `peak`, `collapse`, `latest` point, `stirs`, `outcome` and `rose_in_fridge`. The rise is from `lag_end` to `peak` |
 | `GET /forecast` | The `earliest`, `likely` and `latest` time of the peak, if the temperature holds. With `?temperature_c=26`, if the jar is at that from now on, out of the refrigerator |
 | `GET /peak-times` | The observed hours to peak at each temperature |
 | `GET /trend` | `livelier`, `steady`, `slower`, or still `learning` |

@@ -2,7 +2,7 @@
 import ./curve { max_silence, Point, smooth }
 import ./fridge { Fridge }
 import ./median { median }
-import ./reading { Temperature }
+import ./reading { Mm, Temperature }
 import ./shape { Peak }
 import ./span { Span }
 import ./stir { find_stirs, has_dropped, Stir }
@@ -145,6 +145,29 @@ pub fn Cycle.rise_percent(self, index: Size) -> Int? {
   start = @curve[0].height.units
   if start == 0 { return none }
   (@curve[index].height.units - start) * 100 / start
+}
+
+// Warmth doesn't account for such a rise, so these cycles can only be compared with each other.
+pub fn Cycle.rose_in_fridge(self) -> Bool {
+  start = @curve.first() else return false
+
+  // Nobody knows what it gained before its starting height was taken.
+  if @fridge.time_inside(@span.from, start.at) > max_silence { return true }
+
+  @fridge.stays.any(stay => {
+    is_after_peak = @peak is some(peak) and stay.from >= @curve[peak.reached].at
+    gain = gain_during(@curve, stay)
+    not is_after_peak and gain >= 3 and gain * 10 >= start.height
+  })
+}
+
+// Between the nearest points on the two sides of that time, or else the ends of the curve.
+fn gain_during(curve: [Point], stay: Span) -> Mm {
+  require not curve.is_empty()
+
+  first = curve.partition_point(point => point.at <= stay.from) - 1
+  last = curve.partition_point(point => point.at < stay.from or stay.has(point.at))
+  curve[min(last, curve.size - 1)].height - curve[max(first, 0)].height
 }
 
 // An observed peak. Its time and its temperature leave out any stay in the refrigerator.

@@ -1,4 +1,5 @@
 import random
+import ./fridge { Place }
 import ./jars { minute, through, typical }
 import ./reading { Height, Mm }
 
@@ -129,6 +130,46 @@ test "a starter has to be seen to rise after the refrigerator" {
     + through([(5000, height), (5060, height), (5200, 100), (5260, 100), (5700, 55)])
   cycle = cycle_of(readings, cold: Fridge([(minute(120), :fridge), (minute(5000), :counter)]))
   expect cycle.outcome() == if height == 95 { :observed } else { :chilled_at_peak }
+}
+
+// The jar goes in at the first of these minutes, comes out at the next, and so on.
+fn rose_in(readings: [Point], moves: [Int]) -> Bool {
+  places = [Place.fridge, :counter]
+  cold = Fridge(List.filled_by(moves.size, i => (minute(moves[i]), places[i % 2])))
+  cycle_of(readings, cold: cold).rose_in_fridge()
+}
+
+test "a rise in the refrigerator is 3 mm and a tenth of the starting height" {
+  (start, least) = each((20, 3), (50, 5))
+  short = each(Mm(0), Mm(0.1))
+  readings = through([(0, start), (60, start), (240, 70), (300, 70), (400, 70 + least)])
+    + through([(400, 70 + least), (600, 70 + least)])
+      .map(point => Point { ..point, height: point.height - short })
+  expect rose_in(readings, [270, 500]) == (short == 0)
+}
+
+test "each stay's gain is between the points around it, or else the ends of the curve" {
+  rising = through([(0, 50), (60, 50), (560, 100), (620, 100)])  // by 5 mm in 50 minutes
+  expect rose_in(rising, [100, 150]) and rose_in(rising, [104, 146])
+  expect not rose_in(rising, [105, 150]) and not rose_in(rising, [100, 145])
+  expect rose_in(rising, [-500, 110]) and not rose_in(rising, [-500, 105])
+  expect rose_in(rising, [510]) and rose_in(rising, [510, 900]) and not rose_in(rising, [515])
+  expect not rose_in(rising, [100, 140, 141, 180]) and rose_in(rising, [100, 140, 200, 250])
+  expect not rose_in(rising, []) and not rose_in(rising, [-500, 0]) and not rose_in(rising, [900])
+}
+
+test "a rise counts only in a stay that began before the peak's time" {
+  // The peak is at minute 300, and its top at 420. A second rise follows.
+  first = [(0, 50), (120, 50), (300, 100), (360, 100), (420, 101), (480, 101), (800, 70)]
+  readings = through(first[..] + [(1200, 120), (1300, 120)])
+  expect rose_in(readings, [299]) and not rose_in(readings, [300])
+}
+
+test "over an hour in the refrigerator before the start counts as a rise, once there's a start" {
+  level = through([(100, 50), (200, 50)])
+  expect rose_in(level, [-500, 61]) and not rose_in(level, [-500, 60])
+  expect rose_in(level, [0, 30, 69]) and not rose_in(level, [0, 30, 70])
+  expect not rose_in([], [0])
 }
 
 test "any readings can be analyzed" (steps: [(u8, Height, Temperature)], chilled_at: u16) {

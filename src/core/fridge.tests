@@ -9,6 +9,7 @@ test "the jar stays where it was last moved, even if a move is posted twice" {
     (hour(8), :fridge),
   ]
   cold = Fridge(moves)
+  expect cold.stays == [Span { from: hour(2), until: hour(5) }, Span { from: hour(8), until: none }]
   n = each(0..10)
   expect cold.has_jar(hour(n)) == [2, 3, 4, 8, 9].has(n)
   expect cold.time_inside(hour(0), hour(10)) == 5h
