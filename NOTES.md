@@ -16,8 +16,6 @@
 - **Should temperature spikes be taken out as heights are?** Here one is ignored, but two within half
   an hour are believed, and move the window for as long. Judging by the two hours around would stop
   that, but a forecast would then be an hour late to follow a jar that's moved somewhere warm.
-- **Does a rise in the refrigerator spoil a time to peak?** Here it doesn't, if the last 5% came
-  outside, so such a cycle shows a short time. The alternative is to learn only from unchilled cycles.
 
 ## Rules that must always hold
 1. A reading never counts toward two feedings.
@@ -31,6 +29,7 @@
 8. A starter that I leave alone gets its observed peak, with a jittery sensor and brief spikes too.
 9. My peak is the first time that the starter came within 1 mm of its top, and still needs a
    sustained fall.
+10. A cycle that rose in the refrigerator never shapes the window of one that didn't, nor the reverse.
 
 ## Other rules
 Entries
@@ -83,7 +82,9 @@ Learning
 - Feedings are similar if their flour has the same name, in any case, their flour to starter is
   within 25%, and their water to flour is within 15%.
 - Peak times leave out time in the refrigerator, and are grouped by median temperature in 2 °C bands.
-- A window uses 7 of the last 20 observed peaks. They're ranked by how far their temperature is from
+- Peak times and the trend leave out cycles that rose in the refrigerator. A forecast takes the last
+  20 observed peaks of similar feedings whose `rose_in_fridge` matches the current cycle's so far.
+- A window uses 7 of those 20 peaks. They're ranked by how far their temperature is from
   the jar's, or the planned one, in whole steps of 2 °C, and then newest first. It spans the warmth
   that they needed, less the two extremes if there are 5 or more. It's at least 10% either side of
   their median, or 20% if there are under 3. There's none below 10 °C.

@@ -56,6 +56,12 @@ A cycle's `outcome` is `open` until it has a peak, or `cut_short` if it was fed 
 peak it's `observed`, unless the time is in doubt: `stirred_at_peak`, `chilled_at_peak` or
 `sensor_gap`. The service learns only from `observed` cycles.
 
+`rose_in_fridge` is true if the starter gained 3 mm and 10% in one stay that began before its peak,
+or spent over an hour inside before its starting height was taken. It doesn't change the outcome. Such
+a cycle needs less warmth afterward, so `/peak-times` and `/trend` leave it out, and `/forecast`
+compares it only with others like it. A forecast can't allow for a rise that a silent sensor hasn't
+yet reported.
+
 A forecast's `status` is `expected` or `overdue` with a `window`, or `peaked` with `peaked_at`.
 Otherwise it says why there's no window: `refrigerated`, `no_recent_readings`, `too_cold` or
 `learning`. A peak is confirmed well over an hour afterward, so mix your dough by the window.
@@ -111,9 +117,10 @@ Proved, for every input. What's said of saved entries trusts the store.
   was found between the peak's time and that confirmation. The jar spent no time in the refrigerator
   from a point before the peak that's 5% and 3 mm below the top, or from the start, until then. Adding
   up that time is only tested.
-- The peaks for a forecast are the last 20 observed ones of similar feedings, or all of them if
-  there are fewer. A window's likely warmth is what one of them needed, and so is each end, unless
-  NOTES.md's margin is wider. With no such peaks, there's no window.
+- The peaks for a forecast are the last 20 observed ones of similar feedings whose `rose_in_fridge`
+  is the same as the current cycle's, or all of them if there are fewer. A window's likely warmth is
+  what one of them needed, and so is each end, unless NOTES.md's margin is wider. With no such peaks,
+  there's no window. Deciding whether a cycle rose in the refrigerator is only tested.
 - A forecast says `peaked` just when there's a confirmed peak, and gives that peak's time.
 - A batch that's accepted has saved every reading. No route changes or removes a saved reading, or
   overwrites a feeding or a move, and only a member deletes one. Those rules for routes are also

@@ -132,52 +132,74 @@ spec fn was_chilled(state: State, at: Moment) -> Bool {
   }
 }
 
-// The observed peaks of feedings like this recipe, newest first.
-pub fn History.observed_peaks(self, recipe: Recipe, at_most: Size? = none) -> List<PeakTime> {
+// Which cycles are compared: those of feedings like this recipe, and either just the ones that rose
+// in the refrigerator, or just the others.
+pub data Kind { recipe: Recipe, rose_in_fridge: Bool }
+
+// The observed peaks of that kind of cycle, newest first.
+pub fn History.observed_peaks(self, kind: Kind, at_most: Size? = none) -> List<PeakTime> {
   claim every peak in result {
-    any fed_at in @feeding_times { @similar_peak(fed_at, recipe) == peak }
+    any fed_at in @feeding_times { @similar_peak(fed_at, kind) == peak }
   }
 
   // It leaves none out, except older ones once it has enough.
   claim any oldest in 0..=@feeding_times.size {
-    result == @similar_peaks_since(oldest, recipe) and (oldest == 0 or at_most == result.size)
+    result == @similar_peaks_since(oldest, kind) and (oldest == 0 or at_most == result.size)
   }
 
   claim if at_most is some(limit) { result.size <= limit }
 
   var peaks = List<PeakTime>()
   for index, fed_at in reverse @feeding_times {
-    invariant peaks == @similar_peaks_since(index, recipe)
+    invariant peaks == @similar_peaks_since(index, kind)
 
     if at_most == peaks.size { break }
-    if @similar_peak(fed_at, recipe) is some(peak) { peaks.push(peak) }
+    if @similar_peak(fed_at, kind) is some(peak) { peaks.push(peak) }
   }
 
   peaks
 }
 
-// The observed peak of that feeding, if it's like this recipe.
-fn History.similar_peak(self, fed_at: Moment, recipe: Recipe) -> PeakTime? {
-  spec is_similar = @state.feedings.row(fed_at) is some(feeding) and feeding.recipe.is_like(recipe)
-  claim result == if is_similar { @cycle(fed_at).peak_time() } else { none }
+// The observed peak of that feeding, if its cycle is of this kind.
+fn History.similar_peak(self, fed_at: Moment, kind: Kind) -> PeakTime? {
+  spec is_similar =
+    @state.feedings.row(fed_at) is some(feeding) and feeding.recipe.is_like(kind.recipe)
+  claim result
+    == if is_similar and @cycle(fed_at).rose_in_fridge() == kind.rose_in_fridge {
+      @cycle(fed_at).peak_time()
+    } else {
+      none
+    }
 
   stored = try @state.feedings.get(fed_at)
-  if stored.recipe.is_like(recipe) { @cycle(fed_at).peak_time() } else { none }
+  if not stored.recipe.is_like(kind.recipe) { return none }
+
+  similar = @cycle(fed_at)
+  if similar.rose_in_fridge() == kind.rose_in_fridge { similar.peak_time() } else { none }
 }
 
-spec fn History.similar_peaks_since(self, oldest: Int, recipe: Recipe) -> [PeakTime] {
+spec fn History.similar_peaks_since(self, oldest: Int, kind: Kind) -> [PeakTime] {
   decreases @feeding_times.size - oldest
 
   fed_at = @feeding_times.get(oldest) else return []
-  newer = @similar_peaks_since(oldest + 1, recipe)
-  if @similar_peak(fed_at, recipe) is some(peak) { newer + [peak] } else { newer }
+  newer = @similar_peaks_since(oldest + 1, kind)
+  if @similar_peak(fed_at, kind) is some(peak) { newer + [peak] } else { newer }
 }
 
 pub fn History.forecast(self, fed_at: Moment, now: Moment, planned: Temperature?) -> Forecast {
   claim @state.feedings.row(fed_at) is some(feeding)
-    and result
-      == predict(@cycle(fed_at), @observed_peaks(feeding.recipe, at_most: 20), now, planned)
+    and result == predict(
+      @cycle(fed_at),
+      @observed_peaks(
+        Kind { recipe: feeding.recipe, rose_in_fridge: @cycle(fed_at).rose_in_fridge() },
+        at_most: 20,
+      ),
+      now,
+      planned,
+    )
 
   stored = @state.feedings.get(fed_at) else panic("a cycle begins with a stored feeding")
-  predict(@cycle(fed_at), @observed_peaks(stored.recipe, at_most: recent_peaks), now, planned)
+  current = @cycle(fed_at)
+  kind = Kind { recipe: stored.recipe, rose_in_fridge: current.rose_in_fridge() }
+  predict(current, @observed_peaks(kind, at_most: recent_peaks), now, planned)
 }

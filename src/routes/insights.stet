@@ -6,7 +6,7 @@ import server/verbs { Verbs }
 import /src/core/forecast { Window }
 import /src/core/learning
 import /src/core/reading { Celsius }
-import /src/history { History }
+import /src/history { History, Kind }
 import /src/state { database, Feeding, State }
 import ./feedings { FeedingView }
 import ./inputs { SentTemperature }
@@ -28,6 +28,9 @@ fn chosen_feeding(state: State, at: Moment?) -> (Moment, Feeding) {
   (fed_at, error.found(state.feedings.get(fed_at)))
 }
 
+// A cycle that rose in the refrigerator would pass for a quick one.
+fn on_counter(feeding: Feeding) -> Kind { Kind { recipe: feeding.recipe, rose_in_fridge: false } }
+
 data BandView {
   from_c: Int,
   below_c: Int,
@@ -42,7 +45,7 @@ data PeakTimesView is Json { like: FeedingView, temperatures: List<BandView> }
 fn show_peak_times(_: Staff<Text>, request: Request, comparison: Comparison) -> PeakTimesView {
   database.read(request, state => {
     (fed_at, feeding) = chosen_feeding(state, comparison.like)
-    bands = learning.by_temperature(History(state).observed_peaks(feeding.recipe))
+    bands = learning.by_temperature(History(state).observed_peaks(on_counter(feeding)))
     PeakTimesView {
       like: feedings.view(fed_at, feeding),
       temperatures: bands.map(band => BandView {
@@ -107,7 +110,7 @@ TrendView is Json { writes_null = true }
 fn show_trend(_: Staff<Text>, request: Request, comparison: Comparison) -> TrendView {
   database.read(request, state => {
     (fed_at, feeding) = chosen_feeding(state, comparison.like)
-    peaks = History(state).observed_peaks(feeding.recipe, at_most: learning.recent_peaks)
+    peaks = History(state).observed_peaks(on_counter(feeding), at_most: learning.recent_peaks)
     trend = learning.trend(peaks)
     TrendView {
       like: feedings.view(fed_at, feeding),
