@@ -597,6 +597,31 @@ test "no number of cycles of the other kind changes a window, chilled or not" (s
   })
 }
 
+fn post_odd_temperature(temperature: Temperature) {
+  current = Jar { ..plain(), readings: with_temperature(plain().readings, 105, 120, temperature) }
+  post_history([plain(), plain()], current, hours: 2)
+}
+
+test "a faulty thermometer doesn't move the window, and its readings are listed as posted" {
+  temperature = each(Temperature(85), Temperature(-50), Temperature(60.1), Temperature(-20.1))
+  with_server(() => {
+    post_odd_temperature(temperature)
+    expect_window(288, 360, 432)
+    expect client("ann").get("/readings").json_at("readings.0.temperature_c") == "{temperature}"
+    expect client("ann").get("/forecast?temperature_c=85").json_at("window.temperature_c") == "85.0"
+  })
+}
+
+test "readings of 60 °C are believed" {
+  with_server(() => {
+    post_odd_temperature(60)
+    forecast = client("ann").get("/forecast")
+    expect ["earliest", "likely", "latest"].map(name => forecast.text_at("window.{name}"))
+      == ["2027-03-01T10:18:22.000Z", "2027-03-01T10:55:06.000Z", "2027-03-01T11:31:50.000Z"]
+    expect forecast.json_at("window.temperature_c") == "60.0"
+  })
+}
+
 test "only a member can read the log or move the jar" {
   with_server(() => {
     _ = feed(hours_ago(1))
