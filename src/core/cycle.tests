@@ -1,7 +1,7 @@
 import random
 import ./fridge { Place }
 import ./jars { minute, through, typical }
-import ./reading { Height, Mm }
+import ./reading { Celsius, Height, Mm }
 
 fn cycle_of(readings: [Point], fed_again: Int? = none, cold: Fridge = Fridge([])) -> Cycle {
   Cycle(Span { from: minute(0), until: fed_again.map(minute) }, readings, cold)
@@ -170,6 +170,31 @@ test "over an hour in the refrigerator before the start counts as a rise, once t
   expect rose_in(level, [-500, 61]) and not rose_in(level, [-500, 60])
   expect rose_in(level, [0, 30, 69]) and not rose_in(level, [0, 30, 70])
   expect not rose_in([], [0])
+}
+
+test "however a thermometer fails, a cycle goes by the temperatures that it got right" (seed: u64) {
+  var rng = random.new(seed), readings = through([(-60, 50)][..] + typical, 1 + rng.below(15))
+  var is_faulty = rng.below(2) == 0
+  spell = [2, 10, 100, 10_000][rng.below(4)]
+  for edit reading in readings {
+    if rng.below(spell) == 0 { is_faulty = not is_faulty }
+    off = rng.below(2) * rng.below(800)
+    tenths = if is_faulty { [-201 - off, 601 + off] } else { [-200 + off, 600 - off] }
+    reading.temperature = Celsius.units(tenths[rng.below(2)])
+  }
+
+  // The model searches the cycle's own readings afresh for each one.
+  own = readings.filter(reading => minute(0) <= reading.at < minute(900))
+  good = own.filter(reading => -20 <= reading.temperature <= 60)
+  model = smooth(own.map(reading => {
+    source = good.last_where(earlier => earlier.at <= reading.at) else good.first() else reading
+    Point { ..reading, temperature: source.temperature }
+  }))
+
+  cycle = cycle_of(readings, fed_again: 900)
+  expect cycle.curve == model and cycle.reading_count == own.size
+  expect cycle.warmth == warmth.accumulate(minute(0), model, Fridge([]))
+  expect good.is_empty() or cycle.curve.all(point => -20 <= point.temperature <= 60)
 }
 
 test "any readings can be analyzed" (steps: [(u8, Height, Temperature)], chilled_at: u16) {
