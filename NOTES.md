@@ -13,9 +13,6 @@
   spike beside it is a stir only if the starter's level is lower afterward. README.md has the limits.
 - **When is a burst of spikes real?** The readings between two spikes look like a spike too. Here
   the height that most of the two hours around agree on is the starter's.
-- **Should temperature spikes be taken out as heights are?** Here one is ignored, but two within half
-  an hour are believed, and move the window for as long. Judging by the two hours around would stop
-  that, but a forecast would then be an hour late to follow a jar that's moved somewhere warm.
 
 ## Rules that must always hold
 1. A reading never counts toward two feedings.
@@ -41,6 +38,9 @@ Entries
 - A reading at a feeding's very second is in the new cycle. One before the first feeding is in none.
 
 Cycles
+- A reading's temperature above 60 °C or below −20 °C counts as that of the cycle's last earlier
+  reading inside that range, or else its first later one. If the cycle has none inside, they count as
+  posted. A planned temperature always counts as given.
 - Spikes are first brought between the heights on their two sides. A move of under 3 mm is jitter,
   and so is one of under 7 mm from a sensor that's as unsteady. Readings are then thinned to a point
   every 5 minutes, each a median over about half an hour. The first points after a feeding or a gap

@@ -78,6 +78,11 @@ rise or fall. They may then pass for a stir, or move the top. So may a burst tha
 jittery sensor's readings. If a spike hides a cycle's first readings, or the starter rises at over
 20 mm an hour from the first minute, the starting height is that of a little later.
 
+A temperature above 60 °C or below −20 °C is taken for a fault, and counts as the cycle's last one
+inside that range, or else its next. If the cycle has none, it's believed. The reading is still listed
+as posted, and its height counts. Inside the range, one brief spike of temperature is ignored, but two
+within half an hour, or a longer one, may be believed and move the window.
+
 ## Stirs
 
 When the posted heights lose at least 5% and 3 mm, at 0.5% a minute or faster, that's a stir, whether
@@ -103,6 +108,8 @@ a fall.
 Proved, for every input. What's said of saved entries trusts the store.
 - A cycle runs from one saved feeding to the next, so no moment is in two. It's worked out from all
   of the saved readings of that time and no others, and the jar is where the last move put it.
+- If any of a cycle's readings is from −20 to 60 °C, its curve is made only from temperatures in that
+  range. Replacing the others changes no time or height. Which one stands in is only tested.
 - A cycle's curve begins at the lowest smoothed point of its first hour since the jar was refilled,
   by NOTES.md's rule, or else at its first. Rise is the percentage above that, to within one.
 - Brief spikes, of any size and however close together, never take the curve 7 mm or more outside

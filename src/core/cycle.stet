@@ -6,6 +6,7 @@ import ./reading { Mm, Temperature }
 import ./shape { Peak }
 import ./span { Span }
 import ./stir { find_stirs, has_dropped, Stir }
+import ./thermometer { mend_temperatures }
 import ./warmth { Warmth }
 
 // A feeding may be posted before the jar has been emptied and refilled, so the starting height is
@@ -33,12 +34,12 @@ pub fn Cycle.new(span: Span, readings: [Point], take fridge: Fridge) -> Cycle {
   }
 
   // It goes by all of its own readings.
-  spec its_own = readings.filter(reading => span.has(reading.at))
+  spec its_own = mend_temperatures(readings.filter(reading => span.has(reading.at)))
   claim result.span == span and result.fridge == fridge and result.reading_count == its_own.size
   claim begins_at_start(result.curve, smooth(its_own), span.from)
   claim result.stirs == find_stirs(its_own)
 
-  own = readings.filter(reading => span.has(reading.at))
+  own = mend_temperatures(readings.filter(reading => span.has(reading.at)))
   whole = smooth(own)
   start = find_start(whole, span.from)
   curve = whole[start..]
