@@ -1,18 +1,7 @@
 # Notes
 
 ## Open questions
-- **How many starters?** SPEC.md speaks of one jar and one household, so a server keeps one.
-- **What is a sustained fall?** SPEC.md gives no numbers. Here it's 5% of the height, for an hour.
-- **What if a feeding comes after the top, but before the fall is sustained?** Here that cycle is
-  cut short, so a baker who always feeds right at the top teaches the service nothing.
-- **Does a feeding mean that the jar is out of the refrigerator?** Here it doesn't. Only a posted move
-  changes where the jar is, whatever its temperature, and a forgotten one can be posted later.
-- **Is emptying the jar a stir?** Its heights meet the rule for one. Here a loss of a quarter or more
-  in a cycle's first hour is taken for emptying. It isn't listed, and is no fall either.
-- **Where does jitter end and a stir begin?** Both can meet the rule. Here a drop with jitter or a
-  spike beside it is a stir only if the starter's level is lower afterward. README.md has the limits.
-- **When is a burst of spikes real?** The readings between two spikes look like a spike too. Here
-  the height that most of the two hours around agree on is the starter's.
+None.
 
 ## Rules that must always hold
 1. A reading never counts toward two feedings.
@@ -30,6 +19,8 @@
 
 ## Other rules
 Entries
+- A feeding doesn't take the jar out of the refrigerator. Only a posted move changes where it is,
+  whatever its temperature, and a forgotten one can be posted later.
 - Times are cut to the second, and heights and temperatures rounded to tenths.
 - An entry may be of any age, and come in any order. One over 5 minutes in the future gets 400.
 - A second entry of one kind in the same second gets 409, but an exact repeat of a reading is
@@ -53,6 +44,8 @@ Cycles
 - Stirs are found in the readings as posted, by README.md's rule, over at most an hour. A stir goes
   on while the heights drop at over 0.4% a minute, and takes in a gentler last step. A drop that
   steep in the next 15 minutes doesn't count toward a fall either.
+- A loss of a quarter or more in a cycle's first hour is taken for emptying the jar. It isn't listed
+  as a stir, and is no fall either.
 - A stir is listed once the starter has stayed down for over 10 minutes, at the curve's steepest drop.
   Two within 10 minutes are listed as one.
 - With jitter or a spike beside it, a drop has to lower the level by 4% and 2.4 mm more than the
@@ -65,6 +58,8 @@ Cycles
 - The first peak to be confirmed is the cycle's peak. Its height and rise are those of its top, the
   highest point until then. Its time, warmth and temperature are those of the curve's first point
   that's 1.0 mm or less below the top.
+- A feeding after the top, but before the fall is sustained, cuts the cycle short. So a baker who
+  always feeds right at the top teaches the service nothing.
 - A peak isn't observed if the jar was stirred or refrigerated between its time and its confirmation,
   or if a gap before then had over an hour outside the refrigerator. Nor is it if the starter was
   never seen 5% and 3 mm below its top between leaving the refrigerator and the peak's time.
