@@ -137,6 +137,6 @@ Only tested: finding stirs and telling them from jitter and spikes, that spikes 
 the starter's own range, that the curve follows the readings and is in order, that real peaks are
 found, the larger fall that it takes in the refrigerator, the lag and the collapse, `sensor_gap` and
 `chilled_at_peak`, warmth, which 7 peaks a window uses, turning their warmth into times, the peak
-times' bands, the trend, reading a request, which feeding a route asks about, what the replies hold,
-who else may call what, and surviving a crash. The tests use made-up jars, and the thresholds
-haven't been tried on a real sensor.
+times' bands, the trend, that those two leave out rises in the refrigerator, reading a request,
+which feeding a route asks about, what the replies hold, who else may call what, and surviving a
+crash. The tests use made-up jars, and the thresholds haven't been tried on a real sensor.
