@@ -16,6 +16,10 @@ None.
 9. My peak is the first time that the starter came within 1 mm of its top, and still needs a
    sustained fall.
 10. A cycle that rose in the refrigerator never shapes the window of one that didn't, nor the reverse.
+11. A plan never tells me to act in the past, after I mix, or when I'm not free.
+12. An option fits just when my mixing time is inside its window.
+13. A plan and the forecast never disagree: an option's window comes from the same observed peaks, and
+    differs only by when I act and the warm-up.
 
 ## Other rules
 Entries
@@ -85,3 +89,15 @@ Learning
   their median, or 20% if there are under 3. There's none below 10 °C.
 - A trend compares the median warmth of the last 2 to 5 observed peaks with as many before them.
   Within 10% is steady. The median of an even count is the lower middle value.
+
+Plans
+- Times, now included, are cut to the second, and the temperature is rounded to tenths, before
+  anything is compared. A value that's left blank gets 400, even an optional one.
+- The jar is where the last move up to now put it. One that's dated a few minutes ahead doesn't count.
+- The known recipes come from all feedings, newest first. Each whose cycle is `observed` and didn't
+  rise in the refrigerator is taken, unless it's similar to one already taken, until there are 10.
+- Taking the jar out moves each of the forecast's times that's after now, by the wait and the warm-up.
+  An `earliest` that has already come stays, so that option can fit before the warm-up is over.
+- Options that fit come first, and then those whose `likely` is nearest to the mixing time. On a tie,
+  `wait` or `take_out` leads, and then the newest recipe.
+- If two degrees that would fit are equally near, `try_c` is the lower.
