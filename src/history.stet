@@ -4,8 +4,10 @@ import ./core/cycle { Cycle, PeakTime }
 import ./core/forecast { Forecast, predict }
 import ./core/fridge { Fridge, Place }
 import ./core/learning { recent_peaks }
+import ./core/plan { Option, option_for }
 import ./core/reading { Reading, Temperature }
 import ./core/recipe { Recipe }
+import ./core/schedule { Schedule }
 import ./core/span { Span }
 import ./state { State }
 
@@ -202,4 +204,22 @@ pub fn History.forecast(self, fed_at: Moment, now: Moment, planned: Temperature?
   current = @cycle(fed_at)
   kind = Kind { recipe: stored.recipe, rose_in_fridge: current.rose_in_fridge() }
   predict(current, @observed_peaks(kind, at_most: recent_peaks), now, planned)
+}
+
+// The ways to have the starter peak at the mixing time. `fed_at` is the latest feeding.
+pub fn History.options(
+  self,
+  fed_at: Moment,
+  schedule: Schedule,
+  temperature: Temperature,
+) -> List<Option> {
+  if @is_chilled(schedule.now) { return [] }
+
+  forecast = @forecast(fed_at, schedule.now, temperature)
+  if option_for(:wait, schedule, forecast) is some(option) { [option] } else { [] }
+}
+
+// The current cycle can't say, since its feeding may be dated a few minutes ahead.
+fn History.is_chilled(self, now: Moment) -> Bool {
+  fridge_during(@state, Span { from: now, until: none }).has_jar(now)
 }

@@ -11,6 +11,7 @@ import ./routes/readings
 import ./routes/moves
 import ./routes/cycles
 import ./routes/insights
+import ./routes/plans
 import ./state { database }
 
 fn add_routes(edit router: http.Router<Text>) {
@@ -22,6 +23,7 @@ fn add_routes(edit router: http.Router<Text>) {
   router.with(http.Options { memory: system.no_limit }, group => {
     cycles.add_routes(edit group)
     insights.add_routes(edit group)
+    plans.add_routes(edit group)
   })
 
   router.health("/healthz", () => true)

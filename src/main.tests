@@ -622,6 +622,115 @@ test "readings of 60 °C are believed" {
   })
 }
 
+// In the tests of plans, times are minutes from now.
+fn in_minutes(minutes: Int) -> Text { "{scene_start + 1m * minutes}" }
+
+fn minutes_at(reply: Reply, path: Str) -> F64 {
+  at = time.parse(reply.text_at(path)) else panic("not a time")
+  (at - scene_start).float_seconds() / 60.0
+}
+
+// A feeding with 50 g each of flour and water, and its cycle, which ends at the last corner.
+data Fed { corners: List<(Int, Int)>, starter_g: Int = 50, flour: Text = "rye" }
+
+const quick = Fed { corners: [(0, 50), (120, 50), (360, 110), (420, 110), (1020, 50)] }
+
+const slow = Fed {
+  corners: [(0, 50), (420, 50), (660, 110), (720, 110), (1320, 50)],
+  starter_g: 10,
+}
+
+const just_fed = Fed { corners: [(0, 50), (120, 50)] }
+const usual_history: List<Fed> = [slow, slow, quick, quick, quick]
+
+// Each feeding comes as the cycle before it ends, and the last cycle ends now.
+fn post_feedings(history: [Fed]) {
+  var fed_at = 0
+  for fed in reverse history {
+    fed_at -= fed.corners[fed.corners.size - 1].0
+    feeding = json.object()
+      .put("at", in_minutes(fed_at))
+      .put("starter_g", fed.starter_g)
+      .put("flour_g", 50)
+      .put("water_g", 50)
+      .put("flour", fed.flour)
+    expect client("ann").post("/feedings", feeding.finish()).status() == 201
+
+    readings = through(fed.corners)
+    post_jar(0, readings.map(point => Point { ..point, at: point.at + 1m * fed_at }))
+  }
+}
+
+fn plan_path(mix_at: Int, more: Str = "", temperature: Str = "24") -> Text {
+  "/plan?mix_at={in_minutes(mix_at)}&temperature_c={temperature}{more}"
+}
+
+fn free(end: Str, minutes: Int) -> Text { "&free_{end}={in_minutes(minutes)}" }
+
+// The plan's status, and then a line for each option.
+fn planned(mix_at: Int, more: Str = "", temperature: Str = "24") -> List<Text> {
+  reply = client("ann").get(plan_path(mix_at, more, temperature))
+  options = List.filled_by(reply.int_at("options.size"), i => describe(reply, "options.{i}"))
+  [reply.text_at("status")] + options
+}
+
+fn describe(reply: Reply, option: Str) -> Text {
+  var line = reply.text_at("{option}.action") + ":"
+  for name in ["earliest", "likely", "latest"] {
+    line += " {minutes_at(reply, "{option}.window.{name}")}"
+  }
+
+  line += " from {reply.int_at("{option}.window.cycles")}"
+  if reply.json_at("{option}.fits") == "true" { line += ", fits" }
+  line
+}
+
+test "waiting fits if the mixing time is inside the forecast's window" {
+  with_server(() => {
+    post_feedings(usual_history + [just_fed])
+    for mix_at in [204, 240, 276] {
+      expect planned(mix_at) == ["fits", "wait: 204 240 276 from 3, fits"]
+    }
+
+    for mix_at in [203, 277] {
+      expect planned(mix_at) == ["no_fit", "wait: 204 240 276 from 3"]
+    }
+  })
+}
+
+test "a plan has no options before a feeding, before an observed peak, or below 10 °C" {
+  with_server(() => {
+    never_fed = client("ann").get(plan_path(1440))
+    expect never_fed.status() == 404 and never_fed.text_at("error") == "never_fed"
+    post_feedings([just_fed])
+    expect planned(1440) == ["learning"]
+    expect planned(1440, temperature: "9.9") == ["too_cold"]
+    expect planned(1440, temperature: "10") == ["learning"]
+  })
+}
+
+test "a plan is refused if a value is bad or missing, or there's no moment to act" {
+  with_server(() => {
+    post_feedings(usual_history)
+    for path in [
+      "/plan?mix_at={in_minutes(1440)}",
+      "/plan?temperature_c=24",
+      "/plan?mix_at=saturday&temperature_c=24",
+      "/plan?mix_at=2027-03-01T09:00:00.999Z&temperature_c=24",
+      plan_path(0),
+      plan_path(20_161),
+      plan_path(1440, temperature: "NaN"),
+      plan_path(1440, free("until", -1)),
+      plan_path(1440, free("from", 900) + free("until", 840)),
+      plan_path(1440, "&free_until="),
+    ] {
+      expect client("ann").get(path).status() == 400
+    }
+
+    expect client("ann").get(plan_path(20_160, free("until", 0))).status() == 200
+  })
+}
+
 test "only a member can read the log or move the jar" {
   with_server(() => {
     _ = feed(hours_ago(1))
@@ -633,6 +742,7 @@ test "only a member can read the log or move the jar" {
       "/forecast",
       "/peak-times",
       "/trend",
+      plan_path(1440),
     ] {
       expect anonymous().get(path).status() == 401
       expect client("jar").get(path).status() == 403

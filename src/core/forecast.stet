@@ -6,7 +6,7 @@ import ./reading { Temperature }
 import ./warmth { gained, time_to_gain, Warmth }
 
 // Below this, a degree either way moves the peak by many hours.
-const coldest: Temperature = 10
+pub const coldest: Temperature = 10
 
 pub data Window {
   earliest: Moment,

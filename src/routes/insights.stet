@@ -21,7 +21,7 @@ pub fn add_routes(edit router: http.Router<Text>) {
 data Comparison is http.Query { like: Moment? }
 
 // The feeding at that time, or the latest if no time is given.
-fn chosen_feeding(state: State, at: Moment?) -> (Moment, Feeding) {
+pub fn chosen_feeding(state: State, at: Moment?) -> (Moment, Feeding) {
   fed_at = at
     else state.feedings.all().reversed().limit(1).keys().first()
     else fail error.new(404, "the starter hasn't been fed yet", code: "never_fed")
@@ -62,7 +62,7 @@ fn show_peak_times(_: Staff<Text>, request: Request, comparison: Comparison) -> 
 
 data Plan is http.Query { temperature_c: SentTemperature? }
 
-data WindowView {
+pub data WindowView {
   earliest: Moment,
   likely: Moment,
   latest: Moment,
@@ -70,7 +70,7 @@ data WindowView {
   cycles: Int,
 }
 
-fn window_view(window: Window) -> WindowView {
+pub fn window_view(window: Window) -> WindowView {
   Window { earliest, likely, latest, temperature, cycles } = window
   WindowView { earliest, likely, latest, temperature_c: temperature, cycles }
 }

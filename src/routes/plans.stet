@@ -1,0 +1,61 @@
+// The route that plans backward from a mixing time.
+import error
+import json { Json }
+import server/http { Request, Staff }
+import server/verbs { Verbs }
+import /src/core/plan { Action, Option, Status }
+import /src/core/schedule { Schedule }
+import /src/history { History }
+import /src/state { database }
+import ./inputs { SentTemperature }
+import ./insights { chosen_feeding, window_view, WindowView }
+
+pub fn add_routes(edit router: http.Router<Text>) { router.read("GET /plan", show) }
+
+data Wish {
+  mix_at: Moment,
+  temperature_c: SentTemperature,
+  free_from: Moment?,
+  free_until: Moment?,
+}
+
+// A blank `free_until` mustn't pass for being free all night.
+Wish is http.Query { null_is_none = false }
+
+fn Wish.schedule(self, now: Moment) -> Schedule {
+  Schedule(
+    now.round_down(1s),
+    @mix_at.round_down(1s),
+    @free_from.map(at => at.round_down(1s)),
+    @free_until.map(at => at.round_down(1s)),
+  ) catch reason {
+    fail match reason {
+      :mixing_out_of_range =>
+        error.bad_request("mix_at must be in the next 14 days", code: "mixing_out_of_range")
+      :never_free => error.bad_request("that leaves no moment to act", code: "never_free")
+    }
+  }
+}
+
+data OptionView { action: Action, window: WindowView, fits: Bool }
+
+fn option_view(option: Option) -> OptionView {
+  Option { action, window, fits } = option
+  OptionView { action, window: window_view(window), fits }
+}
+
+data PlanView is Json { mix_at: Moment, status: Status, options: List<OptionView> }
+
+fn show(_: Staff<Text>, request: Request, wish: Wish) -> PlanView {
+  schedule = wish.schedule(Clock.now())
+  temperature = inputs.temperature(wish.temperature_c)
+  database.read(request, state => {
+    (fed_at, _) = chosen_feeding(state, none)
+    options = History(state).options(fed_at, schedule, temperature)
+    PlanView {
+      mix_at: schedule.mix_at,
+      status: plan.status(options, temperature),
+      options: options.map(option_view),
+    }
+  })
+}
