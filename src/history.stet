@@ -4,7 +4,7 @@ import ./core/cycle { Cycle, PeakTime }
 import ./core/forecast { Forecast, predict }
 import ./core/fridge { Fridge, Place }
 import ./core/learning { recent_peaks }
-import ./core/plan { Option, option_for }
+import ./core/plan { Action, Option, option_for, ranked }
 import ./core/reading { Reading, Temperature }
 import ./core/recipe { Recipe }
 import ./core/schedule { Schedule }
@@ -213,10 +213,43 @@ pub fn History.options(
   schedule: Schedule,
   temperature: Temperature,
 ) -> List<Option> {
-  if @is_chilled(schedule.now) { return [] }
+  now = schedule.now
+  is_chilled = @is_chilled(now)
+  var options = List<Option>()
+  if not is_chilled
+      and option_for(:wait, schedule, @forecast(fed_at, now, temperature)) is some(option) {
+    options.push(option)
+  }
 
-  forecast = @forecast(fed_at, schedule.now, temperature)
-  if option_for(:wait, schedule, forecast) is some(option) { [option] } else { [] }
+  just_fed = Cycle(Span { from: now, until: none }, [], Fridge([]))
+  for recipe in @known_recipes() {
+    peaks = @observed_peaks(Kind { recipe, rose_in_fridge: false }, at_most: recent_peaks)
+    action: Action = if is_chilled { :take_out_and_feed(recipe) } else { :feed(recipe) }
+    if option_for(action, schedule, predict(just_fed, peaks, now, temperature)) is some(option) {
+      options.push(option)
+    }
+  }
+
+  ranked(options, schedule.mix_at)
+}
+
+const max_known_recipes = 10
+
+// The recipes that have given an observed peak on the counter, newest first, with no two alike.
+fn History.known_recipes(self) -> List<Recipe> {
+  var known = List<Recipe>()
+  for fed_at in reverse @feeding_times {
+    if known.size == max_known_recipes { break }
+
+    // Comparing recipes comes first, since it's much cheaper than working out a cycle.
+    recipe = @state.feedings.get(fed_at)?.recipe else panic("a cycle begins with a stored feeding")
+    if known.any(taken => taken.is_like(recipe)) { continue }
+
+    tried = @cycle(fed_at)
+    if tried.outcome() is :observed and not tried.rose_in_fridge() { known.push(recipe) }
+  }
+
+  known
 }
 
 // The current cycle can't say, since its feeding may be dated a few minutes ahead.

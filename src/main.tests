@@ -675,7 +675,13 @@ fn planned(mix_at: Int, more: Str = "", temperature: Str = "24") -> List<Text> {
 }
 
 fn describe(reply: Reply, option: Str) -> Text {
-  var line = reply.text_at("{option}.action") + ":"
+  var line = reply.text_at("{option}.action")
+  if reply.json_at("{option}.recipe") != "null" {
+    line += " {reply.int_at("{option}.recipe.starter_g")} g"
+  }
+
+  if reply.json_at("{option}.at") != "null" { line += " at {minutes_at(reply, "{option}.at")}" }
+  line += ":"
   for name in ["earliest", "likely", "latest"] {
     line += " {minutes_at(reply, "{option}.window.{name}")}"
   }
@@ -688,13 +694,94 @@ fn describe(reply: Reply, option: Str) -> Text {
 test "waiting fits if the mixing time is inside the forecast's window" {
   with_server(() => {
     post_feedings(usual_history + [just_fed])
-    for mix_at in [204, 240, 276] {
-      expect planned(mix_at) == ["fits", "wait: 204 240 276 from 3, fits"]
+    expect planned(240) == ["fits", "wait: 204 240 276 from 3, fits"] + too_late_for_240
+    for mix_at in [204, 276] {
+      expect planned(mix_at)[..2] == ["fits", "wait: 204 240 276 from 3, fits"]
     }
 
     for mix_at in [203, 277] {
-      expect planned(mix_at) == ["no_fit", "wait: 204 240 276 from 3"]
+      expect planned(mix_at)[..2] == ["no_fit", "wait: 204 240 276 from 3"]
     }
+  })
+}
+
+const quick_for_1440 = "feed 50 g at 1080: 1404 1440 1476 from 3, fits"
+const slow_for_1440 = "feed 10 g at 780: 1308 1440 1572 from 2, fits"
+
+const too_late_for_240: List<Text> = [
+  "feed 50 g at 0: 324 360 396 from 3",
+  "feed 10 g at 0: 528 660 792 from 2",
+]
+
+test "each known recipe is fed in time to peak at mixing, and the newest wins a tie" {
+  with_server(() => {
+    post_feedings(usual_history)
+    expect planned(1440) == ["fits", quick_for_1440, slow_for_1440]
+    expect planned(1440, temperature: "9.9") == ["too_cold"]
+    expect client("ann").get(plan_path(1440)).json_at("options.1.recipe")
+      == `{"starter_g":10,"flour_g":50,"water_g":50,"flour":"rye"}`
+  })
+}
+
+test "a feeding moves to the nearest time when I'm free" {
+  with_server(() => {
+    post_feedings(usual_history)
+    expect planned(1440, free("until", 840))
+      == ["fits", slow_for_1440, "feed 50 g at 840: 1164 1200 1236 from 3"]
+    expect planned(1440, free("from", 900))
+      == ["fits", quick_for_1440, "feed 10 g at 900: 1428 1560 1692 from 2, fits"]
+  })
+}
+
+test "a feeding is never in the past, even if nothing else fits" {
+  with_server(() => {
+    post_feedings(usual_history)
+    expect planned(240, each("", free("from", -600))) == ["no_fit"] + too_late_for_240
+  })
+}
+
+test "an option that fits comes before one whose peak is nearer" {
+  with_server(() => {
+    post_feedings(usual_history)
+    expect planned(1440, free("from", 900) + free("until", 1000)) == [
+      "fits",
+      "feed 10 g at 900: 1428 1560 1692 from 2, fits",
+      "feed 50 g at 1000: 1324 1360 1396 from 3",
+    ]
+  })
+}
+
+test "a recipe is known unless it's similar to a newer one that is" {
+  with_server(() => {
+    post_feedings([32, 40, 50].map(starter_g => Fed { ..quick, starter_g }))
+    expect planned(1440) == [
+      "fits",
+      "feed 50 g at 1080: 1368 1440 1512 from 2, fits",
+      "feed 32 g at 1080: 1368 1440 1512 from 2, fits",
+    ]
+  })
+}
+
+test "the newest 10 recipes with an observed peak are known" {
+  with_server(() => {
+    history = List.filled_by(11, n => Fed { ..quick, flour: "mix {n}" })
+    post_feedings(history + [Fed { ..just_fed, flour: "spelt" }])
+    reply = client("ann").get(plan_path(1440))
+    expect reply.int_at("options.size") == 10
+    for i in 0..10 {
+      expect reply.text_at("options.{i}.recipe.flour") == "mix {10 - i}"
+    }
+  })
+}
+
+test "a refrigerated jar has to be taken out to be fed, even with a move dated just ahead" {
+  with_server(() => {
+    post_feedings(usual_history)
+    _ = move_jar(in_minutes(0), "fridge")
+    _ = move_jar(in_minutes(2), "counter")
+    _ = feed(in_minutes(4), "spelt")
+    expect planned(1440)
+      == ["fits", "take_out_and_{quick_for_1440}", "take_out_and_{slow_for_1440}"]
   })
 }
 

@@ -1,15 +1,42 @@
 // The ways to have the starter peak when the baker wants to mix.
 import ./forecast { coldest, Forecast, Window }
 import ./reading { Temperature }
+import ./recipe { Recipe }
 import ./schedule { Schedule }
 
-pub type Action = wait
+pub type Action = wait | feed(Recipe) | take_out_and_feed(Recipe)
 
-pub data Option { action: Action, window: Window, fits: Bool }
+// `at` is when to act, which waiting doesn't need.
+pub data Option { action: Action, at: Moment?, window: Window, fits: Bool }
 
-pub fn option_for(action: Action, schedule: Schedule, forecast: Forecast) -> Option? {
-  :expected(window) = forecast else return none
-  Option { action, window, fits: window.earliest <= schedule.mix_at <= window.latest }
+// The forecast is the one for acting right now.
+pub fn option_for(take action: Action, schedule: Schedule, forecast: Forecast) -> Option? {
+  :expected(soonest) = forecast else return none
+  (at, window) = match action {
+    :wait => (none, soonest)
+    :feed(_) | :take_out_and_feed(_) => time_feeding(soonest, schedule)
+  }
+
+  Option { action, at, window, fits: window.earliest <= schedule.mix_at <= window.latest }
+}
+
+fn time_feeding(soonest: Window, schedule: Schedule) -> (Moment?, Window) {
+  at = schedule.start_for(soonest.likely - schedule.now)
+  (at, moved(soonest, time => at + (time - schedule.now)))
+}
+
+fn moved(window: Window, to: fn(Moment) -> Moment) -> Window {
+  Window {
+    ..window,
+    earliest: to(window.earliest),
+    likely: to(window.likely),
+    latest: to(window.latest),
+  }
+}
+
+// Best first. Options that tie stay in the order that they came in.
+pub fn ranked(options: [Option], mix_at: Moment) -> List<Option> {
+  options.sorted_by(option => (not option.fits, (option.window.likely - mix_at).abs()))
 }
 
 pub type Status = fits | no_fit | learning | too_cold

@@ -26,3 +26,8 @@ pub fn Schedule.new(
 
   Schedule { now, mix_at, first, last }
 }
+
+// When to start something that takes this long, so that it ends as near to mixing as it can.
+pub fn Schedule.start_for(self, time: Duration) -> Moment {
+  min(max(@mix_at - time, @first), @last)
+}

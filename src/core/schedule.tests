@@ -20,3 +20,8 @@ test "one moment to act is enough" {
   schedule = Schedule(now, minute(60), free_from: at, free_until: at)
   expect schedule.first == at and schedule.last == at
 }
+
+test "a start ends at the mixing time, or else is the nearest free moment" {
+  schedule = Schedule(now, minute(60), free_from: minute(10), free_until: minute(30))
+  expect [55m, 40m, 5m].map(time => schedule.start_for(time)) == [10, 20, 30].map(minute)
+}

@@ -3,7 +3,8 @@ import error
 import json { Json }
 import server/http { Request, Staff }
 import server/verbs { Verbs }
-import /src/core/plan { Action, Option, Status }
+import /src/core/plan { Option, Status }
+import /src/core/recipe { Recipe }
 import /src/core/schedule { Schedule }
 import /src/history { History }
 import /src/state { database }
@@ -37,11 +38,18 @@ fn Wish.schedule(self, now: Moment) -> Schedule {
   }
 }
 
-data OptionView { action: Action, window: WindowView, fits: Bool }
+data OptionView { action: Text, at: Moment?, recipe: Recipe?, window: WindowView, fits: Bool }
+OptionView is Json { writes_null = true }
 
 fn option_view(option: Option) -> OptionView {
-  Option { action, window, fits } = option
-  OptionView { action, window: window_view(window), fits }
+  Option { action, at, window, fits } = option
+  (name, recipe): (Str, Recipe?) = match action {
+    :wait => ("wait", none)
+    :feed(recipe) => ("feed", recipe)
+    :take_out_and_feed(recipe) => ("take_out_and_feed", recipe)
+  }
+
+  OptionView { action: name, at, recipe, window: window_view(window), fits }
 }
 
 data PlanView is Json { mix_at: Moment, status: Status, options: List<OptionView> }
