@@ -216,8 +216,8 @@ pub fn History.options(
   now = schedule.now
   is_chilled = @is_chilled(now)
   var options = List<Option>()
-  if not is_chilled
-      and option_for(:wait, schedule, @forecast(fed_at, now, temperature)) is some(option) {
+  unfed: Action = if is_chilled { :take_out } else { :wait }
+  if option_for(unfed, schedule, @forecast(fed_at, now, temperature)) is some(option) {
     options.push(option)
   }
 

@@ -631,7 +631,13 @@ fn minutes_at(reply: Reply, path: Str) -> F64 {
 }
 
 // A feeding with 50 g each of flour and water, and its cycle, which ends at the last corner.
-data Fed { corners: List<(Int, Int)>, starter_g: Int = 50, flour: Text = "rye" }
+data Fed {
+  corners: List<(Int, Int)>,
+  starter_g: Int = 50,
+  flour: Text = "rye",
+  chilled_from: Int? = none,  // It goes into the refrigerator at that minute, and stays.
+  is_silent_inside: Bool = false,
+}
 
 const quick = Fed { corners: [(0, 50), (120, 50), (360, 110), (420, 110), (1020, 50)] }
 
@@ -641,13 +647,15 @@ const slow = Fed {
 }
 
 const just_fed = Fed { corners: [(0, 50), (120, 50)] }
+const stored = Fed { corners: [(0, 50), (2940, 50)], chilled_from: 60 }
 const usual_history: List<Fed> = [slow, slow, quick, quick, quick]
 
 // Each feeding comes as the cycle before it ends, and the last cycle ends now.
 fn post_feedings(history: [Fed]) {
   var fed_at = 0
   for fed in reverse history {
-    fed_at -= fed.corners[fed.corners.size - 1].0
+    end = fed.corners[fed.corners.size - 1].0
+    fed_at -= end
     feeding = json.object()
       .put("at", in_minutes(fed_at))
       .put("starter_g", fed.starter_g)
@@ -656,7 +664,13 @@ fn post_feedings(history: [Fed]) {
       .put("flour", fed.flour)
     expect client("ann").post("/feedings", feeding.finish()).status() == 201
 
-    readings = through(fed.corners)
+    var readings = through(fed.corners)
+    if fed.chilled_from is some(minutes) {
+      expect move_jar(in_minutes(fed_at + minutes), "fridge").status() == 201
+      readings = with_temperature(readings, minutes, end, 4)
+      if fed.is_silent_inside { readings.retain(point => point.temperature != 4) }
+    }
+
     post_jar(0, readings.map(point => Point { ..point, at: point.at + 1m * fed_at }))
   }
 }
@@ -785,6 +799,51 @@ test "a refrigerated jar has to be taken out to be fed, even with a move dated j
   })
 }
 
+test "a refrigerated jar is taken out in time to warm up and finish rising, seen or not" {
+  is_silent_inside = each(false, true)
+  with_server(() => {
+    post_feedings(usual_history + [Fed { ..stored, is_silent_inside }])
+    for (more, at) in [("", 1080), ("&warm_up_minutes=0", 1140), ("&warm_up_minutes=240", 900)] {
+      expect planned(1440, more) == [
+        "fits",
+        "take_out at {at}: 1404 1440 1476 from 3, fits",
+        "take_out_and_{quick_for_1440}",
+        "take_out_and_{slow_for_1440}",
+      ]
+    }
+  })
+}
+
+test "taking the jar out moves only the times that are still to come" {
+  (chilled_from, first) = each(
+    (320, "take_out at 1340: 1404 1440 1476 from 3, fits"),
+    (340, "take_out at 1360: -2616 1440 1476 from 3, fits"),
+    (360, "take_out_and_{quick_for_1440}"),
+  )
+
+  with_server(() => {
+    post_feedings(usual_history + [Fed { ..stored, chilled_from }])
+    expect planned(1440)[1] == first
+  })
+}
+
+test "neither a cycle that was cut short nor a first rise in the refrigerator gives an option" {
+  with_server(() => {
+    cut_short = Fed { corners: [(0, 50), (120, 50), (360, 110), (400, 110)], flour: "wheat" }
+    risen = Fed { ..stored, corners: [(0, 50), (60, 50), (2940, 95)] }
+    post_feedings(usual_history + [cut_short, risen])
+    expect planned(1440)
+      == ["fits", "take_out_and_{quick_for_1440}", "take_out_and_{slow_for_1440}"]
+  })
+}
+
+test "a recipe that has only risen in the refrigerator isn't known" {
+  with_server(() => {
+    post_history([], chilled(), chilled().hours)
+    expect planned(1440) == ["learning"]
+  })
+}
+
 test "a plan has no options before a feeding, before an observed peak, or below 10 °C" {
   with_server(() => {
     never_fed = client("ann").get(plan_path(1440))
@@ -810,6 +869,10 @@ test "a plan is refused if a value is bad or missing, or there's no moment to ac
       plan_path(1440, free("until", -1)),
       plan_path(1440, free("from", 900) + free("until", 840)),
       plan_path(1440, "&free_until="),
+      plan_path(1440, "&warm_up_minutes=241"),
+      plan_path(1440, "&warm_up_minutes=-1"),
+      plan_path(1440, "&warm_up_minutes=1.5"),
+      plan_path(1440, "&warm_up_minutes="),
     ] {
       expect client("ann").get(path).status() == 400
     }

@@ -4,7 +4,7 @@ import ./reading { Temperature }
 import ./recipe { Recipe }
 import ./schedule { Schedule }
 
-pub type Action = wait | feed(Recipe) | take_out_and_feed(Recipe)
+pub type Action = wait | take_out | feed(Recipe) | take_out_and_feed(Recipe)
 
 // `at` is when to act, which waiting doesn't need.
 pub data Option { action: Action, at: Moment?, window: Window, fits: Bool }
@@ -14,10 +14,20 @@ pub fn option_for(take action: Action, schedule: Schedule, forecast: Forecast) -
   :expected(soonest) = forecast else return none
   (at, window) = match action {
     :wait => (none, soonest)
+    :take_out => try time_taking_out(soonest, schedule)
     :feed(_) | :take_out_and_feed(_) => time_feeding(soonest, schedule)
   }
 
   Option { action, at, window, fits: window.earliest <= schedule.mix_at <= window.latest }
+}
+
+// A time that has already come stays, since the jar has had that warmth.
+fn time_taking_out(soonest: Window, schedule: Schedule) -> (Moment?, Window)? {
+  now = schedule.now
+  if soonest.likely <= now { return none }
+
+  at = schedule.start_for(schedule.warm_up + (soonest.likely - now))
+  (at, moved(soonest, time => if time > now { at + schedule.warm_up + (time - now) } else { time }))
 }
 
 fn time_feeding(soonest: Window, schedule: Schedule) -> (Moment?, Window) {

@@ -2,12 +2,17 @@
 
 const horizon = 24h * 14
 
-// The baker can act from `first` to `last`, ends included.
+pub type WarmUpMinutes = Int where 0 <= it <= 240
+pub const usual_warm_up: WarmUpMinutes = 60
+
+// The baker can act from `first` to `last`, ends included. A jar that's taken out of the
+// refrigerator gains no warmth until `warm_up` has passed.
 pub type Schedule {
   pub readonly now: Moment,
   pub readonly mix_at: Moment,
   pub readonly first: Moment,
   pub readonly last: Moment,
+  pub readonly warm_up: Duration,
 }
   claim @now <= @first <= @last <= @mix_at
 
@@ -18,13 +23,14 @@ pub fn Schedule.new(
   mix_at: Moment,
   free_from: Moment? = none,
   free_until: Moment? = none,
+  warm_up_minutes: WarmUpMinutes = usual_warm_up,
 ) -> Schedule {
   if not 0s < mix_at - now <= horizon { fail Unplannable.mixing_out_of_range }
 
   (first, last) = (max(now, free_from else now), min(mix_at, free_until else mix_at))
   if first > last { fail Unplannable.never_free }
 
-  Schedule { now, mix_at, first, last }
+  Schedule { now, mix_at, first, last, warm_up: 1m * warm_up_minutes }
 }
 
 // When to start something that takes this long, so that it ends as near to mixing as it can.

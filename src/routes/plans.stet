@@ -5,7 +5,7 @@ import server/http { Request, Staff }
 import server/verbs { Verbs }
 import /src/core/plan { Option, Status }
 import /src/core/recipe { Recipe }
-import /src/core/schedule { Schedule }
+import /src/core/schedule { Schedule, usual_warm_up, WarmUpMinutes }
 import /src/history { History }
 import /src/state { database }
 import ./inputs { SentTemperature }
@@ -18,6 +18,7 @@ data Wish {
   temperature_c: SentTemperature,
   free_from: Moment?,
   free_until: Moment?,
+  warm_up_minutes: WarmUpMinutes = usual_warm_up,
 }
 
 // A blank `free_until` mustn't pass for being free all night.
@@ -29,6 +30,7 @@ fn Wish.schedule(self, now: Moment) -> Schedule {
     @mix_at.round_down(1s),
     @free_from.map(at => at.round_down(1s)),
     @free_until.map(at => at.round_down(1s)),
+    @warm_up_minutes,
   ) catch reason {
     fail match reason {
       :mixing_out_of_range =>
@@ -45,6 +47,7 @@ fn option_view(option: Option) -> OptionView {
   Option { action, at, window, fits } = option
   (name, recipe): (Str, Recipe?) = match action {
     :wait => ("wait", none)
+    :take_out => ("take_out", none)
     :feed(recipe) => ("feed", recipe)
     :take_out_and_feed(recipe) => ("take_out_and_feed", recipe)
   }
