@@ -200,10 +200,18 @@ pub fn History.forecast(self, fed_at: Moment, now: Moment, planned: Temperature?
       planned,
     )
 
-  stored = @state.feedings.get(fed_at) else panic("a cycle begins with a stored feeding")
   current = @cycle(fed_at)
-  kind = Kind { recipe: stored.recipe, rose_in_fridge: current.rose_in_fridge() }
-  predict(current, @observed_peaks(kind, at_most: recent_peaks), now, planned)
+  predict(current, @peaks_like(current), now, planned)
+}
+
+// The peaks that this cycle's forecast goes by.
+fn History.peaks_like(self, current: Cycle) -> List<PeakTime> {
+  kind = Kind { recipe: @recipe(current.span.from), rose_in_fridge: current.rose_in_fridge() }
+  @observed_peaks(kind, at_most: recent_peaks)
+}
+
+fn History.recipe(self, fed_at: Moment) -> Recipe {
+  @state.feedings.get(fed_at)?.recipe else panic("a cycle begins with a stored feeding")
 }
 
 // The ways to have the starter peak at the mixing time. `fed_at` is the latest feeding.
@@ -216,18 +224,22 @@ pub fn History.options(
   now = schedule.now
   is_chilled = @is_chilled(now)
   var options = List<Option>()
+
+  // The cycles are worked out once for each option, and not again for each temperature.
+  current = @cycle(fed_at)
+  its_peaks = @peaks_like(current)
   unfed: Action = if is_chilled { :take_out } else { :wait }
-  if option_for(unfed, schedule, @forecast(fed_at, now, temperature)) is some(option) {
-    options.push(option)
-  }
+  as_it_is =
+    option_for(unfed, schedule, temperature, planned => predict(current, its_peaks, now, planned))
+  if as_it_is is some(option) { options.push(option) }
 
   just_fed = Cycle(Span { from: now, until: none }, [], Fridge([]))
   for recipe in @known_recipes() {
     peaks = @observed_peaks(Kind { recipe, rose_in_fridge: false }, at_most: recent_peaks)
-    action: Action = if is_chilled { :take_out_and_feed(recipe) } else { :feed(recipe) }
-    if option_for(action, schedule, predict(just_fed, peaks, now, temperature)) is some(option) {
-      options.push(option)
-    }
+    feed: Action = if is_chilled { :take_out_and_feed(recipe) } else { :feed(recipe) }
+    if_fed =
+      option_for(feed, schedule, temperature, planned => predict(just_fed, peaks, now, planned))
+    if if_fed is some(option) { options.push(option) }
   }
 
   ranked(options, schedule.mix_at)
@@ -242,7 +254,7 @@ fn History.known_recipes(self) -> List<Recipe> {
     if known.size == max_known_recipes { break }
 
     // Comparing recipes comes first, since it's much cheaper than working out a cycle.
-    recipe = @state.feedings.get(fed_at)?.recipe else panic("a cycle begins with a stored feeding")
+    recipe = @recipe(fed_at)
     if known.any(taken => taken.is_like(recipe)) { continue }
 
     tried = @cycle(fed_at)

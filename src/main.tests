@@ -702,6 +702,7 @@ fn describe(reply: Reply, option: Str) -> Text {
 
   line += " from {reply.int_at("{option}.window.cycles")}"
   if reply.json_at("{option}.fits") == "true" { line += ", fits" }
+  if reply.json_at("{option}.try_c") != "null" { line += ", try {reply.int_at("{option}.try_c")}" }
   line
 }
 
@@ -713,8 +714,8 @@ test "waiting fits if the mixing time is inside the forecast's window" {
       expect planned(mix_at)[..2] == ["fits", "wait: 204 240 276 from 3, fits"]
     }
 
-    for mix_at in [203, 277] {
-      expect planned(mix_at)[..2] == ["no_fit", "wait: 204 240 276 from 3"]
+    for (mix_at, degrees) in [(203, 25), (277, 23)] {
+      expect planned(mix_at)[..2] == ["no_fit", "wait: 204 240 276 from 3, try {degrees}"]
     }
   })
 }
@@ -723,7 +724,7 @@ const quick_for_1440 = "feed 50 g at 1080: 1404 1440 1476 from 3, fits"
 const slow_for_1440 = "feed 10 g at 780: 1308 1440 1572 from 2, fits"
 
 const too_late_for_240: List<Text> = [
-  "feed 50 g at 0: 324 360 396 from 3",
+  "feed 50 g at 0: 324 360 396 from 3, try 28",
   "feed 10 g at 0: 528 660 792 from 2",
 ]
 
@@ -741,7 +742,7 @@ test "a feeding moves to the nearest time when I'm free" {
   with_server(() => {
     post_feedings(usual_history)
     expect planned(1440, free("until", 840))
-      == ["fits", slow_for_1440, "feed 50 g at 840: 1164 1200 1236 from 3"]
+      == ["fits", slow_for_1440, "feed 50 g at 840: 1164 1200 1236 from 3, try 20"]
     expect planned(1440, free("from", 900))
       == ["fits", quick_for_1440, "feed 10 g at 900: 1428 1560 1692 from 2, fits"]
   })
@@ -760,7 +761,7 @@ test "an option that fits comes before one whose peak is nearer" {
     expect planned(1440, free("from", 900) + free("until", 1000)) == [
       "fits",
       "feed 10 g at 900: 1428 1560 1692 from 2, fits",
-      "feed 50 g at 1000: 1324 1360 1396 from 3",
+      "feed 50 g at 1000: 1324 1360 1396 from 3, try 22",
     ]
   })
 }

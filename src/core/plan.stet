@@ -1,38 +1,74 @@
 // The ways to have the starter peak when the baker wants to mix.
 import ./forecast { coldest, Forecast, Window }
-import ./reading { Temperature }
+import ./reading { Celsius, Temperature }
 import ./recipe { Recipe }
 import ./schedule { Schedule }
 
 pub type Action = wait | take_out | feed(Recipe) | take_out_and_feed(Recipe)
 
 // `at` is when to act, which waiting doesn't need.
-pub data Option { action: Action, at: Moment?, window: Window, fits: Bool }
+pub data Timing { at: Moment?, window: Window }
 
-// The forecast is the one for acting right now.
-pub fn option_for(take action: Action, schedule: Schedule, forecast: Forecast) -> Option? {
-  :expected(soonest) = forecast else return none
-  (at, window) = match action {
-    :wait => (none, soonest)
-    :take_out => try time_taking_out(soonest, schedule)
-    :feed(_) | :take_out_and_feed(_) => time_feeding(soonest, schedule)
+pub data Option { action: Action, timing: Timing, fits: Bool, try_degrees: Int? }
+
+// `forecast_at` gives the forecast for acting right now, with the jar at that temperature.
+pub fn option_for(
+  take action: Action,
+  schedule: Schedule,
+  temperature: Temperature,
+  forecast_at: fn(Temperature) -> Forecast,
+) -> Option? {
+  timing = try timing_of(action, schedule, forecast_at(temperature))
+  if timing.fits(schedule) {
+    return Option { action, timing, fits: true, try_degrees: none }
   }
 
-  Option { action, at, window, fits: window.earliest <= schedule.mix_at <= window.latest }
+  try_degrees = nearest_degree(temperature, other => {
+    timing_of(action, schedule, forecast_at(other)) is some(retimed) and retimed.fits(schedule)
+  })
+
+  Option { action, timing, fits: false, try_degrees }
+}
+
+fn Timing.fits(self, schedule: Schedule) -> Bool {
+  @window.earliest <= schedule.mix_at <= @window.latest
+}
+
+// Every degree is tried, since a window goes by other peaks at another temperature.
+fn nearest_degree(temperature: Temperature, would_fit: fn(Temperature) -> Bool) -> Int? {
+  var fitting = List<Int>()
+  for degrees in 10..=32 {
+    if would_fit(Celsius.units(degrees * 10)) { fitting.push(degrees) }
+  }
+
+  fitting.min_by(degrees => (degrees * 10 - temperature.units).abs())
+}
+
+fn timing_of(action: Action, schedule: Schedule, forecast: Forecast) -> Timing? {
+  :expected(soonest) = forecast else return none
+  match action {
+    :wait => Timing { at: none, window: soonest }
+    :take_out => time_taking_out(soonest, schedule)
+    :feed(_) | :take_out_and_feed(_) => time_feeding(soonest, schedule)
+  }
 }
 
 // A time that has already come stays, since the jar has had that warmth.
-fn time_taking_out(soonest: Window, schedule: Schedule) -> (Moment?, Window)? {
+fn time_taking_out(soonest: Window, schedule: Schedule) -> Timing? {
   now = schedule.now
   if soonest.likely <= now { return none }
 
   at = schedule.start_for(schedule.warm_up + (soonest.likely - now))
-  (at, moved(soonest, time => if time > now { at + schedule.warm_up + (time - now) } else { time }))
+  warm_at = at + schedule.warm_up
+  Timing {
+    at,
+    window: moved(soonest, time => if time > now { warm_at + (time - now) } else { time }),
+  }
 }
 
-fn time_feeding(soonest: Window, schedule: Schedule) -> (Moment?, Window) {
+fn time_feeding(soonest: Window, schedule: Schedule) -> Timing {
   at = schedule.start_for(soonest.likely - schedule.now)
-  (at, moved(soonest, time => at + (time - schedule.now)))
+  Timing { at, window: moved(soonest, time => at + (time - schedule.now)) }
 }
 
 fn moved(window: Window, to: fn(Moment) -> Moment) -> Window {
@@ -46,7 +82,7 @@ fn moved(window: Window, to: fn(Moment) -> Moment) -> Window {
 
 // Best first. Options that tie stay in the order that they came in.
 pub fn ranked(options: [Option], mix_at: Moment) -> List<Option> {
-  options.sorted_by(option => (not option.fits, (option.window.likely - mix_at).abs()))
+  options.sorted_by(option => (not option.fits, (option.timing.window.likely - mix_at).abs()))
 }
 
 pub type Status = fits | no_fit | learning | too_cold

@@ -40,11 +40,19 @@ fn Wish.schedule(self, now: Moment) -> Schedule {
   }
 }
 
-data OptionView { action: Text, at: Moment?, recipe: Recipe?, window: WindowView, fits: Bool }
+data OptionView {
+  action: Text,
+  at: Moment?,
+  recipe: Recipe?,
+  window: WindowView,
+  fits: Bool,
+  try_c: Int?,
+}
+
 OptionView is Json { writes_null = true }
 
 fn option_view(option: Option) -> OptionView {
-  Option { action, at, window, fits } = option
+  Option { action, timing, fits, try_degrees } = option
   (name, recipe): (Str, Recipe?) = match action {
     :wait => ("wait", none)
     :take_out => ("take_out", none)
@@ -52,7 +60,14 @@ fn option_view(option: Option) -> OptionView {
     :take_out_and_feed(recipe) => ("take_out_and_feed", recipe)
   }
 
-  OptionView { action: name, at, recipe, window: window_view(window), fits }
+  OptionView {
+    action: name,
+    at: timing.at,
+    recipe,
+    window: window_view(timing.window),
+    fits,
+    try_c: try_degrees,
+  }
 }
 
 data PlanView is Json { mix_at: Moment, status: Status, options: List<OptionView> }
