@@ -105,9 +105,9 @@ fn model_options(state: State, wish: Wish, temperature: Temperature) -> List<Opt
 }
 
 // Adds a cycle that ends at that minute, and returns when it began. It may be cut short, and may go
-// into the refrigerator, where it rises as it would have outside.
+// into the refrigerator, where it rises as it would have outside. The current one stays there.
 fn add_drawn_cycle(edit state: State, end: Int, edit rng: Rng) -> Int {
-  top = 200 + rng.below(300)
+  top = 250 + rng.below(150)
   length = if end == 0 or rng.below(5) == 0 { 1 + rng.below(top + 200) } else { top + 300 }
   fed_at = end - length
   starter_g = [10, 32, 40, 50, 50, 50][rng.below(6)]
@@ -115,15 +115,14 @@ fn add_drawn_cycle(edit state: State, end: Int, edit rng: Rng) -> Int {
   state.feedings.put(minute(fed_at), Feeding { recipe, by: "ann" })
   state.moves.put(minute(fed_at), Move { to: :counter, by: "ann" })
 
-  if rng.below(if end == 0 { 2 } else { 6 }) == 0 {
-    chilled_at = fed_at + rng.below(min(length, 120))
-    state.moves.put(minute(chilled_at), Move { to: :fridge, by: "ann" })
-    if end < 0 {
-      state.moves.put(minute(chilled_at + 40), Move { to: :counter, by: "ann" })
-    }
+  if end == 0 and rng.below(2) == 0 {
+    state.moves.put(minute(-rng.below(min(length, 30))), Move { to: :fridge, by: "ann" })
+  } else if length > 160 and rng.below(4) == 0 {
+    state.moves.put(minute(fed_at + 100), Move { to: :fridge, by: "ann" })
+    state.moves.put(minute(fed_at + 160), Move { to: :counter, by: "ann" })
   }
 
-  temperature = Celsius.units(160 + rng.below(140))
+  temperature = Celsius.units(200 + rng.below(80))
   for point in through([(0, 50), (90, 50), (top, 110), (top + 300, 70)], 15) {
     if point.at >= minute(length) { break }
     state.readings.put(point.at + 1m * fed_at, Reading { height: point.height, temperature })
@@ -132,21 +131,24 @@ fn add_drawn_cycle(edit state: State, end: Int, edit rng: Rng) -> Int {
   fed_at
 }
 
-test "a plan agrees with the model, and so with the forecast" (seed: u64) {
-  var rng = random.new(seed), state = State {}, end = 0
-  for _ in 0..=rng.below(14) { end = add_drawn_cycle(edit state, end, edit rng) }
-
-  seconds = 1 + rng.below(if rng.below(2) == 0 { 30_000 } else { 14 * 86_400 })
+fn drawn_wish(state: State, edit rng: Rng) -> Wish {
+  seconds = 1 + rng.below([15_000, 100_000, 14 * 86_400][rng.below(3)])
   free_at = now + 1s * rng.below(seconds + 1)
-  wish = Wish {
+  last_move = state.moves.all().to_list().last_where(((at, _)) => at <= now)
+  Wish {
     mix_at: now + 1s * seconds,
     free_from: free_at - 1s * rng.below(seconds * 2),
     free_until: free_at + 1s * rng.below(seconds * 2),
     warm_up_minutes: rng.below(241),
-    is_chilled: state.moves.all().to_list().last_where(((at, _)) => at <= now)?.1.to == :fridge,
+    is_chilled: last_move?.1.to == :fridge,
   }
+}
 
-  temperature = Celsius.units(80 + rng.below(280))
+test "a plan agrees with the model, and so with the forecast" (seed: u64) {
+  var rng = random.new(seed), state = State {}, end = 0
+  for _ in 0..=rng.below(14) { end = add_drawn_cycle(edit state, end, edit rng) }
+
+  (wish, temperature) = (drawn_wish(state, edit rng), Celsius.units(80 + rng.below(280)))
   schedule = Schedule(now, wish.mix_at, wish.free_from, wish.free_until, wish.warm_up_minutes)
   fed_at = state.feedings.all().keys().last() else panic("never fed")
   expect History(state).options(fed_at, schedule, temperature)
