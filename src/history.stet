@@ -4,7 +4,7 @@ import ./core/cycle { Cycle, PeakTime }
 import ./core/forecast { Forecast, predict }
 import ./core/fridge { Fridge, Place }
 import ./core/learning { recent_peaks }
-import ./core/plan { Action, Option, option_for, ranked }
+import ./core/plan { Action, is_possible, Option, option_for, ranked }
 import ./core/reading { Reading, Temperature }
 import ./core/recipe { Recipe }
 import ./core/schedule { Schedule }
@@ -221,29 +221,88 @@ pub fn History.options(
   schedule: Schedule,
   temperature: Temperature,
 ) -> List<Option> {
-  now = schedule.now
-  is_chilled = @is_chilled(now)
-  var options = List<Option>()
-
-  // The cycles are worked out once for each option, and not again for each temperature.
-  current = @cycle(fed_at)
-  its_peaks = @peaks_like(current)
-  unfed: Action = if is_chilled { :take_out } else { :wait }
-  as_it_is =
-    option_for(unfed, schedule, temperature, planned => predict(current, its_peaks, now, planned))
-  if as_it_is is some(option) { options.push(option) }
-
-  just_fed = Cycle(Span { from: now, until: none }, [], Fridge([]))
-  for recipe in @known_recipes() {
-    peaks = @observed_peaks(Kind { recipe, rose_in_fridge: false }, at_most: recent_peaks)
-    feed: Action = if is_chilled { :take_out_and_feed(recipe) } else { :feed(recipe) }
-    if_fed =
-      option_for(feed, schedule, temperature, planned => predict(just_fed, peaks, now, planned))
-    if if_fed is some(option) { options.push(option) }
+  // A plan never tells me to act in the past, after I mix, or when I'm not free.
+  claim every option in result {
+    if option.timing.at is some(at) {
+      schedule.now <= schedule.first <= at <= schedule.last <= schedule.mix_at
+    }
   }
 
+  claim every option: Option {
+    result.has(option)
+      == (@unfed_option(fed_at, schedule, temperature) == option or any recipe in @known_recipes() {
+        @feeding_option(recipe, schedule, temperature) == option
+      })
+  }
+
+  var options = List<Option>()
+  if @unfed_option(fed_at, schedule, temperature) is some(option) { options.push(option) }
+  options += @known_recipes().filter_map(recipe => @feeding_option(recipe, schedule, temperature))
   ranked(options, schedule.mix_at)
 }
+
+// Letting the current cycle run on, out of the refrigerator.
+fn History.unfed_option(
+  self,
+  fed_at: Moment,
+  schedule: Schedule,
+  temperature: Temperature,
+) -> Option? {
+  spec due = if was_chilled(@state, schedule.now) { Action.take_out } else { Action.wait }
+  claim (result is not none)
+    == is_possible(due, schedule, @forecast(fed_at, schedule.now, temperature))
+  claim if result is some(option) {
+    option.action == due and option.follows(@forecast(fed_at, schedule.now, temperature), schedule)
+  }
+
+  // This is `forecast`, without working out the cycles again for each temperature.
+  current = @cycle(fed_at)
+  peaks = @peaks_like(current)
+  action: Action = if @is_chilled(schedule.now) { :take_out } else { :wait }
+  option_for(
+    action,
+    schedule,
+    temperature,
+    planned => predict(current, peaks, schedule.now, planned),
+  )
+}
+
+fn History.feeding_option(
+  self,
+  recipe: Recipe,
+  schedule: Schedule,
+  temperature: Temperature,
+) -> Option? {
+  spec due = if was_chilled(@state, schedule.now) {
+    Action.take_out_and_feed(recipe)
+  } else {
+    Action.feed(recipe)
+  }
+
+  spec if_fed_now = predict(
+    just_fed(schedule.now),
+    @observed_peaks(Kind { recipe, rose_in_fridge: false }, at_most: 20),
+    schedule.now,
+    temperature,
+  )
+  claim (result is not none) == (if_fed_now is :expected(_))
+  claim if result is some(option) {
+    option.action == due and option.follows(if_fed_now, schedule)
+  }
+
+  fresh = just_fed(schedule.now)
+  peaks = @observed_peaks(Kind { recipe, rose_in_fridge: false }, at_most: recent_peaks)
+  action: Action = if @is_chilled(schedule.now) {
+    :take_out_and_feed(recipe)
+  } else {
+    :feed(recipe)
+  }
+
+  option_for(action, schedule, temperature, planned => predict(fresh, peaks, schedule.now, planned))
+}
+
+// A cycle that begins then, on the counter.
+fn just_fed(at: Moment) -> Cycle { Cycle(Span { from: at, until: none }, [], Fridge([])) }
 
 const max_known_recipes = 10
 
@@ -266,5 +325,7 @@ fn History.known_recipes(self) -> List<Recipe> {
 
 // The current cycle can't say, since its feeding may be dated a few minutes ahead.
 fn History.is_chilled(self, now: Moment) -> Bool {
+  claim result == was_chilled(@state, now)
+
   fridge_during(@state, Span { from: now, until: none }).has_jar(now)
 }

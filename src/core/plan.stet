@@ -18,6 +18,11 @@ pub fn option_for(
   temperature: Temperature,
   forecast_at: fn(Temperature) -> Forecast,
 ) -> Option? {
+  claim (result is not none) == is_possible(action, schedule, forecast_at(temperature))
+  claim if result is some(option) {
+    option.action == action and option.follows(forecast_at(temperature), schedule)
+  }
+
   timing = try timing_of(action, schedule, forecast_at(temperature))
   if timing.fits(schedule) {
     return Option { action, timing, fits: true, try_degrees: none }
@@ -45,6 +50,13 @@ fn nearest_degree(temperature: Temperature, would_fit: fn(Temperature) -> Bool) 
 }
 
 fn timing_of(action: Action, schedule: Schedule, forecast: Forecast) -> Timing? {
+  claim (result is not none) == is_possible(action, schedule, forecast)
+  claim if result is some(timing) {
+    forecast is :expected(soonest)
+      and is_best_time(timing, action, schedule)
+      and is_delayed(timing, soonest, action, schedule)
+  }
+
   :expected(soonest) = forecast else return none
   match action {
     :wait => Timing { at: none, window: soonest }
@@ -82,6 +94,8 @@ fn moved(window: Window, to: fn(Moment) -> Moment) -> Window {
 
 // Best first. Options that tie stay in the order that they came in.
 pub fn ranked(options: [Option], mix_at: Moment) -> List<Option> {
+  claim is_permutation(result, options)
+
   options.sorted_by(option => (not option.fits, (option.timing.window.likely - mix_at).abs()))
 }
 
@@ -91,4 +105,45 @@ pub fn status(options: [Option], temperature: Temperature) -> Status {
   if temperature < coldest { return :too_cold }
   if options.is_empty() { return :learning }
   if options.any(option => option.fits) { :fits } else { :no_fit }
+}
+
+// The rest is what `option_for` promises. It shares no helper with the code above.
+
+pub spec fn is_possible(action: Action, schedule: Schedule, forecast: Forecast) -> Bool {
+  forecast is :expected(soonest) and (if action is :take_out { soonest.likely > schedule.now })
+}
+
+// The forecast is the one for acting right now.
+pub spec fn Option.follows(self, forecast: Forecast, schedule: Schedule) -> Bool {
+  forecast is :expected(soonest)
+    and is_best_time(@timing, @action, schedule)
+    and is_delayed(@timing, soonest, @action, schedule)
+    and @fits == (@timing.window.earliest <= schedule.mix_at <= @timing.window.latest)
+}
+
+// The baker is free then, and the peak misses the mixing time only if there's no acting any sooner,
+// or any later.
+spec fn is_best_time(timing: Timing, action: Action, schedule: Schedule) -> Bool {
+  at = timing.at else return action is :wait
+  action is not :wait
+    and schedule.first <= at <= schedule.last
+    and (if timing.window.likely > schedule.mix_at { at == schedule.first })
+    and (if timing.window.likely < schedule.mix_at { at == schedule.last })
+}
+
+// Its window differs from the soonest one only by the wait and the warm-up.
+spec fn is_delayed(timing: Timing, soonest: Window, action: Action, schedule: Schedule) -> Bool {
+  at = timing.at else return timing.window == soonest
+  timing.window == Window {
+    ..soonest,
+    earliest: delayed(soonest.earliest, at, action, schedule),
+    likely: delayed(soonest.likely, at, action, schedule),
+    latest: delayed(soonest.latest, at, action, schedule),
+  }
+}
+
+spec fn delayed(time: Moment, at: Moment, action: Action, schedule: Schedule) -> Moment {
+  wait = at - schedule.now
+  if action is not :take_out { return time + wait }
+  if time > schedule.now { time + wait + schedule.warm_up } else { time }
 }
