@@ -1,7 +1,7 @@
 // Works out cycles from the stored entries.
 import ./core/curve { Point }
 import ./core/cycle { Cycle, PeakTime }
-import ./core/forecast { Forecast, predict }
+import ./core/forecast { Forecast, is_just_fed, predict }
 import ./core/fridge { Fridge, Place }
 import ./core/learning { recent_peaks }
 import ./core/plan { Action, is_possible, Option, option_for, ranked }
@@ -279,13 +279,9 @@ fn History.feeding_option(
     Action.feed(recipe)
   }
 
-  spec if_fed_now = predict(
-    just_fed(schedule.now),
-    @observed_peaks(Kind { recipe, rose_in_fridge: false }, at_most: 20),
-    schedule.now,
-    temperature,
-  )
-  claim (result is not none) == (if_fed_now is :expected(_))
+  spec learned = @observed_peaks(Kind { recipe, rose_in_fridge: false }, at_most: 20)
+  spec if_fed_now = predict(just_fed(schedule.now), learned, schedule.now, temperature)
+  claim (result is not none) == (temperature >= 10 and not learned.is_empty())
   claim if result is some(option) {
     option.action == due and option.follows(if_fed_now, schedule)
   }
@@ -301,8 +297,32 @@ fn History.feeding_option(
   option_for(action, schedule, temperature, planned => predict(fresh, peaks, schedule.now, planned))
 }
 
+// Moving the window of a feeding right now gives just the forecast for a feeding at the later time.
+pub proof fn a_planned_feeding_has_its_forecast(
+  option: Option,
+  schedule: Schedule,
+  fed_now: Cycle,
+  fed_later: Cycle,
+  peaks: [PeakTime],
+  temperature: Temperature,
+) {
+  require option.action is :feed(_) | :take_out_and_feed(_)
+  require is_just_fed(fed_now, schedule.now)
+  claim if option.timing.at is some(at)
+      and is_just_fed(fed_later, at)
+      and predict(fed_now, peaks, schedule.now, temperature) returns soonest
+      and predict(fed_later, peaks, at, temperature) returns later
+      and option.follows(soonest, schedule) {
+    later == :expected(option.timing.window)
+  }
+}
+
 // A cycle that begins then, on the counter.
-fn just_fed(at: Moment) -> Cycle { Cycle(Span { from: at, until: none }, [], Fridge([])) }
+fn just_fed(at: Moment) -> Cycle {
+  claim is_just_fed(result, at)
+
+  Cycle(Span { from: at, until: none }, [], Fridge([]))
+}
 
 const max_known_recipes = 10
 

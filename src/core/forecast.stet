@@ -38,6 +38,11 @@ pub fn predict(
       and given.latest == time_of(needs.most, cycle, now, given.temperature)
   }
 
+  claim if result is :expected(given) and planned is some(asked) { given.temperature == asked }
+  claim if is_just_fed(cycle, now) and planned is some(asked) {
+    (result is :expected(_)) == (asked >= 10 and not peaks.is_empty())
+  }
+
   if cycle.peak is some(peak) { return :peaked(cycle.curve[peak.reached].at) }
   if planned is none and cycle.fridge.has_jar(now) { return :unknown(:refrigerated) }
 
@@ -60,11 +65,19 @@ pub fn predict(
   if now > window.latest { :overdue(window) } else { :expected(window) }
 }
 
+pub spec fn is_just_fed(cycle: Cycle, now: Moment) -> Bool {
+  cycle.span.from == now and cycle.curve.is_empty() and cycle.fridge.stays.is_empty()
+}
+
 // The warmth that a cycle had by some time.
 data Total { at: Moment, warmth: Warmth }
 
 // When the cycle had this much warmth, or else when it will, at that temperature from now on.
 fn time_of(target: Warmth, cycle: Cycle, now: Moment, temperature: Temperature) -> Moment {
+  claim if is_just_fed(cycle, now) and temperature > 4 {
+    result >= now and result == now + max(time_to_gain(target, temperature), 0s)
+  }
+
   var earlier = Total { at: cycle.span.from, warmth: 0s }
   if target <= 0s { return earlier.at }
 

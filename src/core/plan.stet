@@ -95,6 +95,14 @@ fn moved(window: Window, to: fn(Moment) -> Moment) -> Window {
 // Best first. Options that tie stay in the order that they came in.
 pub fn ranked(options: [Option], mix_at: Moment) -> List<Option> {
   claim is_permutation(result, options)
+  claim every i in 1..result.size {
+    if result[i - 1].fits == result[i].fits {
+      (result[i - 1].timing.window.likely - mix_at).abs()
+        <= (result[i].timing.window.likely - mix_at).abs()
+    } else {
+      result[i - 1].fits
+    }
+  }
 
   options.sorted_by(option => (not option.fits, (option.timing.window.likely - mix_at).abs()))
 }
