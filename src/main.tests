@@ -755,6 +755,18 @@ test "a feeding is never in the past, even if nothing else fits" {
   })
 }
 
+test "a plan's times are cut to the second, and its temperature is rounded to tenths" {
+  with_server(() => {
+    post_feedings(usual_history)
+    at = "2027-03-02T00:00:00.900Z"
+    sent = "mix_at=2027-03-02T09:00:00.900Z&temperature_c=9.96&free_from={at}&free_until={at}"
+    whole = plan_path(1440, free("from", 900) + free("until", 900), temperature: "10")
+    reply = client("ann").get("/plan?{sent}")
+    expect reply.body == client("ann").get(whole).body
+    expect minutes_at(reply, "mix_at") == 1440.0 and minutes_at(reply, "options.0.at") == 900.0
+  })
+}
+
 test "an option that fits comes before one whose peak is nearer" {
   with_server(() => {
     post_feedings(usual_history)

@@ -48,6 +48,12 @@ fn post_cycle(api: web.Client, fed_at: Moment, pace: Duration, count: Size, flou
   }
 }
 
+// How many options there are for mixing as far ahead as a plan allows.
+fn count_options(api: web.Client) -> Int {
+  plan = api.get_json<json.Tree>("/plan?mix_at={Clock.now() + 24h * 14}&temperature_c=24")
+  plan.at("options").items().list().size
+}
+
 // The starter wasn't fed for five weeks, and its sensor posted every second.
 fn check_long_cycle(api: web.Client, until: Moment) {
   seconds = 5 * minutes_in_week * 60
@@ -65,6 +71,7 @@ fn check_long_cycle(api: web.Client, until: Moment) {
   _ = api.get_json<json.Tree>("/forecast")
   _ = api.get_json<json.Tree>("/peak-times")
   _ = api.get_json<json.Tree>("/trend")
+  if count_options(api) != 3 { panic("a plan should offer waiting, and both flours") }
 }
 
 fn main() {
@@ -98,6 +105,8 @@ fn main() {
   if api.get_json<json.Tree>("/forecast").at("status").text() != "peaked" {
     panic("the forecast is wrong")
   }
+
+  if count_options(api) != 1 { panic("a plan should offer just the one recipe") }
 
   check_long_cycle(api, until: today - 1m * (minutes_in_week * weeks))
   if exec.stop(server, :term, 10s) is not :exited(0) { panic("the server didn't stop cleanly") }
