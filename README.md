@@ -2,7 +2,8 @@
 
 An HTTP service for one household's sourdough starter. A jar sensor posts height and temperature,
 and members post feedings and refrigerator moves. It finds each feeding's lag, rise, peak and
-collapse, tells you when the next peak is likely, and shows whether the starter is getting livelier.
+collapse, tells you when the next peak is likely, plans backward from your mixing time, and shows
+whether the starter is getting livelier.
 
 ## Running it
 
@@ -42,6 +43,7 @@ own, which is 300 MB for five weeks of one a second. To cap the total, set `STET
 | `GET /readings`, `/moves`, `/cycles` | Lists them, newest first. Pass `next` as `?from=` for more, and a `limit` of up to 200 |
 | `GET /cycles/:at` | That feeding's `start`, `lag_end`, `peak`, `collapse`, `latest` point, `stirs`, `outcome` and `rose_in_fridge`. The rise is from `lag_end` to `peak` |
 | `GET /forecast` | The `earliest`, `likely` and `latest` time of the peak, if the temperature holds. With `?temperature_c=26`, if the jar is at that from now on, out of the refrigerator |
+| `GET /plan` | When to feed, with which recipe, or when to take the jar out, to have it peak at `mix_at`. See below |
 | `GET /peak-times` | The observed hours to peak at each temperature |
 | `GET /trend` | `livelier`, `steady`, `slower`, or still `learning` |
 
@@ -66,6 +68,55 @@ A forecast's `status` is `expected` or `overdue` with a `window`, or `peaked` wi
 Otherwise it says why there's no window: `refrigerated`, `no_recent_readings`, `too_cold` or
 `learning`. A peak is confirmed well over an hour afterward, so mix your dough by the window.
 NOTES.md has the thresholds.
+
+## Planning a bake
+
+`GET /plan` saves nothing. It takes:
+
+| Value | What it is |
+|-|-|
+| `mix_at` | When you want to mix: after now, and at most 14 days ahead |
+| `temperature_c` | Where the jar will stand |
+| `free_from`, `free_until` | Optional. You can act between those, and between now and `mix_at`, ends included |
+| `warm_up_minutes` | Optional. How long a jar gains no warmth after it's taken out: 0 to 240, by default 60 |
+
+A bad or missing value gets 400, and so does leaving no moment to act. A starter that was never fed
+gets 404. In a URL, write a time zone's `+` as `%2B`.
+
+Say that it's Friday and the jar is in the refrigerator. You want to mix at 9 on Saturday, and to be
+in bed by 11 tonight:
+
+    curl -G 127.0.0.1:8080/plan -H "$ann" -d temperature_c=24 \
+      -d mix_at=2027-03-06T09:00:00Z -d free_until=2027-03-05T23:00:00Z
+
+The reply is `{mix_at, status, options}`. Each option is `{action, at, recipe, window, fits, try_c}`,
+and the best comes first:
+
+| `action` | `at` | `recipe` (starter, flour, water) | `window` on Saturday | `fits` | `try_c` |
+|-|-|-|-|-|-|
+| `take_out_and_feed` | Friday 22:00 | 10, 50, 50 g of rye | 06:48, 09:00, 11:12 | true | null |
+| `take_out` | Friday 23:00 | null | 04:24, 05:00, 05:36 | false | 19 |
+| `take_out_and_feed` | Friday 23:00 | 50, 50, 50 g of rye | 04:24, 05:00, 05:36 | false | 20 |
+
+So feed 10 g of starter at 10 tonight. Or just take the jar out at 11, and stand it somewhere at 19 °C.
+Post the move and any feeding when you make them.
+
+**A plan can't foresee what the jar will still gain in the refrigerator, so ask again nearer the day.**
+
+- `wait` is offered if the jar is on the counter, and the forecast at that temperature is `expected`.
+  It has that window, and a null `at`.
+- `take_out` is offered if the jar is in the refrigerator, and that forecast's `likely` is still to
+  come. Its window is later by the wait until `at`, and the warm-up.
+- `feed` is offered for each of up to 10 recipes that have given an observed peak without rising in
+  the refrigerator. Its window is the forecast's for such a feeding at `at`. If the jar is in the
+  refrigerator, it's `take_out_and_feed`, which has no warm-up.
+
+`at` puts `likely` on `mix_at`, or else is the nearest time when you can act. An option `fits` if
+`mix_at` is inside its window, ends included. If it doesn't, `try_c` is the nearest whole degree from
+10 to 32 at which it would, or null. Ask again with that temperature, since `at` may change too.
+
+`status` is `fits` if any option does, `no_fit` if none does, or `learning` if there are none. Below
+10 °C it's `too_cold`, with no options.
 
 ## Spikes
 
@@ -129,6 +180,14 @@ Proved, for every input. What's said of saved entries trusts the store.
   what one of them needed, and so is each end, unless NOTES.md's margin is wider. With no such peaks,
   there's no window. Deciding whether a cycle rose in the refrigerator is only tested.
 - A forecast says `peaked` just when there's a confirmed peak, and gives that peak's time.
+- A plan never has you act before now, after you mix, or when you're not free. It's refused for its
+  times just when mixing isn't in the next 14 days, or they leave no moment to act.
+- An option fits just when the mixing time is inside its window. Its `likely` misses that time only if
+  it's to wait, or you can't act any nearer. Those that fit come first, and then the nearest.
+- A plan offers `wait` or `take_out` just when the rules above say, and its window is the forecast's,
+  moved only by the wait and the warm-up. From 10 °C up, it offers each known recipe that has observed
+  peaks, with the window that the forecast would give for that feeding, on the counter, from those
+  peaks. Which recipes are known, the order of ties, `try_c` and `status` are only tested.
 - A batch that's accepted has saved every reading. No route changes or removes a saved reading, or
   overwrites a feeding or a move, and only a member deletes one. Those rules for routes are also
   checked at each write.

@@ -827,6 +827,21 @@ test "a refrigerated jar is taken out in time to warm up and finish rising, seen
   })
 }
 
+test "README.md's weekend has a feeding that fits, or else a cooler spot" {
+  with_server(() => {
+    post_feedings(usual_history + [stored])
+    expect planned(1440, free("until", 840)) == [
+      "fits",
+      "take_out_and_{slow_for_1440}",
+      "take_out at 840: 1164 1200 1236 from 3, try 19",
+      "take_out_and_feed 50 g at 840: 1164 1200 1236 from 3, try 20",
+    ]
+
+    cooler = planned(1440, free("until", 840), temperature: "19")
+    expect cooler.any(line => line.starts_with("take_out at 840:") and line.ends_with("fits"))
+  })
+}
+
 test "taking the jar out moves only the times that are still to come" {
   (chilled_from, first) = each(
     (320, "take_out at 1340: 1404 1440 1476 from 3, fits"),
