@@ -4,7 +4,7 @@ import ./core/cycle { Cycle, PeakTime }
 import ./core/forecast { Forecast, is_just_fed, predict }
 import ./core/fridge { Fridge, Place }
 import ./core/learning { recent_peaks }
-import ./core/plan { Action, is_possible, Option, option_for, ranked }
+import ./core/plan { Action, is_best_first, is_possible, Option, option_for, ranked }
 import ./core/reading { Reading, Temperature }
 import ./core/recipe { Recipe }
 import ./core/schedule { Schedule }
@@ -234,6 +234,8 @@ pub fn History.options(
         @feeding_option(recipe, schedule, temperature) == option
       })
   }
+
+  claim is_best_first(result, schedule.mix_at)
 
   var options = List<Option>()
   if @unfed_option(fed_at, schedule, temperature) is some(option) { options.push(option) }

@@ -94,15 +94,7 @@ fn moved(window: Window, to: fn(Moment) -> Moment) -> Window {
 
 // Best first. Options that tie stay in the order that they came in.
 pub fn ranked(options: [Option], mix_at: Moment) -> List<Option> {
-  claim is_permutation(result, options)
-  claim every i in 1..result.size {
-    if result[i - 1].fits == result[i].fits {
-      (result[i - 1].timing.window.likely - mix_at).abs()
-        <= (result[i].timing.window.likely - mix_at).abs()
-    } else {
-      result[i - 1].fits
-    }
-  }
+  claim is_permutation(result, options) and is_best_first(result, mix_at)
 
   options.sorted_by(option => (not option.fits, (option.timing.window.likely - mix_at).abs()))
 }
@@ -115,7 +107,7 @@ pub fn status(options: [Option], temperature: Temperature) -> Status {
   if options.any(option => option.fits) { :fits } else { :no_fit }
 }
 
-// The rest is what `option_for` promises. It shares no helper with the code above.
+// The rest is what `option_for` and `ranked` promise. It shares no helper with the code above.
 
 pub spec fn is_possible(action: Action, schedule: Schedule, forecast: Forecast) -> Bool {
   forecast is :expected(soonest) and (if action is :take_out { soonest.likely > schedule.now })
@@ -154,4 +146,13 @@ spec fn delayed(time: Moment, at: Moment, action: Action, schedule: Schedule) ->
   wait = at - schedule.now
   if action is not :take_out { return time + wait }
   if time > schedule.now { time + wait + schedule.warm_up } else { time }
+}
+
+pub spec fn is_best_first(options: [Option], mix_at: Moment) -> Bool {
+  every i in 1..options.size { may_lead(options[i - 1], options[i], mix_at) }
+}
+
+spec fn may_lead(option: Option, next: Option, mix_at: Moment) -> Bool {
+  if option.fits != next.fits { return option.fits }
+  (option.timing.window.likely - mix_at).abs() <= (next.timing.window.likely - mix_at).abs()
 }
