@@ -42,7 +42,6 @@ pub fn Schedule.new(
   if not 0s < mix_at - now <= horizon { fail Unplannable.mixing_out_of_range }
 
   (first, last) = (max(now, free_from else now), min(mix_at, free_until else mix_at))
-  prove if first <= last { can_act(first, now, mix_at, free_from, free_until) }
   if first > last { fail Unplannable.never_free }
 
   Schedule { now, mix_at, first, last, warm_up: 1m * warm_up_minutes }
