@@ -1,7 +1,11 @@
 # Notes
 
 ## Open questions
-None.
+- What should a plan offer when whole grams spoil a small recipe's proportions? For a `need_g` of 12,
+  10, 50 and 50 g become 2, 6 and 6, which isn't a similar feeding, so the known recipe's window would
+  break rules 6 and 13. For now the window is that of the recipe as it's given, and the option is left
+  out if no feeding like it has an observed peak. The other way is to offer a larger batch that keeps
+  the proportions, which could make well over "a gram or two" too much.
 
 ## Rules that must always hold
 1. A reading never counts toward two feedings.
@@ -20,6 +24,7 @@ None.
 12. An option fits just when my mixing time is inside its window.
 13. A plan and the forecast never disagree: an option's window comes from the same observed peaks, and
     differs only by when I act and the warm-up.
+14. A resized recipe makes at least what I need, and I can post it as a feeding just as it's given.
 
 ## Other rules
 Entries
@@ -96,6 +101,8 @@ Plans
 - The jar is where the last move up to now put it. One that's dated a few minutes ahead doesn't count.
 - The known recipes come from all feedings, newest first. Each whose cycle is `observed` and didn't
   rise in the refrigerator is taken, unless it's similar to one already taken, until there are 10.
+- With `need_g`, the known recipes are chosen first, and then resized. Two that come out exactly the
+  same are offered once, in the newer one's place.
 - Taking the jar out moves each of the forecast's times that's after now, by the wait and the warm-up.
   An `earliest` that has already come stays, so that option can fit before the warm-up is over.
 - Options that fit come first, and then those whose `likely` is nearest to the mixing time. On a tie,
