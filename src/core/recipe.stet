@@ -28,3 +28,35 @@ spec fn is_not_much_more(recipe: Recipe, other: Recipe) -> Bool {
   4 * recipe.flour_g * other.starter_g <= 5 * other.flour_g * recipe.starter_g
     and 20 * recipe.water_g * other.flour_g <= 23 * other.water_g * recipe.flour_g
 }
+
+// How much ripe starter the baker wants.
+pub type NeededGrams = Int where 10 <= it <= 10_000
+
+// Rounding up to whole grams can leave a small recipe unlike the one that it came from.
+pub fn Recipe.resized(self, need_g: NeededGrams) -> Recipe {
+  claim never panics
+  claim result.flour == @flour
+    and is_rounded_up(result.starter_g, @starter_g * need_g, over: @total_g())
+    and is_rounded_up(result.flour_g, @flour_g * need_g, over: @total_g())
+    and is_rounded_up(result.water_g, @water_g * need_g, over: @total_g())
+
+  // I'm never short, and have at most two grams too many.
+  claim need_g <= result.total_g() <= need_g + 2
+
+  total = @starter_g + @flour_g + @water_g
+  sized = Recipe {
+    starter_g: (@starter_g * need_g).ceil_div(total),
+    flour_g: (@flour_g * need_g).ceil_div(total),
+    water_g: (@water_g * need_g).ceil_div(total),
+    flour: @flour,
+  }
+
+  prove (sized.total_g() - 3) * total < need_g * total <= sized.total_g() * total
+  sized
+}
+
+pub spec fn Recipe.total_g(self) -> Int { @starter_g + @flour_g + @water_g }
+
+spec fn is_rounded_up(grams: Int, exact: Int, over: Int) -> Bool {
+  (grams - 1) * over < exact <= grams * over
+}

@@ -9,3 +9,18 @@ test "the proportions may differ a little, whichever feeding is asked" {
   is_close = 80 <= starter_g <= 125 and 87 <= water_g <= 115
   expect usual.is_like(other) == is_close and other.is_like(usual) == is_close
 }
+
+fn rye(starter_g: Grams, flour_g: Grams, water_g: Grams) -> Recipe {
+  Recipe { starter_g, flour_g, water_g, flour: "rye" }
+}
+
+test "a recipe grows or shrinks, and only a part of a gram is rounded up" {
+  expect rye(10, 50, 50).resized(330) == rye(30, 150, 150)
+  expect rye(10, 50, 50).resized(66) == rye(6, 30, 30)
+  expect rye(20, 100, 60).resized(250) == rye(28, 139, 84)
+}
+
+test "the most lopsided recipes keep a gram of everything" {
+  expect rye(1, 100_000, 100_000).resized(10) == rye(1, 5, 5)
+  expect rye(100_000, 1, 1).resized(10_000) == rye(10_000, 1, 1)
+}
