@@ -6,7 +6,7 @@ import ./core/fridge { Fridge, Place }
 import ./core/learning { recent_peaks }
 import ./core/plan { Action, is_best_first, is_possible, Option, option_for, ranked }
 import ./core/reading { Reading, Temperature }
-import ./core/recipe { Recipe }
+import ./core/recipe { NeededGrams, Recipe }
 import ./core/schedule { Schedule }
 import ./core/span { Span }
 import ./state { State }
@@ -220,6 +220,7 @@ pub fn History.options(
   fed_at: Moment,
   schedule: Schedule,
   temperature: Temperature,
+  need_g: NeededGrams?,
 ) -> List<Option> {
   // A plan never tells me to act in the past, after I mix, or when I'm not free.
   claim every option in result {
@@ -230,17 +231,33 @@ pub fn History.options(
 
   claim every option: Option {
     result.has(option)
-      == (@unfed_option(fed_at, schedule, temperature) == option or any recipe in @known_recipes() {
-        @feeding_option(recipe, schedule, temperature) == option
+      == (@unfed_option(fed_at, schedule, temperature) == option or any known in @known_recipes() {
+        @feeding_option(to_feed(known, need_g), schedule, temperature) == option
       })
+  }
+
+  // No feeding leaves me short.
+  claim every option in result {
+    if need_g is some(need) and option.action is :feed(recipe) | :take_out_and_feed(recipe) {
+      recipe.total_g() >= need
+    }
   }
 
   claim is_best_first(result, schedule.mix_at)
 
   var options = List<Option>()
   if @unfed_option(fed_at, schedule, temperature) is some(option) { options.push(option) }
-  options += @known_recipes().filter_map(recipe => @feeding_option(recipe, schedule, temperature))
+
+  // Resizing comes first, since rounding can change which feedings are similar, and so the window.
+  recipes = @known_recipes().map(known => to_feed(known, need_g))
+  options += recipes.filter_map(recipe => @feeding_option(recipe, schedule, temperature))
   ranked(options, schedule.mix_at)
+}
+
+fn to_feed(known: Recipe, need_g: NeededGrams?) -> Recipe {
+  claim if need_g is some(need) { result == known.resized(need) } else { result == known }
+
+  if need_g is some(need) { known.resized(need) } else { known }
 }
 
 // Letting the current cycle run on, out of the refrigerator.

@@ -15,6 +15,7 @@ data Wish {
   free_until: Moment,
   warm_up_minutes: Int,
   is_chilled: Bool,
+  need_g: NeededGrams?,
 }
 
 fn Wish.can_act(self, at: Moment) -> Bool {
@@ -81,9 +82,22 @@ fn model_recipes(state: State) -> List<Recipe> {
   known.first_items(10)
 }
 
+// Adds a gram at a time to each part, until it has its share of what's needed.
+fn model_resized(recipe: Recipe, need_g: Int) -> Recipe {
+  parts = [recipe.starter_g, recipe.flour_g, recipe.water_g]
+  sized = parts.map(part => {
+    var grams = 0
+    while grams * parts.sum() < part * need_g { grams += 1 }
+    grams
+  })
+
+  Recipe { ..recipe, starter_g: sized[0], flour_g: sized[1], water_g: sized[2] }
+}
+
 fn model_options(state: State, wish: Wish, temperature: Temperature) -> List<Option> {
   var actions: List<Action> = [if wish.is_chilled { :take_out } else { :wait }]
-  for recipe in model_recipes(state) {
+  for known in model_recipes(state) {
+    recipe = if wish.need_g is some(need) { model_resized(known, need) } else { known }
     actions.push(if wish.is_chilled { :take_out_and_feed(recipe) } else { :feed(recipe) })
   }
 
@@ -141,6 +155,7 @@ fn drawn_wish(state: State, edit rng: Rng) -> Wish {
     free_until: free_at + 1s * rng.below(seconds * 2),
     warm_up_minutes: rng.below(241),
     is_chilled: last_move?.1.to == :fridge,
+    need_g: none,
   }
 }
 
@@ -151,6 +166,11 @@ test "a plan agrees with the model, and so with the forecast" (seed: u64) {
   (wish, temperature) = (drawn_wish(state, edit rng), Celsius.units(80 + rng.below(280)))
   schedule = Schedule(now, wish.mix_at, wish.free_from, wish.free_until, wish.warm_up_minutes)
   fed_at = state.feedings.all().keys().last() else panic("never fed")
-  expect History(state).options(fed_at, schedule, temperature)
-    == model_options(state, wish, temperature)
+
+  // Rounding changes a recipe's proportions most when little is needed.
+  needed: NeededGrams = 10 + rng.below([10, 50, 9_991][rng.below(3)])
+  for need_g in [none, some(needed)] {
+    expect History(state).options(fed_at, schedule, temperature, need_g)
+      == model_options(state, Wish { ..wish, need_g }, temperature)
+  }
 }

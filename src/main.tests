@@ -630,10 +630,12 @@ fn minutes_at(reply: Reply, path: Str) -> F64 {
   (at - scene_start).float_seconds() / 60.0
 }
 
-// A feeding with 50 g each of flour and water, and its cycle, which ends at the last corner.
+// A feeding and its cycle, which ends at the last corner.
 data Fed {
   corners: List<(Int, Int)>,
   starter_g: Int = 50,
+  flour_g: Int = 50,
+  water_g: Int = 50,
   flour: Text = "rye",
   chilled_from: Int? = none,  // It goes into the refrigerator at that minute, and stays.
   is_silent_inside: Bool = false,
@@ -659,8 +661,8 @@ fn post_feedings(history: [Fed]) {
     feeding = json.object()
       .put("at", in_minutes(fed_at))
       .put("starter_g", fed.starter_g)
-      .put("flour_g", 50)
-      .put("water_g", 50)
+      .put("flour_g", fed.flour_g)
+      .put("water_g", fed.water_g)
       .put("flour", fed.flour)
     expect client("ann").post("/feedings", feeding.finish()).status() == 201
 
@@ -901,11 +903,113 @@ test "a plan is refused if a value is bad or missing, or there's no moment to ac
       plan_path(1440, "&warm_up_minutes=-1"),
       plan_path(1440, "&warm_up_minutes=1.5"),
       plan_path(1440, "&warm_up_minutes="),
+      plan_path(1440, "&need_g=9"),
+      plan_path(1440, "&need_g=10001"),
+      plan_path(1440, "&need_g=200.5"),
+      plan_path(1440, "&need_g=plenty"),
+      plan_path(1440, "&need_g="),
     ] {
       expect client("ann").get(path).status() == 400
     }
 
     expect client("ann").get(plan_path(20_160, free("until", 0))).status() == 200
+  })
+}
+
+// Each option's recipe, in a plan's order.
+fn recipes(mix_at: Int, more: Str = "") -> List<Text> {
+  reply = client("ann").get(plan_path(mix_at, more))
+  List.filled_by(reply.int_at("options.size"), i => {
+    recipe = "options.{i}.recipe"
+    if reply.json_at(recipe) == "null" { return "null" }
+    grams = ["starter_g", "flour_g", "water_g"].map(part => reply.json_at("{recipe}.{part}"))
+    "{grams.join(", ")} of {reply.text_at("{recipe}.flour")}"
+  })
+}
+
+test "recipes are resized to make what I need, at the same times, and nothing is saved" {
+  with_server(() => {
+    post_feedings(usual_history)
+    cycles = client("ann").get("/cycles").body
+    for (more, quick_g, slow_starter_g, slow_flour_g) in [
+      ("&need_g=330", 110, 30, 150),
+      ("&need_g=200", 67, 19, 91),
+      ("&need_g=66", 22, 6, 30),
+      ("&need_g=10000", 3334, 910, 4546),
+      ("&need_g=10", 4, 1, 5),
+      ("", 50, 10, 50),
+    ] {
+      expect recipes(1440, more) == [
+        "{quick_g}, {quick_g}, {quick_g} of rye",
+        "{slow_starter_g}, {slow_flour_g}, {slow_flour_g} of rye",
+      ]
+
+      expect planned(1440, more) == [
+        "fits",
+        "feed {quick_g} g at 1080: 1404 1440 1476 from 3, fits",
+        "feed {slow_starter_g} g at 780: 1308 1440 1572 from 2, fits",
+      ]
+    }
+
+    expect client("ann").get("/cycles").body == cycles
+  })
+}
+
+test "each part of a resized recipe is rounded up, and its flour stays" {
+  with_server(() => {
+    post_feedings([Fed { ..quick, starter_g: 20, flour_g: 100, water_g: 60, flour: "wheat" }])
+    expect recipes(1440, "&need_g=250") == ["28, 139, 84 of wheat"]
+    expect planned(1440, "&need_g=250")
+      == ["fits", "feed 28 g at 1080: 1368 1440 1512 from 1, fits"]
+  })
+}
+
+test "waiting is offered whatever I need" {
+  with_server(() => {
+    post_feedings(usual_history + [just_fed])
+    expect recipes(240, "&need_g=330") == ["null", "110, 110, 110 of rye", "30, 150, 150 of rye"]
+    expect planned(240, "&need_g=330") == [
+      "fits",
+      "wait: 204 240 276 from 3, fits",
+      "feed 110 g at 0: 324 360 396 from 3, try 28",
+      "feed 30 g at 0: 528 660 792 from 2",
+    ]
+  })
+}
+
+test "taking the jar out is offered whatever I need" {
+  with_server(() => {
+    post_feedings(usual_history + [stored])
+    expect recipes(1440, "&need_g=330") == ["null", "110, 110, 110 of rye", "30, 150, 150 of rye"]
+    expect planned(1440, "&need_g=330") == [
+      "fits",
+      "take_out at 1080: 1404 1440 1476 from 3, fits",
+      "take_out_and_feed 110 g at 1080: 1404 1440 1476 from 3, fits",
+      "take_out_and_feed 30 g at 780: 1308 1440 1572 from 2, fits",
+    ]
+  })
+}
+
+test "a recipe that's rounded into one unlike any that has peaked isn't offered" {
+  with_server(() => {
+    // For 12 g, it would be 2, 6 and 6.
+    post_feedings([slow, slow])
+    expect planned(1440, "&need_g=12") == ["learning"]
+    expect recipes(1440, "&need_g=11") == ["1, 5, 5 of rye"]
+  })
+}
+
+test "a resized recipe can be posted as it's given, and the forecast then has its window" {
+  // For 12 g, the slow recipe becomes 2, 6 and 6, which is like only the quicker one before it.
+  (need_g, likely) = each((12, 360.0), (330, 660.0), (10_000, 660.0))
+  with_server(() => {
+    post_feedings([Fed { ..quick, starter_g: 15 }, slow])
+    reply =
+      client("ann").get(plan_path(1440, "&need_g={need_g}" + free("from", 0) + free("until", 0)))
+    expect minutes_at(reply, "options.0.window.likely") == likely
+    expect client("ann").post("/feedings", reply.json_at("options.0.recipe")).status() == 201
+    expect client("ann").get("/forecast?temperature_c=24").json_at("window")
+      == reply.json_at("options.0.window")
   })
 }
 

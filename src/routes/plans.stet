@@ -4,7 +4,7 @@ import json { Json }
 import server/http { Request, Staff }
 import server/verbs { Verbs }
 import /src/core/plan { Option, Status }
-import /src/core/recipe { Recipe }
+import /src/core/recipe { NeededGrams, Recipe }
 import /src/core/schedule { Schedule, usual_warm_up, WarmUpMinutes }
 import /src/history { History }
 import /src/state { database }
@@ -19,6 +19,7 @@ data Wish {
   free_from: Moment?,
   free_until: Moment?,
   warm_up_minutes: WarmUpMinutes = usual_warm_up,
+  need_g: NeededGrams?,
 }
 
 // A blank `free_until` mustn't pass for being free all night.
@@ -77,7 +78,7 @@ fn show(_: Staff<Text>, request: Request, wish: Wish) -> PlanView {
   temperature = inputs.temperature(wish.temperature_c)
   database.read(request, state => {
     (fed_at, _) = chosen_feeding(state, none)
-    options = History(state).options(fed_at, schedule, temperature)
+    options = History(state).options(fed_at, schedule, temperature, wish.need_g)
     PlanView {
       mix_at: schedule.mix_at,
       status: plan.status(options, temperature),
