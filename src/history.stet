@@ -231,9 +231,10 @@ pub fn History.options(
 
   claim every option: Option {
     result.has(option)
-      == (@unfed_option(fed_at, schedule, temperature) == option or any known in @known_recipes() {
-        @feeding_option(to_feed(known, need_g), schedule, temperature) == option
-      })
+      == (@unfed_option(fed_at, schedule, temperature) == option
+        or any recipe in to_feed(@known_recipes(), need_g) {
+          @feeding_option(recipe, schedule, temperature) == option
+        })
   }
 
   // No feeding leaves me short.
@@ -249,15 +250,24 @@ pub fn History.options(
   if @unfed_option(fed_at, schedule, temperature) is some(option) { options.push(option) }
 
   // Resizing comes first, since rounding can change which feedings are similar, and so the window.
-  recipes = @known_recipes().map(known => to_feed(known, need_g))
+  recipes = to_feed(@known_recipes(), need_g)
   options += recipes.filter_map(recipe => @feeding_option(recipe, schedule, temperature))
   ranked(options, schedule.mix_at)
 }
 
-fn to_feed(known: Recipe, need_g: NeededGrams?) -> Recipe {
-  claim if need_g is some(need) { result == known.resized(need) } else { result == known }
+// The known recipes, at the size that's needed. Rounding can make two of them the same.
+fn to_feed(known: [Recipe], need_g: NeededGrams?) -> List<Recipe> {
+  claim if need_g is none { result == known }
+  claim if need_g is some(need) {
+    (every recipe in known { result.has(recipe.resized(need)) }) and every sized in result {
+      sized.total_g() >= need and any recipe in known { sized == recipe.resized(need) }
+    }
+  }
 
-  if need_g is some(need) { known.resized(need) } else { known }
+  need = need_g else return known
+  var recipes = List<Recipe>()
+  for recipe in known { recipes.push_unique(recipe.resized(need)) }
+  recipes
 }
 
 // Letting the current cycle run on, out of the refrigerator.

@@ -98,7 +98,8 @@ fn model_options(state: State, wish: Wish, temperature: Temperature) -> List<Opt
   var actions: List<Action> = [if wish.is_chilled { :take_out } else { :wait }]
   for known in model_recipes(state) {
     recipe = if wish.need_g is some(need) { model_resized(known, need) } else { known }
-    actions.push(if wish.is_chilled { :take_out_and_feed(recipe) } else { :feed(recipe) })
+    action: Action = if wish.is_chilled { :take_out_and_feed(recipe) } else { :feed(recipe) }
+    if not actions.has(action) { actions.push(action) }
   }
 
   nearest_first = List

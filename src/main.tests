@@ -999,6 +999,14 @@ test "a recipe that's rounded into one unlike any that has peaked isn't offered"
   })
 }
 
+test "two recipes that are resized to the same one are offered once, in the newer one's place" {
+  with_server(() => {
+    post_feedings([15, 50, 10].map(starter_g => Fed { ..quick, starter_g }))
+    expect recipes(1440).size == 3
+    expect recipes(1440, "&need_g=12") == ["2, 6, 6 of rye", "4, 4, 4 of rye"]
+  })
+}
+
 test "a resized recipe can be posted as it's given, and the forecast then has its window" {
   // For 12 g, the slow recipe becomes 2, 6 and 6, which is like only the quicker one before it.
   (need_g, likely) = each((12, 360.0), (330, 660.0), (10_000, 660.0))
