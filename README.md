@@ -79,6 +79,7 @@ NOTES.md has the thresholds.
 | `temperature_c` | Where the jar will stand |
 | `free_from`, `free_until` | Optional. You can act between those, and between now and `mix_at`, ends included |
 | `warm_up_minutes` | Optional. How long a jar gains no warmth after it's taken out: 0 to 240, by default 60 |
+| `need_g` | Optional. How much ripe starter you want, counting what you'll keep back: whole grams, 10 to 10,000 |
 
 A bad or missing value gets 400, and so does leaving no moment to act. A starter that was never fed
 gets 404. In a URL, write a time zone's `+` as `%2B`.
@@ -117,6 +118,19 @@ Post the move and any feeding when you make them.
 
 `status` is `fits` if any option does, `no_fit` if none does, or `learning` if there are none. Below
 10 °C it's `too_cold`, with no options.
+
+### Sizing a recipe
+
+Add `-d need_g=330`, and the weekend's recipes become 30, 150, 150 g and 110, 110, 110 g of rye, at
+the same times. Each part is multiplied by `need_g`, divided by the sum of the three, and rounded up
+to a whole gram. So a recipe can grow or shrink, and may make a gram or two more than you asked for.
+You can post it to `/feedings` just as it's given. `wait` and `take_out` are offered whatever you
+need, so see for yourself how much is in the jar.
+
+Rounding can change a recipe's proportions, most of all if a part is only a few grams. For 12 g,
+10, 50, 50 becomes 2, 6, 6, which isn't a similar feeding. An option's window is always for the recipe
+that it gives, so it can change with `need_g`. If no feeding like that recipe has an observed peak,
+the option is left out, and the plan may be `learning`. Asking for more usually brings it back.
 
 ## Spikes
 
@@ -187,7 +201,12 @@ Proved, for every input. What's said of saved entries trusts the store.
 - A plan offers `wait` or `take_out` just when the rules above say, and its window is the forecast's,
   moved only by the wait and the warm-up. From 10 °C up, it offers each known recipe that has observed
   peaks, with the window that the forecast would give for that feeding, on the counter, from those
-  peaks. Which recipes are known, the order of ties, `try_c` and `status` are only tested.
+  peaks. With `need_g`, that's so of each recipe once it's resized, and without it none is changed.
+  Which recipes are known, that none is listed twice, the order of ties, `try_c` and `status` are only
+  tested.
+- A resized recipe has its flour's name, and each part's share of `need_g`, rounded up. It makes at
+  least that much and at most 2 g more, and each part is a weight that a feeding allows. Posting it
+  from the reply is only tested.
 - A batch that's accepted has saved every reading. No route changes or removes a saved reading, or
   overwrites a feeding or a move, and only a member deletes one. Those rules for routes are also
   checked at each write.

@@ -839,6 +839,13 @@ test "README.md's weekend has a feeding that fits, or else a cooler spot" {
       "take_out_and_feed 50 g at 840: 1164 1200 1236 from 3, try 20",
     ]
 
+    expect planned(1440, free("until", 840) + "&need_g=330") == [
+      "fits",
+      "take_out_and_feed 30 g at 780: 1308 1440 1572 from 2, fits",
+      "take_out at 840: 1164 1200 1236 from 3, try 19",
+      "take_out_and_feed 110 g at 840: 1164 1200 1236 from 3, try 20",
+    ]
+
     cooler = planned(1440, free("until", 840), temperature: "19")
     expect cooler.any(line => line.starts_with("take_out at 840:") and line.ends_with("fits"))
   })
