@@ -104,7 +104,6 @@ Plans
 - With `need_g`, the known recipes are chosen first, and then resized. Two that come out exactly the
   same are offered once, in the newer one's place.
 - Taking the jar out moves each of the forecast's times that's after now, by the wait and the warm-up.
-  An `earliest` that has already come stays, so that option can fit before the warm-up is over.
 - Options that fit come first, and then those whose `likely` is nearest to the mixing time. On a tie,
   `wait` or `take_out` leads, and then the newest recipe.
 - If two degrees that would fit are equally near, `try_c` is the lower.

@@ -119,6 +119,12 @@ Post the move and any feeding when you make them.
 `status` is `fits` if any option does, `no_fit` if none does, or `learning` if there are none. Below
 10 °C it's `too_cold`, with no options.
 
+Two things about the refrigerator are meant to be as they are:
+- `take_out` can fit while the jar is still cold. If the forecast's `earliest` has already come, it
+  isn't moved, so the window can include a mixing time before the warm-up is over.
+- Once you've posted the move to the counter, the plan gives `wait`, which allows for no warm-up. Its
+  window can then be earlier than `take_out` had said.
+
 ### Sizing a recipe
 
 Add `-d need_g=330`, and the weekend's recipes become 30, 150, 150 g and 110, 110, 110 g of rye, at

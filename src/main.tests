@@ -864,6 +864,22 @@ test "taking the jar out moves only the times that are still to come" {
   })
 }
 
+test "taking the jar out can fit before it has warmed up, if its earliest has come" {
+  with_server(() => {
+    post_feedings(usual_history + [Fed { ..stored, chilled_from: 340 }])
+    expect planned(30)[..2] == ["fits", "take_out at 0: -2616 80 116 from 3, fits"]
+  })
+}
+
+test "once the move to the counter is posted, waiting allows for no warm-up" {
+  with_server(() => {
+    post_feedings(usual_history + [stored])
+    expect planned(360)[1] == "take_out at 0: 324 360 396 from 3, fits"
+    expect move_jar(in_minutes(0), "counter").status() == 201
+    expect planned(300)[1] == "wait: 264 300 336 from 3, fits"
+  })
+}
+
 test "neither a cycle that was cut short nor a first rise in the refrigerator gives an option" {
   with_server(() => {
     cut_short = Fed { corners: [(0, 50), (120, 50), (360, 110), (400, 110)], flour: "wheat" }
