@@ -49,8 +49,14 @@ fn post_cycle(api: web.Client, fed_at: Moment, pace: Duration, count: Size, flou
 }
 
 // How many options there are for mixing as far ahead as a plan allows.
-fn count_options(api: web.Client, more: Str = "") -> Int {
-  plan = api.get_json<json.Tree>("/plan?mix_at={Clock.now() + 24h * 14}&temperature_c=24{more}")
+fn count_options(api: web.Client, need_g: Int? = none) -> Int {
+  mix_at = Clock.now() + 24h * 14
+  plan = if need_g is some(need) {
+    api.get_json<json.Tree>("/plan?mix_at={mix_at}&temperature_c=24&need_g={need}")
+  } else {
+    api.get_json<json.Tree>("/plan?mix_at={mix_at}&temperature_c=24")
+  }
+
   plan.at("options").items().list().size
 }
 
@@ -72,7 +78,7 @@ fn check_long_cycle(api: web.Client, until: Moment) {
   _ = api.get_json<json.Tree>("/peak-times")
   _ = api.get_json<json.Tree>("/trend")
   if count_options(api) != 3 { panic("a plan should offer waiting, and both flours") }
-  if count_options(api, "&need_g=10000") != 3 { panic("resizing should keep every option") }
+  if count_options(api, need_g: 10_000) != 3 { panic("resizing should keep every option") }
 }
 
 fn main() {
