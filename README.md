@@ -176,51 +176,73 @@ a fall.
 
 ## What's proved, and what's tested
 
-Proved, for every input. What's said of saved entries trusts the store.
+These are proved for every input. What's said of saved entries trusts the store. The "curve" is a
+cycle's readings once they've been smoothed.
+
+Cycles
 - A cycle runs from one saved feeding to the next, so no moment is in two. It's worked out from all
   of the saved readings of that time and no others, and the jar is where the last move put it.
-- If any of a cycle's readings is from −20 to 60 °C, its curve is made only from temperatures in that
-  range. Replacing the others changes no time or height. Which one stands in is only tested.
-- A cycle's curve begins at the lowest smoothed point of its first hour since the jar was refilled,
-  by NOTES.md's rule, or else at its first. Rise is the percentage above that, to within one.
-- Brief spikes, of any size and however close together, never take the curve 7 mm or more outside
-  the range of the other readings. If they're all that far outside it, the curve stays inside. This
-  holds while, in any two hours, or a shorter time between gaps, most 5-minute slots have mostly good
-  readings. It doesn't say where in that range the curve goes.
-- A cycle has a peak only if its smoothed curve rose by a fifth, and then stayed at least 5% and 3 mm
-  down for an hour. That fall has no silence of over an hour in it, and no step from one point to
-  the next that drops so far at 0.5% a minute. It overlaps none of the stirs that were found. The
-  top is the highest point until then, and the peak is timed at the first point within 1 mm of it.
+- Temperatures outside −20 to 60 °C are replaced by ones inside, if the cycle has any. That changes
+  no time or height. Which one stands in is only tested.
+- The starting height is the curve's lowest point in the first hour since the jar was refilled, by
+  NOTES.md's rule, or else its first point. Rise is the percentage above that, to within one.
+- Brief spikes never take the curve 7 mm or more outside the range of the cycle's other readings. If
+  every spike is at least that far out, the curve stays inside the range. Both need mostly good
+  readings in most 5-minute slots of any two hours, or of a shorter time between gaps. That spikes make
+  no peak inside the range is only tested.
+
+Peaks
+- A cycle has a peak only if its curve rose by a fifth, and then stayed at least 5% and 3 mm down for
+  an hour. The top is the highest point until then, and the peak is timed at the first point within
+  1 mm of it.
+- That fall has no silence of over an hour, no stir that was found, and no step of the curve that
+  loses 5% and 3 mm at 0.5% a minute.
 - A cycle gives a time to peak only if its peak was confirmed before the next feeding, and no stir
-  was found between the peak's time and that confirmation. The jar spent no time in the refrigerator
-  from a point before the peak that's 5% and 3 mm below the top, or from the start, until then. Adding
-  up that time is only tested.
-- The peaks for a forecast are the last 20 observed ones of similar feedings whose `rose_in_fridge`
-  is the same as the current cycle's, or all of them if there are fewer. A window's likely warmth is
-  what one of them needed, and so is each end, unless NOTES.md's margin is wider. With no such peaks,
-  there's no window. Deciding whether a cycle rose in the refrigerator is only tested.
+  was found between the peak and its confirmation.
+- The jar also has to be out of the refrigerator from the last part of the rise until the peak is
+  confirmed. That part begins at least 5% and 3 mm below the top, or else at the start. Adding up the
+  time in the refrigerator is only tested.
+
+Finding stirs isn't proved. One that's missed can still make a peak that the service learns from,
+and REVIEWS.md has a case.
+
+Forecasts
+- A forecast goes by the last 20 observed peaks of similar feedings, or all of them if there are
+  fewer. It takes only those whose `rose_in_fridge` is the same as the current cycle's. With no such
+  peaks, there's no window.
+- A window's likely warmth is what one of those peaks needed. So is each end, unless NOTES.md's margin
+  is wider.
 - A forecast says `peaked` just when there's a confirmed peak, and gives that peak's time.
+
+Plans
 - A plan never has you act before now, after you mix, or when you're not free. It's refused for its
   times just when mixing isn't in the next 14 days, or they leave no moment to act.
 - An option fits just when the mixing time is inside its window. Its `likely` misses that time only if
   it's to wait, or you can't act any nearer. Those that fit come first, and then the nearest.
-- A plan offers `wait` or `take_out` just when the rules above say, and its window is the forecast's,
-  moved only by the wait and the warm-up. From 10 °C up, it offers each known recipe that has observed
-  peaks, with the window that the forecast would give for that feeding, on the counter, from those
-  peaks. With `need_g`, that's so of each recipe once it's resized, and without it none is changed.
-  Which recipes are known, that none is listed twice, the order of ties, `try_c` and `status` are only
-  tested.
+- Given the forecast, a plan offers `wait` or `take_out` just when "Planning a bake" says. Its window is
+  the forecast's, moved only by the wait and the warm-up.
+- From 10 °C up, a known recipe is offered just when feedings like it have an observed peak that
+  didn't rise in the refrigerator. Its window is the forecast's for that feeding, on the counter.
+  With `need_g`, that goes by the resized recipe, so a known one can be left out.
 - A resized recipe has its flour's name, and each part's share of `need_g`, rounded up. It makes at
-  least that much and at most 2 g more, and each part is a weight that a feeding allows. Posting it
-  from the reply is only tested.
-- A batch that's accepted has saved every reading. No route changes or removes a saved reading, or
-  overwrites a feeding or a move, and only a member deletes one. Those rules for routes are also
-  checked at each write.
+  least that much and at most 2 g more, and each part is a weight that a feeding allows. Without
+  `need_g`, no recipe is changed.
 
-Only tested: finding stirs and telling them from jitter and spikes, that spikes make no peak within
-the starter's own range, that the curve follows the readings and is in order, that real peaks are
-found, the larger fall that it takes in the refrigerator, the lag and the collapse, `sensor_gap` and
-`chilled_at_peak`, warmth, which 7 peaks a window uses, turning their warmth into times, the peak
-times' bands, the trend, that those two leave out rises in the refrigerator, reading a request,
-which feeding a route asks about, what the replies hold, who else may call what, and surviving a
-crash. The tests use made-up jars, and the thresholds haven't been tried on a real sensor.
+Saved entries
+- A batch that's accepted has saved every reading.
+- No route changes or removes a saved reading, or overwrites a feeding or a move. Only a caller who's
+  signed in as a member deletes one. These rules are also checked at each write.
+
+Only tested:
+- Cycles: finding stirs and telling them from jitter and spikes, that the curve follows the readings
+  and is in order, that real peaks are found, the larger fall that it takes in the refrigerator, the
+  lag, the collapse, `sensor_gap`, `chilled_at_peak`, `rose_in_fridge` and warmth.
+- Forecasts: when there's a window, whether it's `expected` or `overdue`, which 7 peaks it uses, and
+  turning their warmth into times.
+- Peak times and the trend, including that they leave out rises in the refrigerator.
+- Plans: which recipes are known, that none is listed twice, the order of ties, `try_c`, `status`, and
+  posting a resized recipe as a feeding.
+- The server: telling a member's token from a sensor's, who may call what apart from deleting,
+  reading a request, which feeding a route asks about, what the replies hold, and surviving a crash.
+
+The tests use made-up jars, and the thresholds haven't been tried on a real sensor.
