@@ -68,3 +68,76 @@ These follow README.md or NOTES.md, but could hurt a baker. Each was seen. "Quic
    to keep the rule behind this.
 6. **A plan believes any temperature.** At `temperature_c=75`, as from someone who thinks in
    Fahrenheit, it says `fits`, with the times for 32 °C.
+
+## 2027-01-08, at d5cc4fe
+
+A second review of the same code, so the findings above still stand. These showed no bug:
+- Odd numbers, times and fields in a body, the largest batch, and a repeated `Idempotency-Key`.
+- A second server on the same data, and data behind a link. A damaged or missing journal is refused,
+  and one that's cut short loses its end, and says so in the log.
+- Two years of noisy readings a minute apart, and a year of them 10 s apart. No route took over 4 s.
+- 12,000 rounded cycles, from sensors that are irregular or give whole millimeters: left alone, on a
+  plateau, stirred at the top, or stirred once or twice and then resting. None had a false peak. Under
+  0.5% listed a stir too many or too few.
+- 7,500 cycles with heavy jitter, a spike in the first hour, or a spike of temperature, and 1,000
+  stirred ones that were asked about after each reading.
+
+Drawn stays in the refrigerator showed bug 3, and spikes beside a short silence showed point 10.
+Cases are written as above, with a reading every 5 minutes, and the numbering goes on from there.
+
+### Bug 3: a starter that gained nothing in the refrigerator is said to have risen there
+**Input.** Three cycles of (0, 50), (120, 50), (270, 110), (330, 110), (930, 50). Then the same
+starter with a pause: (0, 50), (120, 50), (180, 74), (3060, 74), (3150, 110), (3210, 110), (3810, 50).
+It moves to the refrigerator at 180 and to the counter at 3060, and the sensor is silent in between.
+Ask with the readings as far as 3090.
+
+**Right answer.** `rose_in_fridge` is false, since it read 74 mm going in and 74 mm coming out, and
+README.md asks for a gain of 3 mm and 10% in the stay. `/forecast` is `expected` at about 3150. That's
+what it gives if the sensor goes on posting 74 mm and 4 °C inside. NOTES.md measures the gain on the
+curve, but only lets the curve's newest points trail.
+
+**What it did.** `rose_in_fridge` is true, and `/forecast` is `learning`. At 3055 `/plan` had said that
+`take_out` fits, but now it offers no `wait`. So the baker loses the window an hour before the peak.
+The finished cycle keeps the flag, and `/peak-times` leaves it out.
+
+It also breaks rule 10. After just three such paused cycles, feed one that does rise inside: (0, 50),
+(60, 50), (2940, 90), (2970, 100), silent in the refrigerator from 60 to 2940. It should be `learning`,
+but gets the window 3123, 3150, 3177 from the three that didn't rise there.
+
+It's common, and needs no jitter or spike. Quick, paused in silence at 180 to 194 and read every 5, 10
+or 15 minutes, was flagged in 21 of 24 tries. A sensor that isn't silent can show it too: (0, 50),
+(120, 50), (186, 72), (3066, 72), (3180, 110), (3240, 110), (3840, 50), every 15 minutes, and inside
+at 4 °C from 186 to 3066.
+
+### Bug 4: a thermometer's fault of −127 °C loses the height, and the whole of its batch
+**Input.** Post quick's readings as one batch, with a `temperature_c` of −127 at minute 200. That's what
+a common probe, the DS18B20, is reported as when its wire is loose.
+
+**Right answer.** All 205 are saved. README.md says that a temperature below −20 °C or above 60 °C is
+taken for a fault, that the reading is still listed as posted, and that its height counts. Neither it
+nor NOTES.md gives any other limit.
+
+**What it did.** 400, "must be -100 to 200", and nothing is saved, so a sensor that retries the batch
+never gets it in. Single readings at −127 and at 255 are refused too, so no height is logged while the
+fault lasts. The owner may prefer to keep the limit, and have README.md give it.
+
+### For the owner to decide
+These follow README.md or NOTES.md, or aren't covered there, but could hurt a baker. Each was seen.
+
+7. **A stir after the real peak can double the time that's learned.** (0, 50), (120, 50), (360, 110),
+   (420, 110), (530, 99), (535, 60), (750, 115), (810, 115), (1410, 50) had sunk 10% when it was
+   stirred. Its second rise is `observed`, and teaches 12.5 hours for 6, so `/plan` has you feed 6.5
+   hours early. If that rise ends at 110 mm, after a stir at 485, it's `stirred_at_peak`.
+8. **`/plan` ignores a misspelled name.** After three quick cycles, mixing at 1440, `free_untill` at 600
+   gets "feed at 1080" and `fits`. `need=330` gets 50, 50, 50 g. A misspelled field in a body gets 400.
+9. **One lost reading can turn a stir into an observed peak.** (0, 50), (120, 50), (240, 80), (245, 70),
+   (400, 70), (560, 110), (620, 110), (1220, 50), every 15 minutes but for minute 255, teaches 3.75
+   hours for 9.3. No stir is listed, and the silence is too short for `sensor_gap`.
+10. **A brief spike just before a short silence can move the peak.** Quick, with 125 mm at 300 to 310
+    and then no reading until 360, is `observed` at 300. Without the spike, it's at 360.
+11. **A refill of just under a quarter can be the peak.** Post the feeding early: (0, 50), (25, 50),
+    (30, 61), (100, 61), (300, 56), (400, 56), (630, 110), (690, 110), (1290, 50). It's `observed` at 30,
+    and `/plan` then says that feeding half an hour before mixing fits.
+12. **A stir on leaving a silent stay hides a rise in the refrigerator.** A jar goes in at 60 at 50 mm,
+    rises to 90 unseen, and is stirred down before its first reading outside: (2940, 52), (3060, 110),
+    (3120, 110), (3720, 50). It's learned as a counter cycle of 3 hours.
