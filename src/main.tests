@@ -7,7 +7,7 @@ import time
 import server/access_test { Customer }
 import server/request_search
 import server/scenarios { Reply, TestClient, anonymous, as_user, kill, power_loss, start, wait }
-import ./core/jars { through, typical, with_spikes, with_temperature }
+import ./core/jars { minute, through, typical, with_spikes, with_temperature }
 import ./core/curve { Point }
 import ./core/reading { Height, Mm, Temperature }
 
@@ -1041,6 +1041,93 @@ test "a resized recipe can be posted as it's given, and the forecast then has it
     expect client("ann").post("/feedings", reply.json_at("options.0.recipe")).status() == 201
     expect client("ann").get("/forecast?temperature_c=24").json_at("window")
       == reply.json_at("options.0.window")
+  })
+}
+
+// A cycle's readings, and the minutes when the jar went into the refrigerator and came out.
+data Logged { readings: List<Point>, stay: (Int, Int)? = none }
+
+// These readings include the last corner's.
+fn Logged.new(corners: [(Int, Int)], pace: Int = 5) -> Logged {
+  (end, height) = corners[corners.size - 1]
+  Logged { readings: through(corners + [(end + 1, height)], pace) }
+}
+
+// There's a reading at each move, and none between.
+fn Logged.silent_inside(self, from: Int, until: Int) -> Logged {
+  readings = @readings.filter(point => not minute(from) < point.at < minute(until))
+  Logged { readings, stay: (from, until) }
+}
+
+fn Logged.as_far_as(self, minutes: Int) -> Logged {
+  Logged { ..self, readings: @readings.filter(point => point.at <= minute(minutes)) }
+}
+
+// Each feeding comes 5 minutes after the cycle before it ends, and the last reading is now.
+fn post_log(cycles: [Logged]) {
+  var fed_at = 5
+  for cycle in reverse cycles {
+    fed_at -= 5 + (cycle.readings[cycle.readings.size - 1].at - minute(0)) / 1m
+    expect feed(in_minutes(fed_at)).status() == 201
+    if cycle.stay is some((from, until)) {
+      expect move_jar(in_minutes(fed_at + from), "fridge").status() == 201
+      expect move_jar(in_minutes(fed_at + until), "counter").status() == 201
+    }
+
+    post_jar(0, cycle.readings.map(point => Point { ..point, at: point.at + 1m * fed_at }))
+  }
+}
+
+fn paused(coming_out: Int = 74) -> Logged {
+  corners = [
+    (0, 50),
+    (120, 50),
+    (180, 74),
+    (3060, coming_out),
+    (3150, 110),
+    (3210, 110),
+    (3810, 50),
+  ]
+  Logged(corners).silent_inside(180, 3060)
+}
+
+test "a starter that only paused in the refrigerator gets its window from the counter's" {
+  unpaused = Logged([(0, 50), (120, 50), (270, 110), (330, 110), (930, 50)])
+  with_server(() => {
+    post_log([unpaused, unpaused, unpaused, paused().as_far_as(3090)])
+    expect client("ann").get("/cycles").json_at("cycles.0.rose_in_fridge") == "false"
+    forecast = client("ann").get("/forecast")
+    expect forecast.text_at("status") == "expected" and forecast.int_at("window.cycles") == 3
+    expect minutes_at(forecast, "window.likely") == 60.0
+    expect planned(60)[1] == "wait: 33 60 87 from 3, fits"
+  })
+}
+
+test "a stay's gain is the height on coming out, less the height on going in" {
+  corners = [(0, 50), (120, 50), (186, 72), (3066, 72), (3180, 110), (3240, 110), (3840, 50)]
+  heard = Logged {
+    readings: with_temperature(Logged(corners, 15).readings, 186, 3065, 4),
+    stay: (186, 3066),
+  }
+
+  (cycle, rose) = each((paused(), false), (paused(77), false), (paused(82), true), (heard, false))
+  with_server(() => {
+    post_log([cycle])
+    reply = client("ann").get("/cycles")
+    expect reply.text_at("cycles.0.outcome") == "observed"
+    expect reply.json_at("cycles.0.rose_in_fridge") == "{rose}"
+    times = client("ann").get("/peak-times")
+    expect times.int_at("temperatures.size") == if rose { 0 } else { 1 }
+    expect rose or times.int_at("temperatures.0.cycles") == 1
+  })
+}
+
+test "pauses in the refrigerator don't shape the window of a starter that rose there" {
+  risen = Logged([(0, 50), (60, 50), (2940, 90), (2970, 100)]).silent_inside(60, 2940)
+  with_server(() => {
+    post_log([paused(), paused(), paused(), risen])
+    expect client("ann").get("/cycles").json_at("cycles.0.rose_in_fridge") == "true"
+    expect client("ann").get("/forecast").text_at("status") == "learning"
   })
 }
 
