@@ -1,6 +1,6 @@
-import random
+import random { Rng }
 import ./fridge { Place }
-import ./jars { minute, through, typical }
+import ./jars { add_jitter, add_spike, minute, through, typical }
 import ./reading { Celsius, Height, Mm }
 
 fn cycle_of(readings: [Point], fed_again: Int? = none, cold: Fridge = Fridge([])) -> Cycle {
@@ -156,6 +156,58 @@ test "each stay's gain is between the points around it, or else the ends of the 
   expect rose_in(rising, [510]) and rose_in(rising, [510, 900]) and not rose_in(rising, [515])
   expect not rose_in(rising, [100, 140, 141, 180]) and rose_in(rising, [100, 140, 200, 250])
   expect not rose_in(rising, []) and not rose_in(rising, [-500, 0]) and not rose_in(rising, [900])
+}
+
+// A jar that's refrigerated partway up its rise, at any minute, and rises on once it's out. Inside,
+// its sensor may be heard all the time, not at all, or only near the two moves.
+data PausedJar { readings: List<Point>, from: Int, until: Int }
+
+// `gain` is given the least whole millimeters that count as a rise.
+fn PausedJar.new(edit rng: Rng, gain: fn(Int) -> Int) -> PausedJar {
+  (pace, start, rising_for) = (1 + rng.below(15), 40 + rng.below(41), 45 + rng.below(60))
+  from = 120 + rising_for
+  until = from + 240 + rng.below(1200)
+  going_in = start + rising_for * rng.below(50) / 100
+  coming_out = going_in + gain(start.ceil_div(10))
+  top = coming_out + 10 + rng.below(50)
+  corners = [(0, start), (120, start), (from, going_in), (until, coming_out), (until + 120, top)]
+  heard = [0, 0, rng.below(60), 1440][rng.below(4)]
+  readings = through(corners[..] + [(until + 300, top)], pace)
+    .filter(point => not minute(from + heard) < point.at < minute(until - heard))
+  PausedJar { readings, from, until }
+}
+
+fn PausedJar.rose(self) -> Bool { rose_in(@readings, [@from, @until]) }
+
+test "only what a starter gains between the two moves is a rise in the refrigerator" (seed: u64) {
+  var rng = random.new(seed)
+  margin = if rng.below(2) == 0 { 1 } else { -1 }
+  expect PausedJar(edit rng, least => least + margin).rose() == (margin > 0)
+}
+
+test "jitter and a spike at a move neither make a rise in the refrigerator nor hide one" (
+  seed: u64,
+) {
+  var rng = random.new(seed)
+  rose = rng.below(2) == 0
+  var jar = PausedJar(edit rng, least => if rose { least + 20 } else { 0 })
+  if rng.below(3) > 0 { add_jitter(edit jar.readings, edit rng) }
+  if rng.below(3) > 0 {
+    at = [jar.from, jar.until][rng.below(2)] - 25 + rng.below(40)
+    add_spike(edit jar.readings, minute(at), edit rng)
+  }
+
+  expect jar.rose() == rose
+}
+
+test "a starter that pauses in the refrigerator is at no moment said to have risen there" (
+  seed: u64,
+) {
+  var rng = random.new(seed)
+  jar = PausedJar(edit rng, _ => 0)
+  now = minute([jar.from, jar.until][rng.below(2)] + rng.below(60))
+  moves = [jar.from, jar.until].filter(at => minute(at) <= now)
+  expect not rose_in(jar.readings.filter(point => point.at <= now), moves)
 }
 
 test "a rise counts only in a stay that began before the peak's time" {

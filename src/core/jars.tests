@@ -45,6 +45,17 @@ pub fn add_jitter(edit readings: [Point], edit rng: Rng) {
   }
 }
 
+// Moves the first reading from that time on, and any in up to ten minutes after it.
+pub fn add_spike(edit readings: [Point], from: Moment, edit rng: Rng) {
+  start = readings.first_where(reading => reading.at >= from)?.at else panic("no readings then")
+  (length, percent) = (1m * rng.below(11), [0, 50, 80, 120, 200, 900][rng.below(6)])
+  for edit reading in readings {
+    if start <= reading.at <= start + length {
+      reading.height = percent_of(reading.height, percent)
+    }
+  }
+}
+
 // Gives that height to the readings from the first to the last minute of each pair.
 pub fn with_spikes(readings: [Point], minutes: [(Int, Int)], height: Height) -> List<Point> {
   readings.map(reading => {

@@ -2,7 +2,7 @@
 import random { Rng }
 import ./cycle { Cycle }
 import ./jars {
-  add_jitter, cycle_of, has_observed_peak, minute, percent_of, through, typical, with_spikes,
+  add_jitter, add_spike, cycle_of, has_observed_peak, minute, percent_of, through, typical, with_spikes,
 }
 import ./reading { Height }
 
@@ -99,17 +99,6 @@ test "a stir that a reading catches partway doesn't count toward a fall" {
 test "the last of a stir's loss doesn't count toward a fall, even after a pause" {
   corners = [(0, 50), (300, 100), (330, 100), (331, 80), (339, 80), (340, 77), (400, 75), (700, 75)]
   expect cycle_of(through(corners, each(1, 5))).peak is none
-}
-
-// Moves the first reading from that time on, and any in up to ten minutes after it.
-fn add_spike(edit readings: [Point], from: Moment, edit rng: Rng) {
-  start = readings.first_where(reading => reading.at >= from)?.at else panic("no readings then")
-  (length, percent) = (1m * rng.below(11), [0, 50, 80, 120, 200, 900][rng.below(6)])
-  for edit reading in readings {
-    if start <= reading.at <= start + length {
-      reading.height = percent_of(reading.height, percent)
-    }
-  }
 }
 
 test "amid jitter and a spike, a stir is listed once and makes no peak" (seed: u64) {
