@@ -25,6 +25,8 @@
 13. A plan and the forecast never disagree: an option's window comes from the same observed peaks, and
     differs only by when I act and the warm-up.
 14. A resized recipe makes at least what I need, and I can post it as a feeding just as it's given.
+15. What my starter gains on the counter is never taken for a rise in the refrigerator, within
+    README.md's limit.
 
 ## Other rules
 Entries
@@ -73,9 +75,12 @@ Cycles
   or if a gap before then had over an hour outside the refrigerator. Nor is it if the starter was
   never seen 5% and 3 mm below its top between leaving the refrigerator and the peak's time.
 - A cycle rose in the refrigerator if one stay gained at least 3 mm and 10% of the starting height,
-  and began before the peak's time, if there's a peak. The gain runs from the curve's last point at or
-  before going in, or else its start, to the first at or after coming out, or else its newest. A
-  repeated move to the refrigerator doesn't begin another stay.
+  and began before the peak's time, if there's a peak. The gain is by README.md's rule. If a stay goes
+  past the curve's start or its newest point, that stands in for the move. A repeated move to the
+  refrigerator doesn't begin another stay.
+- The line that gives the height at a move is the one from inside if that's within 15 minutes of the
+  move, or is the nearer. It carries on a rise for any time on the counter and 5 minutes inside, and
+  never carries on a fall.
 - It also did if the jar spent over an hour inside between the feeding and the starting point. A
   cycle with no points didn't.
 

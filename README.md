@@ -138,6 +138,21 @@ Rounding can change a recipe's proportions, most of all if a part is only a few 
 that it gives, so it can change with `need_g`. If no feeding like that recipe has an observed peak,
 the option is left out, and the plan may be `learning`. Asking for more usually brings it back.
 
+## A stay's gain
+
+A stay's gain is the height on coming out less the height on going in. The height at a move is read
+from a straight line through the nearest 20 to 30 minutes of steady readings: those inside the
+refrigerator if the sensor was heard there, or else those on the counter. That evens out jitter, and
+a steady sensor's reading at the move stands as it is. Readings are steady once they've gone 15
+minutes with no jump, which on the counter is a drop, or a rise of 2% a minute. So a spike is passed
+over, and a rise that the sensor was silent for shows only 15 minutes after it's heard again.
+
+**Where no steady reading falls at a move, the height is a guess.** If the starter rose faster on the
+counter than the line says, between the move and the nearest steady reading, the difference counts as
+gained inside. If it rose slower, as much of a real gain is missed. The guess is rougher if the sensor
+posts less often than every 5 minutes: a spike of under 30%, or any spike amid jitter, may then be
+taken for the starter's own rise. A stir within 15 minutes of a move may be taken for a spike.
+
 ## Spikes
 
 A brief spike is one reading, or up to 10 minutes of them, away from the usual height, which is the

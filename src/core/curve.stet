@@ -6,7 +6,7 @@ import ./reading { Celsius, Height, Mm, Temperature }
 import ./spike { flatten_spikes }
 
 // Readings are thinned to one point in each slot, so it doesn't matter how fast the sensor posts.
-const slot = 5m
+pub const slot = 5m
 
 // A point is the median of enough neighbors to cover this time, which even out jitter, and outvote
 // what's left of a spike. That never takes more than `max_neighbors` on each side.

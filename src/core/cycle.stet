@@ -5,6 +5,7 @@ import ./median { median }
 import ./reading { Mm, Temperature }
 import ./shape { Peak }
 import ./span { Span }
+import ./stay { stay_gains }
 import ./stir { find_stirs, has_dropped, Stir }
 import ./thermometer { mend_temperatures }
 import ./warmth { Warmth }
@@ -21,6 +22,7 @@ pub type Cycle {
   pub readonly warmth: List<Warmth>,  // at each point of the curve
   pub readonly stirs: List<Stir>,     // including the emptying of the jar, which is no fall either
   pub readonly peak: Peak?,
+  gains: List<Mm>,  // during each of the stays in the refrigerator
 }
   // Every height, the first included, was taken after this feeding and before the next.
   claim every point in @curve { @span.has(point.at) }
@@ -50,6 +52,7 @@ pub fn Cycle.new(span: Span, readings: [Point], take fridge: Fridge) -> Cycle {
     curve,
     warmth: warmth.accumulate(span.from, whole, fridge)[start..],
     peak: shape.find_peak(curve, stirs, fridge),
+    gains: stay_gains(own, curve, fridge),
     stirs,
     fridge,
   }
@@ -155,20 +158,12 @@ pub fn Cycle.rose_in_fridge(self) -> Bool {
   // Nobody knows what it gained before its starting height was taken.
   if @fridge.time_inside(@span.from, start.at) > max_silence { return true }
 
-  @fridge.stays.any(stay => {
-    is_after_peak = @peak is some(peak) and stay.from >= @curve[peak.reached].at
-    gain = gain_during(@curve, stay)
-    not is_after_peak and gain >= 3 and gain * 10 >= start.height
-  })
-}
+  for index, stay in @fridge.stays {
+    if @peak is some(peak) and stay.from >= @curve[peak.reached].at { break }
+    if @gains[index] >= 3 and @gains[index] * 10 >= start.height { return true }
+  }
 
-// Between the nearest points on the two sides of that time, or else the ends of the curve.
-fn gain_during(curve: [Point], stay: Span) -> Mm {
-  require not curve.is_empty()
-
-  first = curve.partition_point(point => point.at <= stay.from) - 1
-  last = curve.partition_point(point => point.at < stay.from or stay.has(point.at))
-  curve[min(last, curve.size - 1)].height - curve[max(first, 0)].height
+  false
 }
 
 // An observed peak. Its time and its temperature leave out any stay in the refrigerator.

@@ -19,15 +19,18 @@ pub fn Line.height_at(self, at: Moment) -> Mm {
 // How far above the line a point is.
 pub fn Line.excess(self, point: Point) -> Mm { point.height - @height_at(point.at) }
 
+pub fn rate_between(earlier: Point, later: Point) -> Rate {
+  Mm.units((later.height - earlier.height).units * 3600 / (later.at - earlier.at).seconds())
+}
+
 // The median rate between points that are up to half an hour apart. Few of those pairs have a spike
 // at one end, or a stir between them. The points are in order, each in a different second.
 pub fn usual_rate(points: [Point]) -> Rate? {
   var rates = List<Rate>()
   for index, earlier in points {
     for later in points[index + 1..] {
-      time = later.at - earlier.at
-      if time > 30m { break }
-      rates.push(Mm.units((later.height - earlier.height).units * 3600 / time.seconds()))
+      if later.at - earlier.at > 30m { break }
+      rates.push(rate_between(earlier, later))
     }
   }
 

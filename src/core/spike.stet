@@ -14,8 +14,8 @@ pub const longest_spike = 10m
 
 // Jitter is left for the medians, which even it out better. Between these two sizes, it depends on
 // the sensor whether a move is jitter or a spike.
-const least_spike: Mm = 3
-const sure_spike: Mm = 7
+pub const least_spike: Mm = 3
+pub const sure_spike: Mm = 7
 
 // The readings are in order of time. Each keeps its time and its temperature.
 pub fn flatten_spikes(readings: [Point]) -> List<Point> {

@@ -188,7 +188,7 @@ fn sides_of(readings: [Point], slots: [Point], drop: Drop) -> (Side, Side)? {
   (before, after)
 }
 
-fn between(points: [Point], start: Moment, end: Moment) -> [Point] {
+pub fn between(points: [Point], start: Moment, end: Moment) -> [Point] {
   later = points[points.partition_point(point => point.at < start)..]
   later[..later.partition_point(point => point.at <= end)]
 }

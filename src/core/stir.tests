@@ -2,7 +2,8 @@
 import random { Rng }
 import ./cycle { Cycle }
 import ./jars {
-  add_jitter, add_spike, cycle_of, has_observed_peak, minute, percent_of, through, typical, with_spikes,
+  add_jitter, add_spike, cycle_of, has_observed_peak, minute, percent_of, through, typical,
+  with_spikes,
 }
 import ./reading { Height }
 

@@ -1,0 +1,110 @@
+// What the starter gained during each stay in the refrigerator. The curve won't do, since smoothing
+// flattens a rise beside a silence, and so moves some of it from the counter into the stay.
+import ./curve { in_slots, is_gap, middle_of, Point, slot, window }
+import ./fridge { Fridge, Place }
+import ./line { Line, rate_between }
+import ./reading { Mm }
+import ./spike { jitter_near, least_spike, sure_spike }
+import ./stir { between }
+
+// The sensor should post at least this often, and a brief spike is over sooner.
+const longest_step = 15m
+
+// The height on coming out less the height on going in, or 0 if it's too soon to tell. Where a stay
+// goes past an end of the curve, that end stands in.
+pub fn stay_gains(readings: [Point], curve: [Point], fridge: Fridge) -> List<Mm> {
+  if curve.is_empty() or fridge.stays.is_empty() { return List.filled(fridge.stays.size, Mm(0)) }
+
+  (start, newest) = (curve[0], curve[curve.size - 1])
+  points = thin_to_moves(readings, fridge)
+  fridge.stays.map(stay => {
+    (from, until) = (max(stay.from, start.at), min(stay.until else newest.at, newest.at))
+    if until <= from { return Mm(0) }
+
+    (inward, outward) = (Move(from, points), Move(until, points))
+    before = inward.line(between(points, start.at, from), :counter) else Line.through(start, 0)
+    inside = between(points, from, until)
+    going_in = inward.height(inward.line(inside, :fridge), before, fridge)
+    if until == newest.at { return newest.height - going_in }
+
+    after = outward.line(between(points, until, newest.at), :counter)
+    last_inside = outward.line(inside, :fridge)
+    outward.height(last_inside, after else last_inside else return Mm(0), fridge) - going_in
+  })
+}
+
+// One point for each slot, which is the reading at a move if it has one.
+fn thin_to_moves(readings: [Point], fridge: Fridge) -> List<Point> {
+  moves = Set.of(fridge.stays.flat_map(stay => [stay.from, stay.until else stay.from]))
+  in_slots(readings)
+    .map(own => own.first_where(reading => moves.has(reading.at)) else middle_of(own))
+}
+
+// One end of a stay, and how unsteady the sensor was around it.
+type Move { at: Moment, jitter: Mm }
+
+fn Move.new(at: Moment, points: [Point]) -> Move {
+  index = points.partition_point(point => point.at < at)
+  Move { at, jitter: jitter_near(points, index, index) }
+}
+
+fn Move.distance(self, at: Moment) -> Duration { (at - @at).abs() }
+
+// The line from `inside` has none of the counter's rise, so it's the better guide if it's near.
+fn Move.height(self, inside: Line?, other: Line, fridge: Fridge) -> Mm {
+  farthest = max(@distance(other.at), longest_step)
+  line = if inside is some(cold) and @distance(cold.at) <= farthest { cold } else { other }
+
+  // A rise is taken to go on unseen on the counter, but not for long in the refrigerator.
+  reach = fridge.time_outside(min(line.at, @at), max(line.at, @at)) + slot
+  line.height_at(max(line.at - reach, min(@at, line.at + reach)))
+}
+
+// The line through the nearest steady points on one side of the move. It starts from the nearest.
+fn Move.line(self, side: [Point], place: Place) -> Line? {
+  stretches = steady_stretches(side, place, @jitter)
+  stretch = try stretches.min_by(points => @distance(points[0].at))
+  edge = if stretch[0].at < @at { stretch.size - 1 } else { 0 }
+  near = window(stretch, edge, covering: 20m, max_each_side: 3)
+  rate = rate_between(near[0], near[near.size - 1])
+
+  // The fit only evens out jitter, so a steady sensor's height stands. A tenth is just rounding.
+  leeway = max(@jitter - 0.1, 0)
+  error = Line.fit(near, rate).excess(stretch[edge]).clamp(-leeway, leeway)
+  Line { at: stretch[edge].at, height: stretch[edge].height - error, rate: max(rate, 0) }
+}
+
+// Splits the points where they jump, and keeps the stretches that outlast a spike. A stretch goes
+// on past a spike if the points come back to it.
+fn steady_stretches(points: [Point], place: Place, jitter: Mm) -> List<List<Point>> {
+  var stretches = List<List<Point>>()
+  for point in points {
+    is_back = stretches is [.., earlier, last]
+      and is_brief(last)
+      and not goes_on(last, point, place, jitter)
+      and goes_on(earlier, point, place, jitter)
+    if is_back { _ = stretches.pop() }
+
+    if edit stretches.last() is some(last) and goes_on(last, point, place, jitter) {
+      last.push(point)
+    } else {
+      stretches.push([point])
+    }
+  }
+
+  stretches.retain(stretch => not is_brief(stretch))
+  stretches
+}
+
+fn is_brief(stretch: [Point]) -> Bool {
+  stretch[stretch.size - 1].at - stretch[0].at < longest_step
+}
+
+// The step to this point is no more than jitter, or on the counter a rise at under 2% a minute.
+fn goes_on(stretch: [Point], point: Point, place: Place, jitter: Mm) -> Bool {
+  last = stretch[stretch.size - 1]
+  rise = point.height - last.height
+  is_own_rise = rise > 0 and rise * (50 * 60) < last.height * (point.at - last.at).seconds()
+  not is_gap(last, point)
+    and (rise.abs() < jitter.clamp(least_spike, sure_spike) or (place is :counter and is_own_rise))
+}
