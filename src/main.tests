@@ -1131,6 +1131,53 @@ test "pauses in the refrigerator don't shape the window of a starter that rose t
   })
 }
 
+// Adds nothing, that much and minus that much to the readings by turns.
+fn Logged.jittered(take self, jitter: Mm) -> Logged {
+  var readings = @readings
+  for index, edit reading in readings { reading.height += [0, jitter, -jitter][index % 3] }
+  Logged { readings, stay: @stay }
+}
+
+fn stirred_briskly() -> Logged {
+  rise = [(0, 40), (120, 40), (180, 76)]
+  Logged(rise[..] + [(181, 61), (310, 61), (385, 106), (445, 106), (1045, 40)], 1).jittered(1)
+}
+
+test "a large stir on a brisk rise is listed, and the peak comes later" {
+  rise = [(0, 50), (120, 50), (160, 82)]
+  jittery = Logged(rise[..] + [(165, 66), (290, 66), (350, 115), (410, 115), (1010, 50)])
+  steady = Logged(rise[..] + [(165, 58), (290, 58), (365, 118), (425, 118), (1025, 50)])
+  slow_sensor = Logged(
+    [(0, 40), (120, 40), (150, 58), (165, 46), (315, 46), (363, 75), (423, 75), (1023, 40)],
+    15,
+  )
+  (cycle, stirred_at, peak_at) = each(
+    (stirred_briskly(), 181, 385),
+    (jittery.jittered(0.5), 165, 350),
+    (steady, 165, 365),
+    (slow_sensor, 165, 363),
+  )
+
+  with_server(() => {
+    post_log([cycle])
+    reply = client("ann").get("/cycles")
+    expect reply.text_at("cycles.0.outcome") == "observed"
+    expect reply.int_at("cycles.0.stirs.size") == 1
+    for (path, minutes) in [("cycles.0.stirs.0", stirred_at), ("cycles.0.peak.at", peak_at)] {
+      since_feeding = minutes_at(reply, path) - minutes_at(reply, "cycles.0.feeding.at")
+      expect (since_feeding - F64(minutes)).abs() <= 20.0
+    }
+  })
+}
+
+test "a starter that rests after a stir on a brisk rise isn't forecast to have peaked" {
+  with_server(() => {
+    post_log([stirred_briskly().as_far_as(300)])
+    expect client("ann").get("/cycles").text_at("cycles.0.outcome") == "open"
+    expect client("ann").get("/forecast").text_at("status") == "learning"
+  })
+}
+
 test "only a member can read the log or move the jar" {
   with_server(() => {
     _ = feed(hours_ago(1))
