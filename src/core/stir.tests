@@ -280,3 +280,71 @@ test "a stir on a rise is listed if the good readings on its two sides meet the 
   cycle = cycle_of(with_spikes(through(corners, pace), [(at + 1, seen_at - 1)], hand))
   expect cycle.peak is none and cycle.stir_times().size == 1
 }
+
+// The corners of a rise at up to 1.9% a minute, which may have only just begun, and ends at a
+// reading.
+fn brisk_rise(pace: Int, edit rng: Rng) -> List<(Int, Int)> {
+  (start, rate) = (50 + rng.below(40), 20 + rng.below(170))
+  (at, minutes) = ((200 + rng.below(30)).round_up(pace), max(15, 2 * pace) + rng.below(70))
+  [(0, start), (at - minutes, start), (at, start + start * rate * minutes / 10_000)]
+}
+
+test "however brisk the rise, a stir that cuts it off is listed once and makes no peak" (
+  seed: u64,
+) {
+  var rng = random.new(seed)
+  (pace, is_jittery) = (1 + rng.below(15), rng.below(2) == 0)
+  rise = brisk_rise(pace, edit rng)
+  (at, high) = rise[2]
+
+  // README.md lets jitter hide a stir of a few times the least.
+  least = max(3, (high * max(pace, 10)).ceil_div(200))
+  low = high - least * (if is_jittery { 4 } else { 1 }) - rng.below(2) * rng.below(least * 2)
+
+  // Then it sinks, or else rises again, at once or after a rest.
+  is_sinking = rng.below(3) == 0
+  rest_until = at + pace + rng.below(2) * 130
+  top_at = rest_until + max(high * 2, (high * 3 / 2 - low) * (4 * pace + 20) / (high - low))
+  after: List<(Int, Int)> = if is_sinking {
+    [(at + 300, low * 7 / 10), (at + 400, low * 7 / 10)]
+  } else {
+    [(rest_until, low), (top_at, high * 3 / 2), (top_at + 600, high)]
+  }
+
+  var readings = through(rise + [(at + 1, low)] + after, pace)
+  if is_jittery { add_jitter(edit readings, edit rng) }
+  cycle = cycle_of(readings)
+  expect cycle.stir_times() is [listed] and (listed - minute(at)).abs() <= 20m
+  expect (cycle.outcome() is :observed) == not is_sinking
+  if cycle.peak_time() is some(peak) { expect (peak.time - 1m * top_at).abs() <= 45m }
+}
+
+test "however brisk the rise, a starter that's left alone has its peak and no stir" (seed: u64) {
+  var rng = random.new(seed)
+  pace = 1 + rng.below(15)
+  rise = brisk_rise(pace, edit rng)
+  ((_, start), (at, high)) = (rise[0], rise[2])
+  var readings = through(rise + [(at + 60, high + start / 2), (at + 660, start)], pace)
+  if rng.below(2) == 0 { add_jitter(edit readings, edit rng) }
+
+  hit = at - 60 + rng.below(100)
+  height: Height = if rng.below(2) == 0 { 0 } else { 500 }
+  cycle = cycle_of(with_spikes(readings, [(hit, hit + rng.below(11))], height))
+  expect has_observed_peak(cycle, minute(at + 60), within: 45m) and cycle.stirs.is_empty()
+}
+
+test "a large stir on a brisk rise is listed, despite a spike near it" {
+  (pace, hit, height) = (each(1, 5), each(160, 170, 180, 185, 195), each(Height(0), Height(300)))
+  corners = [
+    (0, 40),
+    (120, 40),
+    (180, 76),
+    (181, 56),
+    (310, 56),
+    (385, 106),
+    (445, 106),
+    (1045, 40),
+  ]
+  cycle = cycle_of(with_spikes(through(corners, pace), [(hit, hit + 4)], height))
+  expect has_observed_peak(cycle, minute(385), within: 20m) and cycle.stir_times().size == 1
+}
