@@ -63,6 +63,9 @@ Cycles
   starter was sinking, and by the jitter too if there's under an hour of readings before it. That
   takes 40 minutes of readings after it, and another stir within 40 minutes is listed with it as one.
   But if a spike hides the stir itself, it's enough that steady readings on its two sides meet the rule.
+- It's also enough that the readings run nearly straight for over 10 minutes on each side, weren't
+  sinking before, and rise at under 2% a minute. The drop then has to meet the rule with more to spare
+  than the jitter, and than a spike that would bend them as much.
 - A fall is measured from the highest point since the last stir, gap or move out of the refrigerator.
   In the refrigerator it has to be 20%. The newest 15 minutes of the curve don't count toward it. Nor
   does a step of the curve that loses 5% and 3 mm at 0.5% a minute, even if no stir is listed.

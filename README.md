@@ -218,8 +218,7 @@ Peaks
   confirmed. That part begins at least 5% and 3 mm below the top, or else at the start. Adding up the
   time in the refrigerator is only tested.
 
-Finding stirs isn't proved. One that's missed can still make a peak that the service learns from,
-and REVIEWS.md has a case.
+Finding stirs isn't proved. One that's missed can still make a peak that the service learns from.
 
 Forecasts
 - A forecast goes by the last 20 observed peaks of similar feedings, or all of them if there are

@@ -1,7 +1,7 @@
 // Finds stirs in the readings as they were posted. The smoothed curve won't do, since smoothing
 // clips the top of a stir, and spreads its loss over several points.
-import ./curve { is_gap, Point, split_at_gaps, thin }
-import ./line { Line, Rate, usual_rate }
+import ./curve { is_gap, middle_of, Point, split_at_gaps, thin }
+import ./line { Line, Rate, rate_between, usual_rate }
 import ./reading { Mm }
 import ./spike { jitter_near, longest_spike, without_spikes }
 
@@ -25,8 +25,8 @@ pub fn is_sudden_drop(earlier: Point, later: Point) -> Bool {
 // The fastest that a starter is taken to sink by itself, which is 0.4% a minute.
 fn fastest_sinking(height: Mm) -> Rate { Mm.units(height.units * -24 / 100) }
 
-// The same for rising, which is 1% a minute.
-fn fastest_rising(height: Mm) -> Rate { Mm.units(height.units * 60 / 100) }
+// The same for rising, which is 2% a minute.
+fn fastest_rising(height: Mm) -> Rate { Mm.units(height.units * 120 / 100) }
 
 pub fn is_steep(earlier: Point, later: Point) -> Bool {
   Line.through(earlier, fastest_sinking(earlier.height)).excess(later) < 0
@@ -46,6 +46,7 @@ fn stirs_in_run(readings: [Point]) -> List<Stir> {
 
   good = credible(readings)
   slots = thin(good)
+  (minutes, good_minutes) = (thin_to_minutes(readings), thin_to_minutes(good))
   var stirs = List<Stir>()
   for drop in drops {
     // A drop that overlaps a stir is more of that stir.
@@ -56,6 +57,8 @@ fn stirs_in_run(readings: [Point]) -> List<Stir> {
 
     stir = as_stir(readings, slots, drop)
       else stir_behind_spike(readings, good, slots, drop)
+      else stir_between_lines(minutes, readings, drop)
+      else stir_between_lines(good_minutes, readings, drop)
       else continue
     if edit stirs.last() is some(last) and is_same_stir(last, stir) {
       last = Stir { ..stir, from: last.from }
@@ -67,8 +70,12 @@ fn stirs_in_run(readings: [Point]) -> List<Stir> {
   stirs
 }
 
-// Leaves out the spikes, except where the heights came to one gently. That's the top of a rise,
-// which looks like a spike once a stir has cut it off.
+fn thin_to_minutes(readings: [Point]) -> List<Point> {
+  readings.chunks_by(reading => reading.at.round_down(1m)).map(middle_of)
+}
+
+// Leaves out the spikes, except where the heights came to one gently, or at the rate that they were
+// already rising. That's the top of a rise, which looks like a spike once a stir has cut it off.
 fn credible(readings: [Point]) -> List<Point> {
   sure = without_spikes(readings)
   var kept = List<Point>(), next = 0, is_kept = false
@@ -76,7 +83,9 @@ fn credible(readings: [Point]) -> List<Point> {
     is_sure = sure.get(next)?.at == reading.at
     if is_sure { next += 1 }
 
-    is_kept = is_sure or (is_kept and is_gentle(readings[index - 1], reading))
+    is_kept = is_sure
+      or (is_kept and is_gentle(readings[index - 1], reading))
+      or keeps_rising(kept, reading)
     if is_kept { kept.push(reading) }
   }
 
@@ -88,6 +97,15 @@ fn is_gentle(earlier: Point, later: Point) -> Bool {
   rise = later.height - earlier.height
   -3 < rise
     and (rise < 3 or rise * (100 * 120) <= earlier.height * (later.at - earlier.at).seconds())
+}
+
+// It's in line with the rise of the last ten minutes that were kept, even if a spike came between.
+fn keeps_rising(kept: [Point], reading: Point) -> Bool {
+  last = kept.last() else return false
+  earlier = kept.get(kept.partition_point(point => last.at - point.at >= 10m) - 1) else return false
+  reading.at - last.at <= 30m
+    and last.height - earlier.height >= 3
+    and Line.through(last, rate_between(earlier, last)).excess(reading).abs() <= 4
 }
 
 // A spike near a stir can pass for a second one, since the level differs on its two sides too.
@@ -167,6 +185,52 @@ fn stir_behind_spike(readings: [Point], good: [Point], slots: [Point], drop: Dro
   Stir { from, to: bottom(readings[wider.to..]), is_clear: false }
 }
 
+// A brisk rise is too recent to show in a side's rate or its level, so those understate the loss.
+// This goes by just the `points` nearest the drop. If they run straight on each side for longer
+// than a spike, then nothing jumped up to the drop or back from it.
+fn stir_between_lines(points: [Point], readings: [Point], drop: Drop) -> Stir? {
+  earlier = points[..points.partition_point(point => point.at <= readings[drop.from].at)]
+  rest = points[points.partition_point(point => point.at < readings[drop.to].at)..]
+  if earlier.size < 3 or rest.is_empty() { return none }
+
+  (from, to) = (earlier[earlier.size - 1], bottom(rest))
+  later = rest[rest.partition_point(point => point.at < to.at)..]
+  first = earlier.partition_point(point => point.at < from.at - longest_spike) - 1
+  last = later.partition_point(point => point.at <= to.at + longest_spike)
+  if is_gap(from, to) or first < 0 or max(last, 2) >= later.size { return none }
+
+  (before, after) = (earlier[min(first, earlier.size - 3)..], later[..max(last, 2) + 1])
+  jitter = jitter_near(points, earlier.size - 1, earlier.size)
+  was_sinking = before[0].height - from.height > jitter
+  is_down = later[..last + 1].all(point => from.height - point.height >= 3)
+  if was_sinking
+      or not is_down
+      or outruns_starter(before, jitter)
+      or outruns_starter(after, jitter) {
+    return none
+  }
+
+  // The loss has to meet the rule without what a spike could account for, and half as much again.
+  (up, back) = (largest_jump(before), largest_jump(after))
+  doubt = max(jitter, max(up, back) + Mm.units((up + back).units / 2))
+  if not is_sudden_drop(Point { ..from, height: max(from.height - doubt, 0) }, to) { return none }
+  Stir { from, to, is_clear: false }
+}
+
+// Spikes in opposite directions can make a straight line too, but a steeper one.
+fn outruns_starter(points: [Point], jitter: Mm) -> Bool {
+  Line.through(points[0], fastest_rising(points[0].height)).excess(points[points.size - 1]) > jitter
+}
+
+// How large a jump would bend a straight line as much as these points are bent.
+fn largest_jump(points: [Point]) -> Mm {
+  require points.size >= 3
+
+  chord = Line.through(points[0], rate_between(points[0], points[points.size - 1]))
+  offsets = points.map(point => chord.excess(point).units).sorted()
+  Mm.units((offsets[offsets.size - 1] - offsets[0]) * (points.size - 1) / (points.size - 2))
+}
+
 fn dwarfs_jitter(from: Point, to: Point, jitter: Mm) -> Bool {
   from.height - to.height >= jitter * 10
 }
@@ -231,7 +295,7 @@ fn stays_down(before: Side, after: Side) -> Bool {
   is_regrowing = after.rises_evenly(loss)
     and after.readings.all(reading => before.edge.height - reading.height >= 3)
   (is_down or (not is_sinking and is_regrowing))
-    and (was_up or (not is_sinking and before.rises_evenly(loss)))
+    and (was_up or (before.rate >= 0 and before.rises_evenly(loss)))
 }
 
 // The rate doesn't show a rise that has only just begun, or only just been seen. That's no jump if

@@ -314,7 +314,7 @@ test "however brisk the rise, a stir that cuts it off is listed once and makes n
   var readings = through(rise + [(at + 1, low)] + after, pace)
   if is_jittery { add_jitter(edit readings, edit rng) }
   cycle = cycle_of(readings)
-  expect cycle.stir_times() is [listed] and (listed - minute(at)).abs() <= 20m
+  expect cycle.stir_times() is [listed] and (listed - minute(at)).abs() <= 1m * max(20, 2 * pace)
   expect (cycle.outcome() is :observed) == not is_sinking
   if cycle.peak_time() is some(peak) { expect (peak.time - 1m * top_at).abs() <= 45m }
 }
