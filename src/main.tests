@@ -9,7 +9,7 @@ import server/request_search
 import server/scenarios { Reply, TestClient, anonymous, as_user, kill, power_loss, start, wait }
 import ./core/jars { minute, through, typical, with_spikes, with_temperature }
 import ./core/curve { Point }
-import ./core/reading { Height, Mm, Temperature }
+import ./core/reading { Celsius, Height, Mm, Temperature }
 
 with scenarios
 
@@ -1175,6 +1175,48 @@ test "a starter that rests after a stir on a brisk rise isn't forecast to have p
     post_log([stirred_briskly().as_far_as(300)])
     expect client("ann").get("/cycles").text_at("cycles.0.outcome") == "open"
     expect client("ann").get("/forecast").text_at("status") == "learning"
+  })
+}
+
+// The quick cycle, from a thermometer that reads the same throughout.
+fn quick_at(temperature: Temperature) -> Logged {
+  Logged { readings: with_temperature(Logged(quick.corners).readings, 0, 1020, temperature) }
+}
+
+test "a stuck thermometer's cycle keeps its peak, but doesn't shape a window" {
+  stuck_at = each(Temperature(-50), Temperature(0), Temperature(85))
+  with_server(() => {
+    post_log([quick_at(24), quick_at(stuck_at), quick_at(24).as_far_as(60)])
+    expect planned(300)[1] == "wait: 228 300 372 from 1, fits"
+    forecast = client("ann").get("/forecast")
+    expect ["earliest", "likely", "latest"].map(
+      name => minutes_at(forecast, "window.{name}") + 60.0
+    ) == [288.0, 360.0, 432.0]
+    expect forecast.int_at("window.cycles") == 1
+
+    times = client("ann").get("/peak-times")
+    expect times.int_at("temperatures.size") == 1 and times.int_at("temperatures.0.from_c") == 24
+    cycles = client("ann").get("/cycles")
+    expect cycles.text_at("cycles.1.outcome") == "temperature_fault"
+    expect cycles.json_at("cycles.1.peak.hours") == "6.00"
+  })
+}
+
+test "stuck thermometers give no recipe or trend, but a cycle's own forecast is still peaked" {
+  with_server(() => {
+    post_log([-50, 0, 85, 4].map(degrees => quick_at(Celsius.units(degrees * 10))))
+    expect planned(1440) == ["learning"]
+    expect client("ann").get("/trend").text_at("trend") == "learning"
+    forecast = client("ann").get("/forecast")
+    expect forecast.text_at("status") == "peaked" and minutes_at(forecast, "peaked_at") == -660.0
+  })
+}
+
+test "a thermometer that's stuck at a believable warm value is believed" {
+  with_server(() => {
+    post_log([quick_at(24), quick_at(20), quick_at(24).as_far_as(60)])
+    expect client("ann").get("/cycles").text_at("cycles.1.outcome") == "observed"
+    expect client("ann").get("/forecast").int_at("window.cycles") == 2
   })
 }
 
