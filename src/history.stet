@@ -144,6 +144,9 @@ pub fn History.observed_peaks(self, kind: Kind, at_most: Size? = none) -> List<P
     any fed_at in @feeding_times { @similar_peak(fed_at, kind) == peak }
   }
 
+  // No peak is taken to need no warmth, which would put a window at the moment of feeding.
+  claim every peak in result { peak.warmth > 0s }
+
   // It leaves none out, except older ones once it has enough.
   claim any oldest in 0..=@feeding_times.size {
     result == @similar_peaks_since(oldest, kind) and (oldest == 0 or at_most == result.size)

@@ -7,7 +7,7 @@ import ./shape { Peak }
 import ./span { Span }
 import ./stay { stay_gains }
 import ./stir { find_stirs, has_dropped, Stir }
-import ./thermometer { mend_temperatures }
+import ./thermometer { is_plausible, mend_temperatures }
 import ./warmth { Warmth }
 
 // A feeding may be posted before the jar has been emptied and refilled, so the starting height is
@@ -18,6 +18,7 @@ pub type Cycle {
   pub readonly span: Span,
   pub readonly fridge: Fridge,
   pub readonly reading_count: Size,
+  pub readonly has_plausible_temperature: Bool,
   pub readonly curve: List<Point>,    // It begins at the starting height.
   pub readonly warmth: List<Warmth>,  // at each point of the curve
   pub readonly stirs: List<Stir>,     // including the emptying of the jar, which is no fall either
@@ -40,6 +41,8 @@ pub fn Cycle.new(span: Span, readings: [Point], take fridge: Fridge) -> Cycle {
   claim result.span == span and result.fridge == fridge and result.reading_count == its_own.size
   claim begins_at_start(result.curve, smooth(its_own), span.from)
   claim result.stirs == find_stirs(its_own)
+  claim result.has_plausible_temperature
+    == any reading in readings { span.has(reading.at) and -20 <= reading.temperature <= 60 }
 
   own = mend_temperatures(readings.filter(reading => span.has(reading.at)))
   whole = smooth(own)
@@ -49,6 +52,7 @@ pub fn Cycle.new(span: Span, readings: [Point], take fridge: Fridge) -> Cycle {
   Cycle {
     span,
     reading_count: own.size,
+    has_plausible_temperature: own.any(is_plausible),
     curve,
     warmth: warmth.accumulate(span.from, whole, fridge)[start..],
     peak: shape.find_peak(curve, stirs, fridge),
@@ -190,6 +194,11 @@ pub fn Cycle.outcome(self) -> Outcome {
       (low == 0 or shape.is_well_below(@curve[low], @curve[found.top]))
         and @fridge.time_inside(@curve[low].at, @curve[found.confirmed].at) <= 0s
     }
+  }
+
+  // Its warmth can be believed.
+  claim if result is :observed {
+    @has_plausible_temperature and @peak is some(found) and @warmth[found.reached] > 0s
   }
 
   peak = @peak else return if @span.until is none { :open } else { :cut_short }

@@ -278,6 +278,25 @@ test "however a thermometer fails, a cycle goes by the temperatures that it got 
   expect good.is_empty() or cycle.curve.all(point => -20 <= point.temperature <= 60)
 }
 
+test "a peak is learned from just if a temperature can be believed, and it had warmth" (seed: u64) {
+  var rng = random.new(seed), readings = through(typical, 1 + rng.below(15))
+  choices: List<Temperature> = [-100, -20.1, -20, 0, 4, 4.1, 24, 60, 60.1, 200]
+  (first, then) = (choices[rng.below(10)], choices[rng.below(10)])
+  changed_at = minute([60 + rng.below(200), 420 + rng.below(500)][rng.below(2)])
+  for edit reading in readings {
+    reading.temperature = if reading.at < changed_at { first } else { then }
+  }
+
+  // The peak is at about minute 350. A faulty temperature counts as the other one.
+  believed = [first, then].filter(temperature => -20 <= temperature <= 60)
+  by_peak = believed.first_items(if changed_at < minute(350) { 2 } else { 1 })
+  is_learned = by_peak.any(temperature => temperature > 4)
+  cycle = cycle_of(readings)
+  expect (cycle.peak_time() is not none) == is_learned
+  expect cycle.outcome().name == if is_learned { "observed" } else { "temperature_fault" }
+  expect cycle.peak == cycle_of(jars.with_temperature(readings, 0, 960, 24)).peak
+}
+
 test "any readings can be analyzed" (steps: [(u8, Height, Temperature)], chilled_at: u16) {
   var readings = List<Point>(), now = 0
   for (minutes, height, temperature) in steps {

@@ -5,7 +5,7 @@ import ./reading { Temperature }
 const lowest: Temperature = -20
 const highest: Temperature = 60
 
-fn is_plausible(reading: Point) -> Bool { lowest <= reading.temperature <= highest }
+pub fn is_plausible(reading: Point) -> Bool { lowest <= reading.temperature <= highest }
 
 // The readings are one cycle's, in order of time. A faulty one takes the last plausible temperature
 // before it, or else the first after.
