@@ -27,6 +27,7 @@
 14. A resized recipe makes at least what I need, and I can post it as a feeding just as it's given.
 15. What my starter gains on the counter is never taken for a rise in the refrigerator, within
     README.md's limit.
+16. A cycle with no believable temperature, or no warmth, never teaches the service anything.
 
 ## Other rules
 Entries

@@ -56,7 +56,8 @@ within 1 mm of that. On a rounded top, that's some 20 minutes before the highest
 
 A cycle's `outcome` is `open` until it has a peak, or `cut_short` if it was fed again first. With a
 peak it's `observed`, unless the time is in doubt: `stirred_at_peak`, `chilled_at_peak` or
-`sensor_gap`. The service learns only from `observed` cycles.
+`sensor_gap`. Failing those, it's `temperature_fault` if the cycle has no temperature from −20 to
+60 °C, or had gained no warmth by its peak's time. The service learns only from `observed` cycles.
 
 `rose_in_fridge` is true if the starter gained 3 mm and 10% in one stay that began before its peak,
 or spent over an hour inside before its starting height was taken. It doesn't change the outcome. Such
@@ -165,9 +166,11 @@ jittery sensor's readings. If a spike hides a cycle's first readings, or the sta
 20 mm an hour from the first minute, the starting height is that of a little later.
 
 A temperature above 60 °C or below −20 °C is taken for a fault, and counts as the cycle's last one
-inside that range, or else its next. If the cycle has none, it's believed. The reading is still listed
-as posted, and its height counts. Inside the range, one brief spike of temperature is ignored, but two
-within half an hour, or a longer one, may be believed and move the window.
+inside that range, or else its next. If the cycle has none, its own forecast believes it, but nothing
+is learned from it. The reading is still listed as posted, and its height counts. Inside the range, one
+brief spike of temperature is ignored, but two within half an hour, or a longer one, may be believed and
+move the window. **A thermometer that's stuck at a believable warm value, above 4 °C, is still
+believed.**
 
 ## Stirs
 
@@ -217,6 +220,8 @@ Peaks
 - The jar also has to be out of the refrigerator from the last part of the rise until the peak is
   confirmed. That part begins at least 5% and 3 mm below the top, or else at the start. Adding up the
   time in the refrigerator is only tested.
+- A cycle is `observed`, and so learned from, only if one of its readings has a temperature from −20
+  to 60 °C, and it had some warmth at its peak's time. Adding up that warmth is only tested.
 
 Finding stirs isn't proved. One that's missed can still make a peak that the service learns from.
 
@@ -250,7 +255,8 @@ Saved entries
 Only tested:
 - Cycles: finding stirs and telling them from jitter and spikes, that the curve follows the readings
   and is in order, that real peaks are found, the larger fall that it takes in the refrigerator, the
-  lag, the collapse, `sensor_gap`, `chilled_at_peak`, `rose_in_fridge` and warmth.
+  lag, the collapse, `sensor_gap`, `chilled_at_peak`, which doubt an outcome names, `rose_in_fridge`
+  and warmth.
 - Forecasts: when there's a window, whether it's `expected` or `overdue`, which 7 peaks it uses, and
   turning their warmth into times.
 - Peak times and the trend, including that they leave out rises in the refrigerator.

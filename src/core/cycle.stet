@@ -27,6 +27,7 @@ pub type Cycle {
 }
   // Every height, the first included, was taken after this feeding and before the next.
   claim every point in @curve { @span.has(point.at) }
+  claim @warmth.size == @curve.size
   claim if @peak is some(peak) { shape.is_confirmed(@curve, peak) }
   claim if @peak is some(peak) { shape.is_unstirred_fall(@curve, @stirs, peak) }
 
@@ -173,9 +174,16 @@ pub fn Cycle.rose_in_fridge(self) -> Bool {
 // An observed peak. Its time and its temperature leave out any stay in the refrigerator.
 pub data PeakTime { time: Duration, warmth: Warmth, temperature: Temperature }
 
-// In the last three, a peak was confirmed, but the starter might otherwise have gone on rising, or
+// In the last four, a peak was confirmed, but the starter might otherwise have gone on rising, or
 // its warmth isn't known.
-pub type Outcome = open | cut_short | observed | sensor_gap | chilled_at_peak | stirred_at_peak
+pub type Outcome =
+  | open
+  | cut_short
+  | observed
+  | sensor_gap
+  | chilled_at_peak
+  | stirred_at_peak
+  | temperature_fault
 
 pub fn Cycle.outcome(self) -> Outcome {
   claim (result is :cut_short) == (@peak is none and @span.until is not none)
@@ -208,6 +216,8 @@ pub fn Cycle.outcome(self) -> Outcome {
     :chilled_at_peak
   } else if @was_stirred_between(peak.reached, peak.confirmed) {
     :stirred_at_peak
+  } else if not @has_plausible_temperature or @warmth[peak.reached] <= 0s {
+    :temperature_fault
   } else {
     :observed
   }
