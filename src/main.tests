@@ -1220,6 +1220,31 @@ test "a thermometer that's stuck at a believable warm value is believed" {
   })
 }
 
+test "a loose probe's reading is saved with its batch and listed, and its height counts" {
+  with_server(() => {
+    expect feed(in_minutes(-1020)).status() == 201
+    sent = quick_at(24).readings.map(point => {
+      at = in_minutes((point.at - minute(1020)) / 1m)
+      reading_json(
+        at,
+        F64(point.height.units) / 10.0,
+        if point.at == minute(200) { -127.0 } else { 24.0 },
+      )
+    })
+
+    expect post_batch(sent).body == `{"saved":205,"repeated":0}`
+    for _ in 0..2 {
+      expect client("ann").get("/readings?limit=200").json_at("readings.164.temperature_c")
+        == "-127.0"
+      cycle = client("ann").get("/cycles/{in_minutes(-1020)}")
+      expect cycle.text_at("outcome") == "observed" and cycle.int_at("readings") == 205
+      expect cycle.json_at("peak.hours") == "6.00" and cycle.json_at("peak.warmth_hours") == "6.00"
+      kill()
+      start([])
+    }
+  })
+}
+
 test "only a member can read the log or move the jar" {
   with_server(() => {
     _ = feed(hours_ago(1))
