@@ -1245,6 +1245,25 @@ test "a loose probe's reading is saved with its batch and listed, and its height
   })
 }
 
+test "a reading is kept just if it's within 1,000 °C of zero, and a planned one has its own limits" {
+  with_server(() => {
+    _ = feed(hours_ago(1))
+    edges = [-10_001, -10_000, -1_001, -1_000, 2_000, 2_001, 2_010, 2_550, 10_000, 10_001]
+    for index, tenths in edges[..] + List.filled_by(60, n => n * 367 - 11_000) {
+      degrees = Celsius.units(tenths)
+      sent = reading_json(in_minutes(index - 100), 50.0, F64(tenths) / 10.0)
+      is_kept = -1_000 <= degrees <= 1_000
+      expect client("jar").post("/readings", sent).status() == if is_kept { 200 } else { 400 }
+      listed = client("ann").get("/readings?limit=1")
+      expect not is_kept or listed.json_at("readings.0.temperature_c") == "{degrees}"
+
+      for path in ["/forecast?temperature_c={degrees}", plan_path(1440, temperature: "{degrees}")] {
+        expect client("ann").get(path).status() == if -100 <= degrees <= 200 { 200 } else { 400 }
+      }
+    }
+  })
+}
+
 test "only a member can read the log or move the jar" {
   with_server(() => {
     _ = feed(hours_ago(1))
