@@ -27,6 +27,10 @@ it's called by a domain name, list that in `HOSTS`. In another terminal:
 Height is measured from the bottom of the jar. Have the sensor post at least every 15 minutes. A
 forecast needs a few readings, and one observed peak after a similar feeding.
 
+A reading's height may be from 0 to 10,000 mm, and its temperature from −1,000 to 1,000 °C, ends
+included. Beyond that it gets 400, and so does its whole batch. A temperature that you give to
+`/forecast` or `/plan` may be from −100 to 200 °C.
+
 All readings are kept in memory, and working out a cycle takes about 100 bytes more for each of its
 own, which is 300 MB for five weeks of one a second. To cap the total, set `STET_MEMORY`, as in
 `2G`.

@@ -103,7 +103,7 @@ test "a batch is saved whole or not at all" {
     expect post_batch([reading_json(early, 50.0)]).status() == 200
     expect post_batch([good, reading_json(early, 51.0)]).status() == 409
     expect post_batch([good, reading_json(early, -1.0)]).status() == 400
-    expect post_batch([good, reading_json(early, 50.0, 201.0)]).status() == 400
+    expect post_batch([good, reading_json(early, 50.0, 1_000.1)]).status() == 400
     expect post_batch([good, reading_json("2028-01-01T00:00:00Z", 50.0)]).status() == 400
     expect post_batch([good, `{"height_mm":50,"temperature_c":24}`]).status() == 400
     expect post_batch([good, reading_json(early, 50.0)]).body == `{"saved":1,"repeated":1}`

@@ -18,7 +18,8 @@ pub fn entry_time(sent: Moment?, now: Moment) -> Moment {
 
 // These are floats because a sensor may send any number of places, as in 23.4375.
 pub type SentHeight = F64 where 0.0 <= it <= 10_000.0, "must be 0 to 10000"
-pub type SentTemperature = F64 where -100.0 <= it <= 200.0, "must be -100 to 200"
+pub type SentTemperature = F64 where -1_000.0 <= it <= 1_000.0, "must be -1000 to 1000"
+pub type PlannedTemperature = F64 where -100.0 <= it <= 200.0, "must be -100 to 200"
 
 pub fn height(sent: SentHeight) -> Height {
   Mm.from_float(sent, :half_even) else panic("a sent height is in range")

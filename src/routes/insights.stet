@@ -9,7 +9,7 @@ import /src/core/reading { Celsius }
 import /src/history { History, Kind }
 import /src/state { database, Feeding, State }
 import ./feedings { FeedingView }
-import ./inputs { SentTemperature }
+import ./inputs { PlannedTemperature }
 import ./outputs { hours, Hours }
 
 pub fn add_routes(edit router: http.Router<Text>) {
@@ -60,7 +60,7 @@ fn show_peak_times(_: Staff<Text>, request: Request, comparison: Comparison) -> 
   })
 }
 
-data Plan is http.Query { temperature_c: SentTemperature? }
+data Plan is http.Query { temperature_c: PlannedTemperature? }
 
 pub data WindowView {
   earliest: Moment,

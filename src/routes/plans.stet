@@ -8,14 +8,14 @@ import /src/core/recipe { NeededGrams, Recipe }
 import /src/core/schedule { Schedule, usual_warm_up, WarmUpMinutes }
 import /src/history { History }
 import /src/state { database }
-import ./inputs { SentTemperature }
+import ./inputs { PlannedTemperature }
 import ./insights { chosen_feeding, window_view, WindowView }
 
 pub fn add_routes(edit router: http.Router<Text>) { router.read("GET /plan", show) }
 
 data Wish {
   mix_at: Moment,
-  temperature_c: SentTemperature,
+  temperature_c: PlannedTemperature,
   free_from: Moment?,
   free_until: Moment?,
   warm_up_minutes: WarmUpMinutes = usual_warm_up,
