@@ -1264,6 +1264,25 @@ test "a reading is kept just if it's within 1,000 °C of zero, and a planned one
   })
 }
 
+test "a misspelled name in a query is refused and named, unless the token is refused first" {
+  with_server(() => {
+    post_feedings([quick])
+    for (path, name) in [
+      (plan_path(1440, free("untill", 600)), "free_untill"),
+      (plan_path(1440, "&need=330"), "need"),
+      ("/forecast?temperature=30", "temperature"),
+      ("/trend?lik=x", "lik"),
+      ("/cycles?limt=5", "limt"),
+    ] {
+      reply = client("ann").get(path)
+      expect reply.status() == 400 and reply.text_at("field") == name
+      expect anonymous().get(path).status() == 401 and client("jar").get(path).status() == 403
+    }
+
+    expect recipes(1440, "&need_g=330") == ["110, 110, 110 of rye"]
+  })
+}
+
 test "only a member can read the log or move the jar" {
   with_server(() => {
     _ = feed(hours_ago(1))
