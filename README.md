@@ -51,6 +51,9 @@ own, which is 300 MB for five weeks of one a second. To cap the total, set `STET
 | `GET /peak-times` | The observed hours to peak at each temperature |
 | `GET /trend` | `livelier`, `steady`, `slower`, or still `learning` |
 
+An unknown name gets 400, with that name as the `field`, in a body or in the query of a route that
+takes one. A caller who's refused for their token is refused for that first.
+
 A sensor's token opens only the first two. `at` is an RFC 3339 time, and is now if it's left out.
 The last two compare feedings like the latest, or like the one at `?like=TIME`. `warmth_hours` is
 accumulated warmth, as the hours that the same fermentation would take at 24 °C.

@@ -1,7 +1,7 @@
 // The routes that show feeding cycles. A cycle's id is its feeding's time.
 import error
 import json { Json }
-import server/http { Request, Staff }
+import server/http { Later, Request, Staff }
 import server/verbs { Verbs }
 import /src/core/cycle { Cycle, Outcome }
 import /src/core/reading { Celsius, Mm }
@@ -92,7 +92,8 @@ fn view(cycle: Cycle, feeding: Feeding) -> CycleView {
 data Cycles { cycles: List<CycleView>, next: Text? }
 Cycles is Json { writes_null = true }
 
-fn list(_: Staff<Text>, request: Request, paging: Paging) -> Cycles {
+fn list(_: Staff<Text>, request: Request, query: Later<Paging>) -> Cycles {
+  paging = inputs.read_query(request, query)
   database.read(request, state => {
     log = History(state)
     page = state.feedings.all()

@@ -1,6 +1,8 @@
 // Inputs that several routes share.
 import error
-import server/http
+import format
+import url
+import server/http { Later, Request }
 import /src/core/reading { Celsius, Height, Mm, Temperature }
 
 const max_clock_skew = 5m
@@ -27,6 +29,22 @@ pub fn height(sent: SentHeight) -> Height {
 
 pub fn temperature(sent: SentTemperature) -> Temperature {
   Celsius.from_float(sent, :half_even) else panic("a sent temperature is in range")
+}
+
+// Every route reads its query through this, since the library skips a name that it doesn't know.
+pub fn read_query<T: http.Query + http.Input>(request: Request, query: Later<T>) -> T {
+  known = format.names_of<T, http.InQuery>() catch _ { panic("a query is a record") }
+  (_, sent) = request.target().cut('?')
+  for param in url.parse_query(sent else "") {
+    if not known.has(param.name) {
+      fail error.with_field(
+        error.bad_request("isn't a known field", code: "unknown_name"),
+        param.name,
+      )
+    }
+  }
+
+  query.read()
 }
 
 pub type PageSize = Int where 1 <= it <= 200

@@ -1,7 +1,7 @@
 // The routes that compare similar feedings.
 import error
 import json { Json }
-import server/http { Request, Staff }
+import server/http { Later, Request, Staff }
 import server/verbs { Verbs }
 import /src/core/forecast { Window }
 import /src/core/learning
@@ -42,7 +42,8 @@ data BandView {
 
 data PeakTimesView is Json { like: FeedingView, temperatures: List<BandView> }
 
-fn show_peak_times(_: Staff<Text>, request: Request, comparison: Comparison) -> PeakTimesView {
+fn show_peak_times(_: Staff<Text>, request: Request, query: Later<Comparison>) -> PeakTimesView {
+  comparison = inputs.read_query(request, query)
   database.read(request, state => {
     (fed_at, feeding) = chosen_feeding(state, comparison.like)
     bands = learning.by_temperature(History(state).observed_peaks(on_counter(feeding)))
@@ -84,7 +85,8 @@ data ForecastView {
 
 ForecastView is Json { writes_null = true }
 
-fn show_forecast(_: Staff<Text>, request: Request, plan: Plan) -> ForecastView {
+fn show_forecast(_: Staff<Text>, request: Request, query: Later<Plan>) -> ForecastView {
+  plan = inputs.read_query(request, query)
   now = Clock.now().round_down(1s)
   planned = plan.temperature_c.map(inputs.temperature)
   database.read(request, state => {
@@ -107,7 +109,8 @@ data TrendView {
 
 TrendView is Json { writes_null = true }
 
-fn show_trend(_: Staff<Text>, request: Request, comparison: Comparison) -> TrendView {
+fn show_trend(_: Staff<Text>, request: Request, query: Later<Comparison>) -> TrendView {
+  comparison = inputs.read_query(request, query)
   database.read(request, state => {
     (fed_at, feeding) = chosen_feeding(state, comparison.like)
     peaks = History(state).observed_peaks(on_counter(feeding), at_most: learning.recent_peaks)

@@ -1,7 +1,7 @@
 // The routes for moves into and out of the refrigerator. A move's time is its id.
 import error
 import json { Json }
-import server/http { Created, Reply, Request, Response, Staff }
+import server/http { Created, Later, Reply, Request, Response, Staff }
 import server/verbs { Verbs }
 import /src/core/fridge { Place }
 import /src/state { database, Move }
@@ -19,7 +19,8 @@ data MoveView is Json { at: Moment, to: Place, by: Text }
 data Moves { moves: List<MoveView>, next: Text? }
 Moves is Json { writes_null = true }
 
-fn list(_: Staff<Text>, request: Request, paging: Paging) -> Moves {
+fn list(_: Staff<Text>, request: Request, query: Later<Paging>) -> Moves {
+  paging = inputs.read_query(request, query)
   database.read(request, state => {
     page = state.moves.all().reversed().page(paging.from, paging.limit, (at, move) => {
       some(MoveView { at, to: move.to, by: move.by })

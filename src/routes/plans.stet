@@ -1,7 +1,7 @@
 // The route that plans backward from a mixing time.
 import error
 import json { Json }
-import server/http { Request, Staff }
+import server/http { Later, Request, Staff }
 import server/verbs { Verbs }
 import /src/core/plan { Option, Status }
 import /src/core/recipe { NeededGrams, Recipe }
@@ -73,7 +73,8 @@ fn option_view(option: Option) -> OptionView {
 
 data PlanView is Json { mix_at: Moment, status: Status, options: List<OptionView> }
 
-fn show(_: Staff<Text>, request: Request, wish: Wish) -> PlanView {
+fn show(_: Staff<Text>, request: Request, query: Later<Wish>) -> PlanView {
+  wish = inputs.read_query(request, query)
   schedule = wish.schedule(Clock.now())
   temperature = inputs.temperature(wish.temperature_c)
   database.read(request, state => {

@@ -1,7 +1,7 @@
 // The routes for the sensor's readings.
 import error
 import json { Json }
-import server/http { Request, Response, SignedIn, Staff }
+import server/http { Later, Request, Response, SignedIn, Staff }
 import server/verbs { Verbs }
 import /src/core/reading { Celsius, Mm, Reading }
 import /src/state { database }
@@ -52,7 +52,8 @@ data ReadingView { at: Moment, height_mm: Mm, temperature_c: Celsius }
 data Readings { readings: List<ReadingView>, next: Text? }
 Readings is Json { writes_null = true }
 
-fn list(_: Staff<Text>, request: Request, paging: Paging) -> Readings {
+fn list(_: Staff<Text>, request: Request, query: Later<Paging>) -> Readings {
+  paging = inputs.read_query(request, query)
   database.read(request, state => {
     page = state.readings.all().reversed().page(paging.from, paging.limit, (at, measured) => {
       some(ReadingView { at, height_mm: measured.height, temperature_c: measured.temperature })
