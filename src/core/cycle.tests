@@ -174,6 +174,11 @@ test "a rise that was seen in the refrigerator stands once the jar is out, even 
   expect rose_in(readings.filter(point => point.at <= now), [60, 3000])
 }
 
+test "a sinking starter whose sensor is lost just inside the refrigerator hasn't risen there" {
+  readings = through([(0, 30), (60, 30), (300, 120), (360, 98), (361, 98)])
+  expect not rose_in(readings, [each(340..360)])
+}
+
 test "a rise on the counter that a sensor is slow to report isn't one in the refrigerator" {
   readings = through([(0, 50), (120, 50), (180, 74), (3060, 74), (3180, 122)], each(1, 5))
   (lost_at, found_at) = (minute(each(150, 180)), minute(each(3060, 3110)))

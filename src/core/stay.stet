@@ -21,11 +21,15 @@ pub fn stay_gains(readings: [Point], curve: [Point], fridge: Fridge) -> List<Mm>
     (from, until) = (max(stay.from, start.at), min(stay.until else newest.at, newest.at))
     if until <= from { return Mm(0) }
 
+    // The curve's newest points trail, so just after going in they still show the counter.
+    is_inside = until == newest.at
+    if is_inside and until - from < longest_step { return Mm(0) }
+
     (inward, outward) = (Move(from, points), Move(until, points))
     before = inward.line(between(points, start.at, from), :counter) else Line.through(start, 0)
     inside = between(points, from, until)
     going_in = inward.height(inward.line(inside, :fridge), before, fridge)
-    if until == newest.at { return newest.height - going_in }
+    if is_inside { return newest.height - going_in }
 
     after = outward.line(between(points, until, newest.at), :counter)
     last_inside = outward.line(inside, :fridge)
