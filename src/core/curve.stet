@@ -23,6 +23,12 @@ pub data Point { at: Moment, height: Height, temperature: Temperature }
 
 pub fn is_gap(earlier: Point, later: Point) -> Bool { later.at - earlier.at > max_silence }
 
+// The points are in order of time. Both ends are included.
+pub fn between(points: [Point], start: Moment, end: Moment) -> [Point] {
+  later = points[points.partition_point(point => point.at < start)..]
+  later[..later.partition_point(point => point.at <= end)]
+}
+
 // The newest points have too few neighbors after them, so more readings may still move them.
 pub fn is_provisional(point: Point, newest: Point) -> Bool { newest.at - point.at < max_delay }
 

@@ -1,14 +1,17 @@
 // What the starter gained during each stay in the refrigerator. The curve won't do, since smoothing
 // flattens a rise beside a silence, and so moves some of it from the counter into the stay.
-import ./curve { in_slots, is_gap, middle_of, Point, slot, window }
+import ./curve { between, in_slots, is_gap, middle_of, Point, slot, window }
 import ./fridge { Fridge, Place }
 import ./line { Line, rate_between }
 import ./reading { Mm }
 import ./spike { jitter_near, least_spike, sure_spike }
-import ./stir { between }
+import ./stir { fastest_rising }
 
 // The sensor should post at least this often, and a brief spike is over sooner.
 const longest_step = 15m
+
+// This many points cover two hours or more, and those further from a move say little about it.
+const nearby = 25
 
 // The height on coming out less the height on going in, or 0 if it's too soon to tell. Where a stay
 // goes past an end of the curve, that end stands in.
@@ -26,12 +29,13 @@ pub fn stay_gains(readings: [Point], curve: [Point], fridge: Fridge) -> List<Mm>
     if is_inside and until - from < longest_step { return Mm(0) }
 
     (inward, outward) = (Move(from, points), Move(until, points))
-    before = inward.line(between(points, start.at, from), :counter) else Line.through(start, 0)
+    before = inward.line(between(points, start.at, from).last_items(nearby), :counter)
+      else Line.through(curve[curve.partition_point(point => point.at <= from) - 1], 0)
     inside = between(points, from, until)
     going_in = inward.height(inward.line(inside, :fridge), before, fridge)
     if is_inside { return newest.height - going_in }
 
-    after = outward.line(between(points, until, newest.at), :counter)
+    after = outward.line(between(points, until, newest.at).first_items(nearby), :counter)
     last_inside = outward.line(inside, :fridge)
     outward.height(last_inside, after else last_inside else return Mm(0), fridge) - going_in
   })
@@ -108,7 +112,7 @@ fn is_brief(stretch: [Point]) -> Bool {
 fn goes_on(stretch: [Point], point: Point, place: Place, jitter: Mm) -> Bool {
   last = stretch[stretch.size - 1]
   rise = point.height - last.height
-  is_own_rise = rise > 0 and rise * (50 * 60) < last.height * (point.at - last.at).seconds()
+  is_own_rise = rise > 0 and Line.through(last, fastest_rising(last.height)).excess(point) < 0
   not is_gap(last, point)
     and (rise.abs() < jitter.clamp(least_spike, sure_spike) or (place is :counter and is_own_rise))
 }

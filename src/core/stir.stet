@@ -1,6 +1,6 @@
 // Finds stirs in the readings as they were posted. The smoothed curve won't do, since smoothing
 // clips the top of a stir, and spreads its loss over several points.
-import ./curve { is_gap, middle_of, Point, split_at_gaps, thin }
+import ./curve { between, is_gap, middle_of, Point, split_at_gaps, thin }
 import ./line { Line, Rate, rate_between, usual_rate }
 import ./reading { Mm }
 import ./spike { jitter_near, longest_spike, without_spikes }
@@ -26,7 +26,7 @@ pub fn is_sudden_drop(earlier: Point, later: Point) -> Bool {
 fn fastest_sinking(height: Mm) -> Rate { Mm.units(height.units * -24 / 100) }
 
 // The same for rising, which is 2% a minute.
-fn fastest_rising(height: Mm) -> Rate { Mm.units(height.units * 120 / 100) }
+pub fn fastest_rising(height: Mm) -> Rate { Mm.units(height.units * 120 / 100) }
 
 pub fn is_steep(earlier: Point, later: Point) -> Bool {
   Line.through(earlier, fastest_sinking(earlier.height)).excess(later) < 0
@@ -197,7 +197,8 @@ fn stir_between_lines(points: [Point], readings: [Point], drop: Drop) -> Stir? {
   later = rest[rest.partition_point(point => point.at < to.at)..]
   first = earlier.partition_point(point => point.at < from.at - longest_spike) - 1
   last = later.partition_point(point => point.at <= to.at + longest_spike)
-  if is_gap(from, to) or first < 0 or max(last, 2) >= later.size { return none }
+  if is_gap(from, to) or not is_sudden_drop(from, to) { return none }
+  if first < 0 or max(last, 2) >= later.size { return none }
 
   (before, after) = (earlier[min(first, earlier.size - 3)..], later[..max(last, 2) + 1])
   jitter = jitter_near(points, earlier.size - 1, earlier.size)
@@ -250,11 +251,6 @@ fn sides_of(readings: [Point], slots: [Point], drop: Drop) -> (Side, Side)? {
   before = Side(from, leading, earlier, rate_needs: 1h)
   after = Side(to, readings[drop.to..last + 1], later, rate_needs: level_window)
   (before, after)
-}
-
-pub fn between(points: [Point], start: Moment, end: Moment) -> [Point] {
-  later = points[points.partition_point(point => point.at < start)..]
-  later[..later.partition_point(point => point.at <= end)]
 }
 
 // What came just before a drop, or just after it.
