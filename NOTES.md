@@ -1,11 +1,12 @@
 # Notes
 
 ## Open questions
-- What should a plan offer when whole grams spoil a small recipe's proportions? For a `need_g` of 12,
-  10, 50 and 50 g become 2, 6 and 6, which isn't a similar feeding, so the known recipe's window would
-  break rules 6 and 13. For now the window is that of the recipe as it's given, and the option is left
-  out if no feeding like it has an observed peak. The other way is to offer a larger batch that keeps
-  the proportions, which could make well over "a gram or two" too much.
+- Should README.md's limits for a stir allow for a spike right beside one on a brisk rise? They let a
+  spike hide a stir of up to three times the least. But if it hides the last of the rise, the loss
+  that's left to see is smaller than the real one. Of made-up larger stirs with a spike within 45
+  minutes, about 1 in 30 isn't listed and 1 in 500 makes a peak. With jitter of 1 mm alone, it's 1 in
+  500 and 1 in 6,000, nearly all under four times the least. Finding more of them took more spikes for
+  stirs, against rule 8. For now the limits are as the owner left them.
 
 ## Rules that must always hold
 1. A reading never counts toward two feedings.
@@ -111,7 +112,8 @@ Plans
 - The known recipes come from all feedings, newest first. Each whose cycle is `observed` and didn't
   rise in the refrigerator is taken, unless it's similar to one already taken, until there are 10.
 - With `need_g`, the known recipes are chosen first, and then resized. Two that come out exactly the
-  same are offered once, in the newer one's place.
+  same are offered once, in the newer one's place. A window is for the recipe as it's given, or the
+  option is left out, at everyday sizes too.
 - Taking the jar out moves each of the forecast's times that's after now, by the wait and the warm-up.
 - Options that fit come first, and then those whose `likely` is nearest to the mixing time. On a tie,
   `wait` or `take_out` leads, and then the newest recipe.

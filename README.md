@@ -230,7 +230,8 @@ Peaks
 - A cycle is `observed`, and so learned from, only if one of its readings has a temperature from −20
   to 60 °C, and it had some warmth at its peak's time. Adding up that warmth is only tested.
 
-Finding stirs isn't proved. One that's missed can still make a peak that the service learns from.
+Finding stirs isn't proved. One that's missed can still make a peak that the service learns from,
+and NOTES.md's open question says when.
 
 Forecasts
 - A forecast goes by the last 20 observed peaks of similar feedings, or all of them if there are
