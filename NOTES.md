@@ -1,13 +1,5 @@
 # Notes
 
-## Open questions
-- Should README.md's limits for a stir allow for a spike right beside one on a brisk rise? They let a
-  spike hide a stir of up to three times the least. But if it hides the last of the rise, the loss
-  that's left to see is smaller than the real one. Of made-up larger stirs with a spike within 45
-  minutes, about 1 in 30 isn't listed and 1 in 500 makes a peak. With jitter of 1 mm alone, it's 1 in
-  500 and 1 in 6,000, nearly all under four times the least. Finding more of them took more spikes for
-  stirs, against rule 8. For now the limits are as the owner left them.
-
 ## Rules that must always hold
 1. A reading never counts toward two feedings.
 2. My starter's rise is measured from where it stood after this feeding, not an earlier one.

@@ -199,6 +199,10 @@ spikes hide most of the readings since the gap. Jitter or a small spike can, rar
 stir, on a brisk fall or in that first hour. Jitter that itself spans 5% of the height can pass for
 a fall.
 
+On a brisk rise, even a larger stir is missed now and then, since a spike can hide the last of the
+rise. Of made-up ones with a spike within 45 minutes, about 1 in 30 isn't listed, and 1 in 500 makes
+a peak. With jitter of 1 mm alone, it's 1 in 500 and 1 in 6,000, nearly all under four times the least.
+
 ## What's proved, and what's tested
 
 These are proved for every input. What's said of saved entries trusts the store. The "curve" is a
@@ -231,7 +235,7 @@ Peaks
   to 60 °C, and it had some warmth at its peak's time. Adding up that warmth is only tested.
 
 Finding stirs isn't proved. One that's missed can still make a peak that the service learns from,
-and NOTES.md's open question says when.
+and "Stirs" says when.
 
 Forecasts
 - A forecast goes by the last 20 observed peaks of similar feedings, or all of them if there are
