@@ -10,30 +10,15 @@ import server/scenarios { Reply, TestClient, anonymous, as_user, kill, power_los
 import ./core/jars { minute, through, typical, with_spikes, with_temperature }
 import ./core/curve { Point }
 import ./core/reading { Celsius, Height, Mm, Temperature }
+import ./scenes/requests {
+  client, feed, feeding_json, in_minutes, move_jar, post_batch, reading_json, scene_start,
+}
 
 with scenarios
 
-fn with_server(scene: fn()) {
+pub fn with_server(scene: fn()) {
   members = "MEMBER_TOKENS=ann:ann-0123456789abcdef,bo:bo-0123456789abcdef"
   scenarios.run(main, settings: [members, "SENSOR_TOKENS=jar:jar-0123456789abcdef"], scene)
-}
-
-fn client(name: Str) -> TestClient {
-  as_user(name).with_header("authorization", "Bearer {name}-0123456789abcdef")
-}
-
-fn feeding_json(at: Str, flour: Str = "rye", flour_g: Int = 50) -> Text {
-  json.object()
-    .put("at", at)
-    .put("starter_g", 50)
-    .put("flour_g", flour_g)
-    .put("water_g", 50)
-    .put("flour", flour)
-    .finish()
-}
-
-fn feed(at: Str, flour: Str = "rye") -> Reply {
-  client("ann").post("/feedings", feeding_json(at, flour))
 }
 
 test "only a member can post a feeding" {
@@ -45,135 +30,6 @@ test "only a member can post a feeding" {
     expect client("bo").post("/feedings", body).text_at("by") == "bo"
   })
 }
-
-test "a feeding is refused if it's in the future, or has no flour" {
-  with_server(() => {
-    expect feed("2027-03-01T09:10:00Z").text_at("error") == "in_the_future"
-    expect feed("2027-03-01T08:00:00Z", " ").status() == 400
-    expect client("ann")
-        .post("/feedings", feeding_json("2027-03-01T08:00:00Z", flour_g: 0))
-        .status()
-      == 400
-    expect feed("2027-03-01T09:04:00Z").status() == 201
-  })
-}
-
-test "a feeding survives a crash, and its second can't be used again" {
-  with_server(() => {
-    expect feed("2027-03-01T08:00:00.25Z").text_at("at") == "2027-03-01T08:00:00.000Z"
-    kill()
-    start([])
-    expect feed("2027-03-01T09:00:00+01:00").text_at("error") == "time_taken"
-  })
-}
-
-test "when two members post the same feeding at once, one is saved" {
-  with_server(() => {
-    statuses = simulate(only: [], () => tasks.map_index(2, i => {
-      client(["ann", "bo"][i]).post("/feedings", feeding_json("2027-03-01T08:00:00Z")).status()
-    }))
-
-    expect statuses.sorted() == [201, 409]
-  })
-}
-
-fn reading_json(at: Str, height: F64, temperature: F64 = 24.0) -> Text {
-  json.object().put("at", at).put("height_mm", height).put("temperature_c", temperature).finish()
-}
-
-fn post_batch(sent: [Text]) -> Reply {
-  client("jar").post("/readings/batch", `{"readings":[` + sent.join(",") + "]}")
-}
-
-test "a reading is rounded to tenths, and gets the server's time if it has none" {
-  with_server(() => {
-    expect client("jar")
-        .post("/readings", `{"height_mm":50,"temperature_c":23.4375}`)
-        .int_at("saved")
-      == 1
-    expect client("ann").get("/readings").json_at("readings.0")
-      == `{"at":"2027-03-01T09:00:00.000Z","height_mm":50.0,"temperature_c":23.4}`
-  })
-}
-
-test "a batch is saved whole or not at all" {
-  with_server(() => {
-    (early, late) = ("2027-03-01T07:00:00Z", "2027-03-01T08:00:00Z")
-    good = reading_json(late, 60.0)
-    expect post_batch([reading_json(early, 50.0)]).status() == 200
-    expect post_batch([good, reading_json(early, 51.0)]).status() == 409
-    expect post_batch([good, reading_json(early, -1.0)]).status() == 400
-    expect post_batch([good, reading_json(early, 50.0, 1_000.1)]).status() == 400
-    expect post_batch([good, reading_json("2028-01-01T00:00:00Z", 50.0)]).status() == 400
-    expect post_batch([good, `{"height_mm":50,"temperature_c":24}`]).status() == 400
-    expect post_batch([good, reading_json(early, 50.0)]).body == `{"saved":1,"repeated":1}`
-  })
-}
-
-test "whatever fails, an acknowledged reading is kept, and a retry doesn't double it" {
-  with_server(() => {
-    sent = [1, 2].map(hour => reading_json("2027-03-01T0{hour}:00:00Z", 50.0))
-    replies = simulate(() => tasks.map_index(2, i => client("jar").post("/readings", sent[i])))
-    for i, reply in replies {
-      retry = client("jar").post("/readings", sent[i])
-      if reply.end is :status(200) { expect retry.int_at("repeated") == 1 }
-    }
-
-    expect client("ann").get("/readings").int_at("readings.size") == 2
-  })
-}
-
-fn move_jar(at: Str, to: Str) -> Reply {
-  client("bo").post("/moves", json.object().put("at", at).put("to", to).finish())
-}
-
-test "moves are listed in pages, newest first" {
-  with_server(() => {
-    expect move_jar("2027-03-01T08:00:00Z", "counter").status() == 201
-    expect move_jar("2027-03-01T07:00:00Z", "fridge").status() == 201
-    expect move_jar("2027-03-01T07:00:00Z", "counter").status() == 409
-    expect move_jar("2027-03-01T06:00:00Z", "oven").status() == 400
-    first = client("ann").get("/moves?limit=1")
-    expect first.text_at("moves.0.to") == "counter"
-    expect client("ann").get("/moves?from={first.text_at("next")}").text_at("moves.0.to")
-      == "fridge"
-  })
-}
-
-test "a member can take back a feeding or a move" {
-  with_server(() => {
-    at = "2027-03-01T08:00:00Z"
-    paths = ["/feedings/{feed(at).text_at("at")}", "/moves/{move_jar(at, "fridge").text_at("at")}"]
-    for path in paths {
-      expect client("jar").delete(path).status() == 403
-      expect client("bo").delete(path).status() == 204
-      expect client("bo").delete(path).status() == 404
-    }
-  })
-}
-
-test "whatever fails, an acknowledged feeding or move is kept" {
-  with_server(() => {
-    at = "2027-03-01T08:00:00Z"
-    replies = simulate(() => tasks.map_index(2, i => if i == 0 {
-      feed(at)
-    } else {
-      move_jar(at, "fridge")
-    }))
-
-    power_loss()
-    start([])
-    if replies[0].end is :status(201) {
-      expect client("ann").get("/cycles/{at}").json_at("feeding") == replies[0].body
-    }
-
-    if replies[1].end is :status(201) {
-      expect client("ann").get("/moves").json_at("moves.0") == replies[1].body
-    }
-  })
-}
-
-const scene_start = Moment.from_seconds(1_803_891_600)
 
 fn hours_ago(hours: Int) -> Text { "{scene_start - 1h * hours}" }
 
@@ -621,9 +477,6 @@ test "readings of 60 °C are believed" {
     expect forecast.json_at("window.temperature_c") == "60.0"
   })
 }
-
-// In the tests of plans, times are minutes from now.
-fn in_minutes(minutes: Int) -> Text { "{scene_start + 1m * minutes}" }
 
 fn minutes_at(reply: Reply, path: Str) -> F64 {
   at = time.parse(reply.text_at(path)) else panic("not a time")
