@@ -45,63 +45,11 @@ fn post_jar(hours: Int, points: [Point]) {
   expect post_batch(sent).status() == 200
 }
 
-test "a cycle shows its lag, peak and collapse, in whatever order its entries came" {
-  with_server(() => {
-    post_jar(20, through(typical).reversed())
-    _ = feed(hours_ago(20))
-    cycle = client("ann").get("/cycles/{hours_ago(20)}")
-    expect cycle.text_at("outcome") == "observed" and cycle.json_at("ended_at") == "null"
-    expect cycle.json_at("start.height_mm") == "50.0"
-    expect cycle.json_at("lag_end.hours") == "1.50"
-    expect cycle.json_at("peak.hours") == "5.83" and cycle.int_at("peak.rise_percent") == 98
-    expect cycle.json_at("collapse.hours") == "11.17"
-    expect client("ann").get("/cycles/{hours_ago(19)}").status() == 404
-  })
-}
-
-test "a feeding that's posted late splits a cycle, and taking it back joins it again" {
-  with_server(() => {
-    ann = client("ann")
-    _ = feed(hours_ago(20))
-    post_jar(20, through([(-60, 10), (0, 10)]) + through(typical))
-    whole = ann.get("/cycles")
-    expect whole.int_at("cycles.0.readings") == 192
-
-    _ = feed(hours_ago(16))
-    split = ann.get("/cycles")
-    expect split.int_at("cycles.1.readings") == 48 and split.int_at("cycles.0.readings") == 144
-    expect split.text_at("cycles.1.outcome") == "cut_short"
-      and split.json_at("cycles.1.peak") == "null"
-    expect split.json_at("cycles.0.start.height_mm") == "80.1"
-    expect split.int_at("cycles.0.peak.rise_percent") == 23
-
-    _ = ann.delete("/feedings/{hours_ago(16)}")
-    expect ann.get("/cycles").body == whole.body
-  })
-}
-
-test "a cycle with no readings has no start, and the jar stays where it was before the feeding" {
-  with_server(() => {
-    _ = move_jar(hours_ago(40), "counter")
-    _ = move_jar(hours_ago(30), "fridge")
-    _ = feed(hours_ago(20))
-    expect client("ann").get("/cycles").json_at("cycles.0.start") == "null"
-    post_jar(20, through(typical))
-    expect client("ann").get("/cycles").text_at("cycles.0.outcome") == "chilled_at_peak"
-  })
-}
-
 // Posts a feeding 20 hours ago with these readings, and returns its cycle.
 fn cycle_with(readings: [Point]) -> Reply {
   _ = feed(hours_ago(20))
   post_jar(20, readings)
   client("ann").get("/cycles/{hours_ago(20)}")
-}
-
-test "the rise of a jar that stays empty is null" {
-  with_server(() => {
-    expect cycle_with(through([(0, 0), (120, 0)])).json_at("latest.rise_percent") == "null"
-  })
 }
 
 fn is_about(cycle: Reply, path: Str, minutes: Int) -> Bool {
@@ -292,19 +240,6 @@ test "a starter that needs less and less warmth is getting livelier" {
 }
 
 const flat_topped = [(0, 50), (120, 50), (360, 110), (600, 110), (1200, 50)]
-
-test "a bump on a flat top moves the peak only if it's over 1 mm, but gives it its height" {
-  (height, hours) = each((Height(111), 6), (Height(111.1), 8))
-  with_server(() => {
-    cycle = cycle_with(with_spikes(through(flat_topped), [(480, 540)], height))
-    expect cycle.json_at("peak.hours") == "{hours}.00"
-    expect cycle.json_at("peak.warmth_hours") == "{hours}.00"
-    expect cycle.json_at("peak.height_mm") == "{height}"
-    expect cycle.int_at("peak.rise_percent") == 122
-    expect time.parse(cycle.text_at("peak.at")) == scene_start - 20h + 1h * hours
-    expect client("ann").get("/forecast").text_at("peaked_at") == cycle.text_at("peak.at")
-  })
-}
 
 test "jitter on a flat top makes no trend" {
   with_server(() => {

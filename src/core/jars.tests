@@ -37,6 +37,13 @@ pub fn peak_after(time: Duration, temperature: Temperature = 24) -> PeakTime {
 
 pub fn percent_of(height: Mm, percent: Int) -> Mm { Mm.units(height.units * percent / 100) }
 
+// Adds each of these to the readings by turns.
+pub fn with_jitter(readings: [Point], turns: [Mm]) -> List<Point> {
+  List.filled_by(readings.size, index => {
+    Point { ..readings[index], height: readings[index].height + turns[index % turns.size] }
+  })
+}
+
 // Moves each reading by up to a millimeter, at random or by turns.
 pub fn add_jitter(edit readings: [Point], edit rng: Rng) {
   by_turns = rng.below(2) == 0
