@@ -45,110 +45,6 @@ fn post_jar(hours: Int, points: [Point]) {
   expect post_batch(sent).status() == 200
 }
 
-// Posts a feeding 20 hours ago with these readings, and returns its cycle.
-fn cycle_with(readings: [Point]) -> Reply {
-  _ = feed(hours_ago(20))
-  post_jar(20, readings)
-  client("ann").get("/cycles/{hours_ago(20)}")
-}
-
-fn is_about(cycle: Reply, path: Str, minutes: Int) -> Bool {
-  at = time.parse(cycle.text_at(path)) else panic("not a time")
-  (at - (scene_start - 20h + 1m * minutes)).abs() <= 20m
-}
-
-fn expect_observed(cycle: Reply, peak_hours: Int, stirs: Int) {
-  expect cycle.text_at("outcome") == "observed"
-  expect is_about(cycle, "peak.at", peak_hours * 60)
-  expect cycle.int_at("stirs.size") == stirs
-}
-
-test "a gentle stir between two readings is listed, and the peak comes later" {
-  with_server(() => {
-    corners = [(0, 50), (60, 50), (240, 80), (255, 72), (345, 72), (540, 110), (1140, 50)]
-    cycle = cycle_with(through(corners, 15))
-    expect_observed(cycle, peak_hours: 9, stirs: 1)
-    expect is_about(cycle, "stirs.0", 255)
-  })
-}
-
-test "a gentle stir over several readings is listed, whichever minute it falls on" {
-  at = each(241..=245)
-  with_server(() => {
-    corners = [
-      (0, 50),
-      (60, 50),
-      (200, 80),
-      (at, 80),
-      (at + 2, 73),
-      (330, 73),
-      (540, 110),
-      (1140, 50),
-    ]
-    expect_observed(cycle_with(through(corners, 1)), peak_hours: 9, stirs: 1)
-  })
-}
-
-test "a stir on the rise in the first hour is listed" {
-  with_server(() => {
-    corners = [(0, 50), (55, 66), (56, 59), (150, 59), (420, 110), (1000, 55)]
-    cycle = cycle_with(through(corners, 1))
-    expect_observed(cycle, peak_hours: 7, stirs: 1)
-    expect is_about(cycle, "stirs.0", 56)
-  })
-}
-
-test "a starter that rests after a gentle stir isn't forecast to have peaked" {
-  with_server(() => {
-    _ = feed(hours_ago(6))
-    wait(45m)
-    post_jar(6, through([(0, 50), (60, 50), (240, 80), (255, 72), (391, 72)], 15))
-    cycle = client("ann").get("/cycles/{hours_ago(6)}")
-    expect cycle.text_at("outcome") == "open" and cycle.json_at("peak") == "null"
-    expect client("ann").get("/forecast").text_at("status") == "learning"
-  })
-}
-
-test "no time to peak is learned from a gentle stir" {
-  with_server(() => {
-    cycle =
-      cycle_with(through([(0, 50), (60, 50), (300, 100), (341, 100), (343, 92), (601, 92)], 1))
-    expect cycle.text_at("outcome") == "open" and cycle.json_at("peak") == "null"
-    expect cycle.int_at("stirs.size") == 1
-    expect client("ann").get("/peak-times").int_at("temperatures.size") == 0
-  })
-}
-
-test "jitter and brief spikes are no stirs" {
-  with_server(() => {
-    var readings = through(typical, 1)
-    for minute, edit point in readings {
-      point.height = match minute {
-        400..=409 => 200
-        450..=459 => 0
-        else => if minute % 2 == 1 { point.height + 1 } else { point.height - 1 }
-      }
-    }
-
-    expect_observed(cycle_with(readings), peak_hours: 6, stirs: 0)
-  })
-}
-
-test "two spikes close together make no peak" {
-  (pace, minutes) = each((1, [(180, 189), (195, 204)]), (15, [(180, 180), (210, 210)]))
-  with_server(() => {
-    cycle = cycle_with(with_spikes(through(typical, pace), minutes, 200))
-    expect_observed(cycle, peak_hours: 6, stirs: 0)
-  })
-}
-
-test "a brisk fall is no stir" {
-  with_server(() => {
-    cycle = cycle_with(through([(0, 50), (60, 50), (300, 120), (480, 75), (700, 70)], 15))
-    expect_observed(cycle, peak_hours: 5, stirs: 0)
-  })
-}
-
 // Posts a feeding that many hours ago, and readings whose top comes `hours_to_peak` after it.
 fn post_cycle(hours: Int, hours_to_peak: Int, flour: Str = "rye", temperature: Temperature = 24) {
   expect feed(hours_ago(hours), flour).status() == 201
@@ -915,53 +811,6 @@ test "pauses in the refrigerator don't shape the window of a starter that rose t
   with_server(() => {
     post_log([paused(), paused(), paused(), risen])
     expect client("ann").get("/cycles").json_at("cycles.0.rose_in_fridge") == "true"
-    expect client("ann").get("/forecast").text_at("status") == "learning"
-  })
-}
-
-// Adds nothing, that much and minus that much to the readings by turns.
-fn Logged.jittered(take self, jitter: Mm) -> Logged {
-  var readings = @readings
-  for index, edit reading in readings { reading.height += [0, jitter, -jitter][index % 3] }
-  Logged { readings, stay: @stay }
-}
-
-fn stirred_briskly() -> Logged {
-  rise = [(0, 40), (120, 40), (180, 76)]
-  Logged(rise[..] + [(181, 61), (310, 61), (385, 106), (445, 106), (1045, 40)], 1).jittered(1)
-}
-
-test "a large stir on a brisk rise is listed, and the peak comes later" {
-  rise = [(0, 50), (120, 50), (160, 82)]
-  jittery = Logged(rise[..] + [(165, 66), (290, 66), (350, 115), (410, 115), (1010, 50)])
-  steady = Logged(rise[..] + [(165, 58), (290, 58), (365, 118), (425, 118), (1025, 50)])
-  slow_sensor = Logged(
-    [(0, 40), (120, 40), (150, 58), (165, 46), (315, 46), (363, 75), (423, 75), (1023, 40)],
-    15,
-  )
-  (cycle, stirred_at, peak_at) = each(
-    (stirred_briskly(), 181, 385),
-    (jittery.jittered(0.5), 165, 350),
-    (steady, 165, 365),
-    (slow_sensor, 165, 363),
-  )
-
-  with_server(() => {
-    post_log([cycle])
-    reply = client("ann").get("/cycles")
-    expect reply.text_at("cycles.0.outcome") == "observed"
-    expect reply.int_at("cycles.0.stirs.size") == 1
-    for (path, minutes) in [("cycles.0.stirs.0", stirred_at), ("cycles.0.peak.at", peak_at)] {
-      since_feeding = minutes_at(reply, path) - minutes_at(reply, "cycles.0.feeding.at")
-      expect (since_feeding - F64(minutes)).abs() <= 20.0
-    }
-  })
-}
-
-test "a starter that rests after a stir on a brisk rise isn't forecast to have peaked" {
-  with_server(() => {
-    post_log([stirred_briskly().as_far_as(300)])
-    expect client("ann").get("/cycles").text_at("cycles.0.outcome") == "open"
     expect client("ann").get("/forecast").text_at("status") == "learning"
   })
 }

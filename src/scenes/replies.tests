@@ -19,3 +19,39 @@ pub fn shown_cycle(back: Int = 0) -> Reply {
 pub fn since_feeding(cycle: Reply, path: Str) -> Duration {
   moment_at(cycle, path) - moment_at(cycle, "feeding.at")
 }
+
+// Whole minutes are written as "204", and others as "116m15s".
+fn minutes_at(reply: Reply, path: Str, since: Moment) -> Text {
+  time = moment_at(reply, path) - since
+  (minutes, rest) = (time / 1m, time - 1m * (time / 1m))
+  if rest == 0s { "{minutes}" } else { "{minutes}m{rest.abs()}" }
+}
+
+// Its three times, and how many cycles they come from.
+fn window_at(reply: Reply, path: Str, since: Moment) -> Text {
+  times = ["earliest", "likely", "latest"].map(name => minutes_at(reply, "{path}.{name}", since))
+  "{times.join(" ")} from {reply.int_at("{path}.cycles")}"
+}
+
+// Such as "learning", "peaked at 360" or "expected at 24.0 °C: 288 360 432 from 2".
+pub fn forecast(query: Str = "") -> Text {
+  reply = client("ann").get("/forecast{query}")
+  fed_at = moment_at(reply, "fed_at")
+  var line = reply.text_at("status")
+  if reply.json_at("peaked_at") != "null" { line += " at {minutes_at(reply, "peaked_at", fed_at)}" }
+  if reply.json_at("window") != "null" {
+    line += " at {reply.json_at("window.temperature_c")} °C: {window_at(reply, "window", fed_at)}"
+  }
+
+  line
+}
+
+// A line for each band of temperature, such as "2 from 24 °C: 6.00 hours".
+pub fn peak_times(query: Str = "") -> List<Text> {
+  reply = client("ann").get("/peak-times{query}")
+  List.filled_by(reply.int_at("temperatures.size"), i => {
+    band = "temperatures.{i}"
+    (cycles, from_c) = (reply.int_at("{band}.cycles"), reply.int_at("{band}.from_c"))
+    "{cycles} from {from_c} °C: {reply.json_at("{band}.typical_hours")} hours"
+  })
+}
