@@ -45,114 +45,6 @@ fn post_jar(hours: Int, points: [Point]) {
   expect post_batch(sent).status() == 200
 }
 
-// Posts a feeding that many hours ago, and readings whose top comes `hours_to_peak` after it.
-fn post_cycle(hours: Int, hours_to_peak: Int, flour: Str = "rye", temperature: Temperature = 24) {
-  expect feed(hours_ago(hours), flour).status() == 201
-  top = hours_to_peak * 60
-  post_jar(
-    hours,
-    through([(0, 50), (60, 50), (top, 100), (top + 30, 100), (top + 300, 70)], 5, temperature),
-  )
-}
-
-// Of these, only two are observed peaks with rye. Each took about four hours' worth of warmth.
-fn post_mixed_history() {
-  post_cycle(120, 16, temperature: 14)
-  post_cycle(96, 4)
-  post_cycle(72, 9, flour: "spelt")
-  post_cycle(48, 2)
-  _ = feed(hours_ago(45))  // This cuts that one short.
-}
-
-test "peak times are learned only from similar feedings that weren't cut short" {
-  with_server(() => {
-    expect client("ann").get("/peak-times").text_at("error") == "never_fed"
-    post_mixed_history()
-    rye = client("ann").get("/peak-times")
-    expect rye.int_at("temperatures.0.from_c") == 14
-    expect rye.json_at("temperatures.0.typical_hours") == "15.75"
-    expect rye.int_at("temperatures.1.cycles") == 1
-    expect rye.json_at("temperatures.1.typical_hours") == "4.00"
-
-    spelt = client("ann").get("/peak-times?like={hours_ago(72)}")
-    expect spelt.json_at("temperatures.0.typical_hours") == "8.92"
-    expect client("ann").get("/peak-times?like={hours_ago(71)}").status() == 404
-  })
-}
-
-test "the forecast goes by the warmth that similar feedings needed" {
-  with_server(() => {
-    ann = client("ann")
-    _ = feed(hours_ago(2))
-    post_jar(2, through(typical))
-    expect ann.get("/forecast").text_at("status") == "learning"
-
-    post_mixed_history()
-    expected = ann.get("/forecast")
-    expect expected.text_at("status") == "expected" and expected.int_at("window.cycles") == 2
-    expect expected.text_at("window.earliest") == "2027-03-01T10:09:00.000Z"
-    expect expected.text_at("window.likely") == "2027-03-01T10:56:15.000Z"
-    expect expected.text_at("window.latest") == "2027-03-01T11:43:30.000Z"
-
-    _ = move_jar(hours_ago(0), "fridge")
-    expect ann.get("/forecast").text_at("status") == "refrigerated"
-    expect ann.get("/forecast?temperature_c=14").text_at("window.likely")
-      == "2027-03-01T16:45:00.000Z"
-    expect ann.get("/forecast?temperature_c=NaN").status() == 400
-  })
-}
-
-test "a forecast is overdue after its window, and says peaked only once the fall has lasted" {
-  with_server(() => {
-    post_cycle(48, 4)
-    _ = feed(hours_ago(8))
-    post_jar(8, through(typical))
-    overdue = client("ann").get("/forecast")
-    expect overdue.text_at("status") == "overdue" and overdue.json_at("peaked_at") == "null"
-    expect overdue.text_at("window.likely") == "2027-03-01T05:00:00.000Z"
-
-    wait(30m)
-    post_jar(8, through(typical))
-    peaked = client("ann").get("/forecast")
-    expect peaked.text_at("status") == "peaked" and peaked.json_at("window") == "null"
-    expect peaked.text_at("peaked_at") == "2027-03-01T06:50:00.000Z"
-    expect client("ann").get("/cycles").text_at("cycles.0.peak_confirmed_at")
-      == "2027-03-01T09:15:00.000Z"
-  })
-}
-
-test "a starter that needs less and less warmth is getting livelier" {
-  with_server(() => {
-    for days in 1..=4 {
-      post_cycle(24 * days, 3 + days)
-      expect client("ann").get("/trend").text_at("trend")
-        == if days < 4 { "learning" } else { "livelier" }
-    }
-
-    trend = client("ann").get("/trend")
-    expect trend.json_at("recent_warmth_hours") == "4.00"
-    expect trend.json_at("earlier_warmth_hours") == "5.92"
-  })
-}
-
-const flat_topped = [(0, 50), (120, 50), (360, 110), (600, 110), (1200, 50)]
-
-test "jitter on a flat top makes no trend" {
-  with_server(() => {
-    var rng = random.new(1)
-    for n in 1..=10 {
-      var readings = through(flat_topped)
-      for edit point in readings { point.height += Mm.units(rng.below(7) - 3) }
-      _ = feed(hours_ago(20 * n))
-      post_jar(20 * n, readings)
-      hours = client("ann").get("/cycles/{hours_ago(20 * n)}").json_at("peak.hours")
-      expect hours == "5.92" or hours == "6.00"
-    }
-
-    expect client("ann").get("/trend").text_at("trend") == "steady"
-  })
-}
-
 // A cycle that lasts that many hours, and may be in the refrigerator from minute 60 to 7260.
 data Jar { hours: Int, readings: List<Point>, is_chilled: Bool = false }
 

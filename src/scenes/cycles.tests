@@ -3,7 +3,7 @@ import server/scenarios
 import /src/core/jars { through, typical }
 import /src/core/reading { Height }
 import /src/main { with_server }
-import ./made_up { Jar, post_history, post_readings }
+import ./made_up { flat_topped, Jar, post_history, post_readings }
 import ./replies { shown_cycle, since_feeding }
 import ./requests { client, feed, in_minutes, move_jar }
 
@@ -61,8 +61,6 @@ test "the rise of a jar that stays empty is null" {
     expect shown_cycle().json_at("latest.rise_percent") == "null"
   })
 }
-
-const flat_topped = Jar([(0, 50), (120, 50), (360, 110), (600, 110), (1200, 50)])
 
 test "a bump on a flat top moves the peak only if it's over 1 mm, but gives it its height" {
   (height, hours) = each((Height(111), 6), (Height(111.1), 8))

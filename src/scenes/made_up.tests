@@ -27,6 +27,9 @@ pub fn Jar.new(corners: [(Int, Int)], pace: Int = 5) -> Jar {
 // It peaks after six hours.
 pub const quick = Jar([(0, 50), (120, 50), (360, 110), (420, 110), (1020, 50)])
 
+// The same, but it stays at its top for four hours.
+pub const flat_topped = Jar([(0, 50), (120, 50), (360, 110), (600, 110), (1200, 50)])
+
 pub fn Jar.fed(
   self,
   starter_g: Grams = 50,
