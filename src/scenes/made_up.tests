@@ -24,12 +24,6 @@ pub fn Jar.new(corners: [(Int, Int)], pace: Int = 5) -> Jar {
   }
 }
 
-// It peaks after six hours.
-pub const quick = Jar([(0, 50), (120, 50), (360, 110), (420, 110), (1020, 50)])
-
-// The same, but it stays at its top for four hours.
-pub const flat_topped = Jar([(0, 50), (120, 50), (360, 110), (600, 110), (1200, 50)])
-
 pub fn Jar.fed(
   self,
   starter_g: Grams = 50,
@@ -112,3 +106,24 @@ pub fn post_readings(readings: [Point], fed_at: Int) -> Reply {
     )
   )
 }
+
+// The rest are the jars that several subjects use.
+
+// It peaks after six hours.
+pub const quick = Jar([(0, 50), (120, 50), (360, 110), (420, 110), (1020, 50)])
+
+// The same, but it stays at its top for four hours.
+pub const flat_topped = Jar([(0, 50), (120, 50), (360, 110), (600, 110), (1200, 50)])
+
+// A smaller share of starter, which peaks after eleven hours.
+pub const slow = Jar([(0, 50), (420, 50), (660, 110), (720, 110), (1320, 50)]).fed(starter_g: 10)
+
+pub const usual_history: List<Jar> = [slow, slow, quick, quick, quick]
+pub const just_fed = quick.as_far_as(120)
+
+// It went into the refrigerator at that minute, and is still there two days on, without rising.
+pub fn stored(from: Int = 60) -> Jar { Jar([(0, 50), (2940, 50)]).refrigerated(from, inside: 4) }
+
+// It does most of its rising during five days in the refrigerator, and peaks an hour later.
+pub const risen_inside = Jar([(0, 50), (60, 50), (7260, 95), (7320, 110), (7380, 110), (7980, 50)])
+  .refrigerated(60, 7260, inside: 4)

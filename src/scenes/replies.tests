@@ -2,7 +2,7 @@
 // the feeding, and a plan's in minutes from now.
 import time
 import server/scenarios { Reply }
-import ./requests { client }
+import ./requests { client, plan_path, scene_start }
 
 pub fn moment_at(reply: Reply, path: Str) -> Moment {
   time.parse(reply.text_at(path)) else panic("not a time")
@@ -53,5 +53,39 @@ pub fn peak_times(query: Str = "") -> List<Text> {
     band = "temperatures.{i}"
     (cycles, from_c) = (reply.int_at("{band}.cycles"), reply.int_at("{band}.from_c"))
     "{cycles} from {from_c} °C: {reply.json_at("{band}.typical_hours")} hours"
+  })
+}
+
+// The plan's status, and then a line for each option.
+pub fn planned(mix_at: Int, more: Str = "", temperature: Str = "24") -> List<Text> {
+  reply = client("ann").get(plan_path(mix_at, more, temperature))
+  options = List.filled_by(reply.int_at("options.size"), i => describe(reply, "options.{i}"))
+  [reply.text_at("status")] + options
+}
+
+fn describe(reply: Reply, option: Str) -> Text {
+  var line = reply.text_at("{option}.action")
+  if reply.json_at("{option}.recipe") != "null" {
+    line += " {reply.int_at("{option}.recipe.starter_g")} g"
+  }
+
+  if reply.json_at("{option}.at") != "null" {
+    line += " at {minutes_at(reply, "{option}.at", scene_start)}"
+  }
+
+  line += ": {window_at(reply, "{option}.window", scene_start)}"
+  if reply.json_at("{option}.fits") == "true" { line += ", fits" }
+  if reply.json_at("{option}.try_c") != "null" { line += ", try {reply.int_at("{option}.try_c")}" }
+  line
+}
+
+// Each option's recipe, in a plan's order.
+pub fn recipes(mix_at: Int, more: Str = "") -> List<Text> {
+  reply = client("ann").get(plan_path(mix_at, more))
+  List.filled_by(reply.int_at("options.size"), i => {
+    recipe = "options.{i}.recipe"
+    if reply.json_at(recipe) == "null" { return "null" }
+    grams = ["starter_g", "flour_g", "water_g"].map(part => reply.json_at("{recipe}.{part}"))
+    "{grams.join(", ")} of {reply.text_at("{recipe}.flour")}"
   })
 }

@@ -36,3 +36,10 @@ pub fn reading_json(at: Str, height: F64, temperature: F64 = 24.0) -> Text {
 pub fn post_batch(sent: [Text]) -> Reply {
   client("jar").post("/readings/batch", `{"readings":[` + sent.join(",") + "]}")
 }
+
+// Its times are minutes from now, and `more` is the rest of the query.
+pub fn plan_path(mix_at: Int, more: Str = "", temperature: Str = "24") -> Text {
+  "/plan?mix_at={in_minutes(mix_at)}&temperature_c={temperature}{more}"
+}
+
+pub fn free(end: Str, minutes: Int) -> Text { "&free_{end}={in_minutes(minutes)}" }
