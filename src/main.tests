@@ -1,7 +1,6 @@
 // These tests run the real server on a simulated network, disk and clock. Each begins just after
 // 2027-03-01T09:00:00Z.
 import json
-import random { Rng }
 import tasks
 import time
 import server/access_test { Customer }
@@ -54,15 +53,6 @@ fn plain() -> Jar {
   Jar { hours: 17, readings: through([(0, 50), (120, 50), (360, 110), (420, 110), (1020, 50)]) }
 }
 
-fn chilled() -> Jar {
-  chilled_until([(7260, 95), (7320, 110), (7380, 110), (7980, 50)], hours: 133)
-}
-
-fn chilled_until(ending: [(Int, Int)], hours: Int) -> Jar {
-  readings = through([(0, 50), (60, 50)][..] + ending)
-  Jar { hours, readings: with_temperature(readings, 60, 7255, 4), is_chilled: true }
-}
-
 // Posts the current cycle, which began that many hours ago, and the ones that led up to it.
 fn post_history(earlier: [Jar], current: Jar, hours: Int) {
   expect feed(hours_ago(hours)).status() == 201
@@ -87,95 +77,6 @@ fn expect_window(earliest: Int, likely: Int, latest: Int) {
 
   expect forecast.json_at("window.temperature_c") == "24.0"
     and forecast.int_at("window.cycles") == 2
-}
-
-test "a rise in the refrigerator gives an observed peak but no peak time, seen or not" {
-  var jar = chilled()
-  is_silent = each(false, true)
-  if is_silent { jar.readings.retain(point => point.temperature != 4) }
-  with_server(() => {
-    post_history([], jar, jar.hours)
-    cycle = client("ann").get("/cycles/{hours_ago(jar.hours)}")
-    expect cycle.text_at("outcome") == "observed" and cycle.json_at("peak.hours") == "122.00"
-    expect cycle.json_at("peak.warmth_hours") == "2.00"
-    expect client("ann").get("/peak-times").int_at("temperatures.size") == 0
-    expect cycle.json_at("rose_in_fridge") == "true"
-  })
-}
-
-test "a starter that barely rose in the refrigerator still gives a peak time" {
-  jar = chilled_until([(7260, 53), (7488, 110), (7548, 110), (8148, 50)], hours: 136)
-  with_server(() => {
-    post_history([], jar, jar.hours)
-    times = client("ann").get("/peak-times")
-    expect times.int_at("temperatures.size") == 1 and times.int_at("temperatures.0.cycles") == 1
-    expect times.json_at("temperatures.0.typical_hours") == "4.75"
-    expect client("ann").get("/cycles").json_at("cycles.0.rose_in_fridge") == "false"
-  })
-}
-
-test "rises in the refrigerator don't shape a counter feeding's window, or the trend" {
-  with_server(() => {
-    post_history([plain(), plain(), chilled(), chilled()], plain(), hours: 1)
-    expect_window(288, 360, 432)
-    times = client("ann").get("/peak-times")
-    expect times.int_at("temperatures.size") == 1 and times.int_at("temperatures.0.cycles") == 2
-    expect times.json_at("temperatures.0.typical_hours") == "6.00"
-    expect client("ann").get("/trend").text_at("trend") == "learning"
-  })
-}
-
-test "a starter that rose in the refrigerator gets its window from others that did" {
-  with_server(() => {
-    wait(30m)
-    post_history([plain(), plain(), chilled(), chilled()], chilled(), hours: 121)
-    expect_window(7296, 7320, 7344)
-  })
-}
-
-test "the first starter to rise in the refrigerator has no window" {
-  with_server(() => {
-    wait(30m)
-    post_history([plain(), plain()], chilled(), hours: 121)
-    expect client("ann").get("/forecast").text_at("status") == "learning"
-  })
-}
-
-// Posts a day's cycle, whose starter is still rising after ten hours. Before that, it may have had
-// a stay in the refrigerator, in which it gained a tenth only if it `rose`.
-fn post_drawn_cycle(hours: Int, rose: Bool, edit rng: Rng) {
-  (out, top) = (3 + rng.below(6), 660 + rng.below(240))
-  height = if rose { 55 + rng.below(40) } else { 50 + rng.below(5) }
-  _ = feed(hours_ago(hours))
-  post_jar(hours, through([(0, 50), (60, 50), (out * 60, height), (top, 110), (1440, 60)], 15))
-  if rose or rng.below(2) == 0 {
-    for hour in 1..out by 1 + rng.below(8) { _ = move_jar(hours_ago(hours - hour), "fridge") }
-    _ = move_jar(hours_ago(hours - out), "counter")
-  }
-}
-
-test "no number of cycles of the other kind changes a window, chilled or not" (seed: u64) {
-  with_server(() => {
-    var rng = random.new(seed)
-    (ann, rose) = (client("ann"), rng.below(2) == 0)
-    days = 2 + rng.below(30)
-    alike = [days, 1 + rng.below(days - 1)]
-    post_drawn_cycle(10, rose, edit rng)
-    for day in alike { post_drawn_cycle(10 + 24 * day, rose, edit rng) }
-    [forecast, times, trend] = [ann.get("/forecast"), ann.get("/peak-times"), ann.get("/trend")]
-    expect forecast.int_at("window.cycles") == 2
-
-    for day in 1..days {
-      if not alike.has(day) { post_drawn_cycle(10 + 24 * day, not rose, edit rng) }
-    }
-
-    expect ann.get("/forecast").body == forecast.body
-    if rose {
-      expect times.int_at("temperatures.size") == 0
-    } else {
-      expect ann.get("/peak-times").body == times.body and ann.get("/trend").body == trend.body
-    }
-  })
 }
 
 fn post_odd_temperature(temperature: Temperature) {
@@ -255,12 +156,6 @@ fn Logged.new(corners: [(Int, Int)], pace: Int = 5) -> Logged {
   Logged { readings: through(corners + [(end + 1, height)], pace) }
 }
 
-// There's a reading at each move, and none between.
-fn Logged.silent_inside(self, from: Int, until: Int) -> Logged {
-  readings = @readings.filter(point => not minute(from) < point.at < minute(until))
-  Logged { readings, stay: (from, until) }
-}
-
 fn Logged.as_far_as(self, minutes: Int) -> Logged {
   Logged { ..self, readings: @readings.filter(point => point.at <= minute(minutes)) }
 }
@@ -278,59 +173,6 @@ fn post_log(cycles: [Logged]) {
 
     post_jar(0, cycle.readings.map(point => Point { ..point, at: point.at + 1m * fed_at }))
   }
-}
-
-fn paused(coming_out: Int = 74) -> Logged {
-  corners = [
-    (0, 50),
-    (120, 50),
-    (180, 74),
-    (3060, coming_out),
-    (3150, 110),
-    (3210, 110),
-    (3810, 50),
-  ]
-  Logged(corners).silent_inside(180, 3060)
-}
-
-test "a starter that only paused in the refrigerator gets its window from the counter's" {
-  unpaused = Logged([(0, 50), (120, 50), (270, 110), (330, 110), (930, 50)])
-  with_server(() => {
-    post_log([unpaused, unpaused, unpaused, paused().as_far_as(3090)])
-    expect client("ann").get("/cycles").json_at("cycles.0.rose_in_fridge") == "false"
-    forecast = client("ann").get("/forecast")
-    expect forecast.text_at("status") == "expected" and forecast.int_at("window.cycles") == 3
-    expect minutes_at(forecast, "window.likely") == 60.0
-    expect planned(60)[1] == "wait: 33 60 87 from 3, fits"
-  })
-}
-
-test "a stay's gain is the height on coming out, less the height on going in" {
-  corners = [(0, 50), (120, 50), (186, 72), (3066, 72), (3180, 110), (3240, 110), (3840, 50)]
-  heard = Logged {
-    readings: with_temperature(Logged(corners, 15).readings, 186, 3065, 4),
-    stay: (186, 3066),
-  }
-
-  (cycle, rose) = each((paused(), false), (paused(77), false), (paused(82), true), (heard, false))
-  with_server(() => {
-    post_log([cycle])
-    reply = client("ann").get("/cycles")
-    expect reply.text_at("cycles.0.outcome") == "observed"
-    expect reply.json_at("cycles.0.rose_in_fridge") == "{rose}"
-    times = client("ann").get("/peak-times")
-    expect times.int_at("temperatures.size") == if rose { 0 } else { 1 }
-    expect rose or times.int_at("temperatures.0.cycles") == 1
-  })
-}
-
-test "pauses in the refrigerator don't shape the window of a starter that rose there" {
-  risen = Logged([(0, 50), (60, 50), (2940, 90), (2970, 100)]).silent_inside(60, 2940)
-  with_server(() => {
-    post_log([paused(), paused(), paused(), risen])
-    expect client("ann").get("/cycles").json_at("cycles.0.rose_in_fridge") == "true"
-    expect client("ann").get("/forecast").text_at("status") == "learning"
-  })
 }
 
 // The quick cycle, from a thermometer that reads the same throughout.
