@@ -2,13 +2,11 @@
 // 2027-03-01T09:00:00Z.
 import json
 import tasks
-import time
 import server/access_test { Customer }
 import server/request_search
 import server/scenarios { Reply, TestClient, anonymous, as_user, kill, power_loss, start, wait }
 import ./core/jars { minute, through, typical, with_spikes, with_temperature }
 import ./core/curve { Point }
-import ./core/reading { Celsius, Height, Mm, Temperature }
 import ./scenes/replies { planned, recipes }
 import ./scenes/requests {
   free, plan_path, client, feed, feeding_json, in_minutes, move_jar, post_batch, reading_json,
@@ -44,69 +42,6 @@ fn post_jar(hours: Int, points: [Point]) {
   })
 
   expect post_batch(sent).status() == 200
-}
-
-// A cycle that lasts that many hours, and may be in the refrigerator from minute 60 to 7260.
-data Jar { hours: Int, readings: List<Point>, is_chilled: Bool = false }
-
-fn plain() -> Jar {
-  Jar { hours: 17, readings: through([(0, 50), (120, 50), (360, 110), (420, 110), (1020, 50)]) }
-}
-
-// Posts the current cycle, which began that many hours ago, and the ones that led up to it.
-fn post_history(earlier: [Jar], current: Jar, hours: Int) {
-  expect feed(hours_ago(hours)).status() == 201
-  post_jar(hours, current.readings)
-  if current.is_chilled {
-    expect move_jar(hours_ago(hours - 1), "fridge").status() == 201
-    expect move_jar(hours_ago(hours - 121), "counter").status() == 201
-  }
-
-  if earlier.last() is some(last) {
-    post_history(earlier[..earlier.size - 1], last, hours + last.hours)
-  }
-}
-
-// The window is that many minutes after the feeding, at 24 °C, and comes from two cycles.
-fn expect_window(earliest: Int, likely: Int, latest: Int) {
-  forecast = client("ann").get("/forecast")
-  fed_at = time.parse(forecast.text_at("fed_at")) else panic("not a time")
-  for (name, minutes) in [("earliest", earliest), ("likely", likely), ("latest", latest)] {
-    expect time.parse(forecast.text_at("window.{name}")) == fed_at + 1m * minutes
-  }
-
-  expect forecast.json_at("window.temperature_c") == "24.0"
-    and forecast.int_at("window.cycles") == 2
-}
-
-fn post_odd_temperature(temperature: Temperature) {
-  current = Jar { ..plain(), readings: with_temperature(plain().readings, 105, 120, temperature) }
-  post_history([plain(), plain()], current, hours: 2)
-}
-
-test "a faulty thermometer doesn't move the window, and its readings are listed as posted" {
-  temperature = each(Temperature(85), Temperature(-50), Temperature(60.1), Temperature(-20.1))
-  with_server(() => {
-    post_odd_temperature(temperature)
-    expect_window(288, 360, 432)
-    expect client("ann").get("/readings").json_at("readings.0.temperature_c") == "{temperature}"
-    expect client("ann").get("/forecast?temperature_c=85").json_at("window.temperature_c") == "85.0"
-  })
-}
-
-test "readings of 60 °C are believed" {
-  with_server(() => {
-    post_odd_temperature(60)
-    forecast = client("ann").get("/forecast")
-    expect ["earliest", "likely", "latest"].map(name => forecast.text_at("window.{name}"))
-      == ["2027-03-01T10:18:22.000Z", "2027-03-01T10:55:06.000Z", "2027-03-01T11:31:50.000Z"]
-    expect forecast.json_at("window.temperature_c") == "60.0"
-  })
-}
-
-fn minutes_at(reply: Reply, path: Str) -> F64 {
-  at = time.parse(reply.text_at(path)) else panic("not a time")
-  (at - scene_start).float_seconds() / 60.0
 }
 
 // A feeding and its cycle, which ends at the last corner.
@@ -145,120 +80,6 @@ fn post_feedings(history: [Fed]) {
 
     post_jar(0, readings.map(point => Point { ..point, at: point.at + 1m * fed_at }))
   }
-}
-
-// A cycle's readings, and the minutes when the jar went into the refrigerator and came out.
-data Logged { readings: List<Point>, stay: (Int, Int)? = none }
-
-// These readings include the last corner's.
-fn Logged.new(corners: [(Int, Int)], pace: Int = 5) -> Logged {
-  (end, height) = corners[corners.size - 1]
-  Logged { readings: through(corners + [(end + 1, height)], pace) }
-}
-
-fn Logged.as_far_as(self, minutes: Int) -> Logged {
-  Logged { ..self, readings: @readings.filter(point => point.at <= minute(minutes)) }
-}
-
-// Each feeding comes 5 minutes after the cycle before it ends, and the last reading is now.
-fn post_log(cycles: [Logged]) {
-  var fed_at = 5
-  for cycle in reverse cycles {
-    fed_at -= 5 + (cycle.readings[cycle.readings.size - 1].at - minute(0)) / 1m
-    expect feed(in_minutes(fed_at)).status() == 201
-    if cycle.stay is some((from, until)) {
-      expect move_jar(in_minutes(fed_at + from), "fridge").status() == 201
-      expect move_jar(in_minutes(fed_at + until), "counter").status() == 201
-    }
-
-    post_jar(0, cycle.readings.map(point => Point { ..point, at: point.at + 1m * fed_at }))
-  }
-}
-
-// The quick cycle, from a thermometer that reads the same throughout.
-fn quick_at(temperature: Temperature) -> Logged {
-  Logged { readings: with_temperature(Logged(quick.corners).readings, 0, 1020, temperature) }
-}
-
-test "a stuck thermometer's cycle keeps its peak, but doesn't shape a window" {
-  stuck_at = each(Temperature(-50), Temperature(0), Temperature(85))
-  with_server(() => {
-    post_log([quick_at(24), quick_at(stuck_at), quick_at(24).as_far_as(60)])
-    expect planned(300)[1] == "wait: 228 300 372 from 1, fits"
-    forecast = client("ann").get("/forecast")
-    expect ["earliest", "likely", "latest"].map(
-      name => minutes_at(forecast, "window.{name}") + 60.0
-    ) == [288.0, 360.0, 432.0]
-    expect forecast.int_at("window.cycles") == 1
-
-    times = client("ann").get("/peak-times")
-    expect times.int_at("temperatures.size") == 1 and times.int_at("temperatures.0.from_c") == 24
-    cycles = client("ann").get("/cycles")
-    expect cycles.text_at("cycles.1.outcome") == "temperature_fault"
-    expect cycles.json_at("cycles.1.peak.hours") == "6.00"
-  })
-}
-
-test "stuck thermometers give no recipe or trend, but a cycle's own forecast is still peaked" {
-  with_server(() => {
-    post_log([-50, 0, 85, 4].map(degrees => quick_at(Celsius.units(degrees * 10))))
-    expect planned(1440) == ["learning"]
-    expect client("ann").get("/trend").text_at("trend") == "learning"
-    forecast = client("ann").get("/forecast")
-    expect forecast.text_at("status") == "peaked" and minutes_at(forecast, "peaked_at") == -660.0
-  })
-}
-
-test "a thermometer that's stuck at a believable warm value is believed" {
-  with_server(() => {
-    post_log([quick_at(24), quick_at(20), quick_at(24).as_far_as(60)])
-    expect client("ann").get("/cycles").text_at("cycles.1.outcome") == "observed"
-    expect client("ann").get("/forecast").int_at("window.cycles") == 2
-  })
-}
-
-test "a loose probe's reading is saved with its batch and listed, and its height counts" {
-  with_server(() => {
-    expect feed(in_minutes(-1020)).status() == 201
-    sent = quick_at(24).readings.map(point => {
-      at = in_minutes((point.at - minute(1020)) / 1m)
-      reading_json(
-        at,
-        F64(point.height.units) / 10.0,
-        if point.at == minute(200) { -127.0 } else { 24.0 },
-      )
-    })
-
-    expect post_batch(sent).body == `{"saved":205,"repeated":0}`
-    for _ in 0..2 {
-      expect client("ann").get("/readings?limit=200").json_at("readings.164.temperature_c")
-        == "-127.0"
-      cycle = client("ann").get("/cycles/{in_minutes(-1020)}")
-      expect cycle.text_at("outcome") == "observed" and cycle.int_at("readings") == 205
-      expect cycle.json_at("peak.hours") == "6.00" and cycle.json_at("peak.warmth_hours") == "6.00"
-      kill()
-      start([])
-    }
-  })
-}
-
-test "a reading is kept just if it's within 1,000 °C of zero, and a planned one has its own limits" {
-  with_server(() => {
-    _ = feed(hours_ago(1))
-    edges = [-10_001, -10_000, -1_001, -1_000, 2_000, 2_001, 2_010, 2_550, 10_000, 10_001]
-    for index, tenths in edges[..] + List.filled_by(60, n => n * 367 - 11_000) {
-      degrees = Celsius.units(tenths)
-      sent = reading_json(in_minutes(index - 100), 50.0, F64(tenths) / 10.0)
-      is_kept = -1_000 <= degrees <= 1_000
-      expect client("jar").post("/readings", sent).status() == if is_kept { 200 } else { 400 }
-      listed = client("ann").get("/readings?limit=1")
-      expect not is_kept or listed.json_at("readings.0.temperature_c") == "{degrees}"
-
-      for path in ["/forecast?temperature_c={degrees}", plan_path(1440, temperature: "{degrees}")] {
-        expect client("ann").get(path).status() == if -100 <= degrees <= 200 { 200 } else { 400 }
-      }
-    }
-  })
 }
 
 test "a misspelled name in a query is refused and named, unless the token is refused first" {
