@@ -2,7 +2,11 @@
 import tasks
 import server/scenarios { kill, power_loss, start }
 import /src/main { with_server }
-import ./requests { client, feed, feeding_json, move_jar, post_batch, reading_json }
+import ./made_up { post_history, quick }
+import ./replies { moment_at }
+import ./requests {
+  client, feed, feeding_json, in_minutes, move_jar, post_batch, reading_json, scene_start,
+}
 
 with scenarios
 
@@ -59,6 +63,35 @@ test "a batch is saved whole or not at all" {
     expect post_batch([good, reading_json("2028-01-01T00:00:00Z", 50.0)]).status() == 400
     expect post_batch([good, `{"height_mm":50,"temperature_c":24}`]).status() == 400
     expect post_batch([good, reading_json(early, 50.0)]).body == `{"saved":1,"repeated":1}`
+  })
+}
+
+test "a height may be up to 10,000 mm, and a batch may have up to 5,000 readings" {
+  with_server(() => {
+    jar = client("jar")
+    expect jar.post("/readings", reading_json(in_minutes(0), 10_000.1)).status() == 400
+    expect jar.post("/readings", reading_json(in_minutes(0), 10_000.0)).int_at("saved") == 1
+
+    sent = List.filled_by(5_001, n => reading_json(in_minutes(n - 6_000), 50.0))
+    expect post_batch(sent).status() == 400
+    expect post_batch(sent[..5_000]).body == `{"saved":5000,"repeated":0}`
+  })
+}
+
+test "readings are listed in pages of up to 200, newest first, and each once" {
+  with_server(() => {
+    ann = client("ann")
+    post_history([quick])
+    first = ann.get("/readings?limit=200")
+    second = ann.get("/readings?limit=200&from={first.text_at("next")}")
+    expect first.int_at("readings.size") == 200
+    expect second.int_at("readings.size") == 5 and second.json_at("next") == "null"
+    for n in 0..205 {
+      page = if n < 200 { first } else { second }
+      expect moment_at(page, "readings.{n % 200}.at") == scene_start - 5m * n
+    }
+
+    for limit in [0, 201] { expect ann.get("/readings?limit={limit}").status() == 400 }
   })
 }
 

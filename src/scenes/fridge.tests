@@ -4,7 +4,7 @@ import server/scenarios
 import /src/main { with_server }
 import ./made_up { Jar, post_history, quick, risen_inside }
 import ./replies { forecast, peak_times, planned, shown_cycle }
-import ./requests { client }
+import ./requests { client, in_minutes }
 
 with scenarios
 
@@ -26,6 +26,18 @@ test "a starter that barely rose in the refrigerator still gives a peak time" {
     post_history([jar.refrigerated(60, 7260, inside: 4)])
     expect peak_times() == ["1 from 24 °C: 4.75 hours"]
     expect shown_cycle().json_at("rose_in_fridge") == "false"
+  })
+}
+
+test "taking back a move into the refrigerator takes back the doubt about the peak" {
+  with_server(() => {
+    post_history([quick.refrigerated(380, 400)])
+    expect shown_cycle().text_at("outcome") == "chilled_at_peak" and peak_times().is_empty()
+
+    expect client("ann").delete("/moves/{in_minutes(380 - quick.minutes)}").status() == 204
+    cycle = shown_cycle()
+    expect cycle.text_at("outcome") == "observed" and cycle.json_at("peak.hours") == "6.00"
+    expect peak_times() == ["1 from 24 °C: 6.00 hours"]
   })
 }
 

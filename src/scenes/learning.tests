@@ -4,7 +4,7 @@ import server/scenarios { wait }
 import /src/core/jars { typical }
 import /src/core/reading { Mm }
 import /src/main { with_server }
-import ./made_up { flat_topped, Jar, post_history, post_readings }
+import ./made_up { flat_topped, Jar, post_history, post_readings, quick }
 import ./replies { forecast, peak_times, shown_cycle }
 import ./requests { client, feed, in_minutes, move_jar }
 
@@ -63,6 +63,21 @@ test "a forecast is overdue after its window, and says peaked only once the fall
   })
 }
 
+test "there's no window once the sensor has been silent for over an hour" {
+  with_server(() => {
+    post_history([quick, quick.as_far_as(60)], until: -65)
+    expect forecast() == "no_recent_readings"
+  })
+}
+
+test "a forecast says peaked even if the peak's time is in doubt" {
+  with_server(() => {
+    post_history([quick.silent(after: 240, until: 780)])
+    expect shown_cycle().text_at("outcome") == "sensor_gap"
+    expect forecast() == "peaked at 225"
+  })
+}
+
 test "a starter that needs less and less warmth is getting livelier" {
   with_server(() => {
     for days in 1..=4 {
@@ -74,6 +89,19 @@ test "a starter that needs less and less warmth is getting livelier" {
     trend = client("ann").get("/trend")
     expect trend.json_at("recent_warmth_hours") == "4.00"
     expect trend.json_at("earlier_warmth_hours") == "5.92"
+  })
+}
+
+test "the trend is of feedings like the latest, or like the one that I name" {
+  faster = Jar([(0, 50), (120, 50), (300, 110), (360, 110), (960, 50)])
+  with_server(() => {
+    post_history([faster, faster, quick, quick, quick.fed(flour: "spelt").as_far_as(60)])
+    expect client("ann").get("/trend").text_at("trend") == "learning"
+
+    rye = client("ann").get("/trend?like={shown_cycle(back: 4).text_at("feeding.at")}")
+    expect rye.text_at("trend") == "slower"
+    expect rye.json_at("recent_warmth_hours") == "6.00"
+    expect rye.json_at("earlier_warmth_hours") == "5.00"
   })
 }
 

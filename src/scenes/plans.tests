@@ -69,6 +69,14 @@ test "a plan's times are cut to the second, and its temperature is rounded to te
   })
 }
 
+test "a plan believes any temperature, and is no quicker above 32 °C" {
+  with_server(() => {
+    post_history([quick])
+    expect planned(1440, temperature: each("32", "75"))
+      == ["fits", "feed 50 g at 1256m20s: 1403m16s 1440 1476m44s from 1, fits"]
+  })
+}
+
 test "an option that fits comes before one whose peak is nearer" {
   with_server(() => {
     post_history(usual_history)

@@ -79,6 +79,16 @@ test "a recipe that's rounded into one unlike any that has peaked isn't offered"
   })
 }
 
+test "rounding can leave a recipe out at an everyday size, though a smaller one is offered" {
+  with_server(() => {
+    post_history([quick.fed(5, 100, 100)])
+    expect recipes(1440, "&need_g=41") == ["1, 20, 20 of rye"]
+    expect planned(1440, "&need_g=42") == ["learning"]
+    expect planned(1440, "&need_g=63") == ["learning"]
+    expect recipes(1440, "&need_g=64") == ["2, 32, 32 of rye"]
+  })
+}
+
 test "two recipes that are resized to the same one are offered once, in the newer one's place" {
   with_server(() => {
     post_history([15, 50, 10].map(starter_g => quick.fed(starter_g)))

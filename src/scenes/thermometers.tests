@@ -2,7 +2,7 @@
 import server/scenarios { kill, start }
 import /src/core/reading { Celsius, Temperature }
 import /src/main { with_server }
-import ./made_up { just_fed, post_history, post_readings, quick }
+import ./made_up { Jar, just_fed, post_history, post_readings, quick }
 import ./replies { forecast, peak_times, planned, shown_cycle }
 import ./requests { client, feed, in_minutes, plan_path, reading_json }
 
@@ -44,6 +44,32 @@ test "stuck thermometers give no recipe or trend, but a cycle's own forecast is 
     expect planned(1440) == ["learning"]
     expect client("ann").get("/trend").text_at("trend") == "learning"
     expect forecast() == "peaked at 360"
+  })
+}
+
+test "a cycle's own forecast believes a thermometer that's wrong throughout" {
+  (stuck_at, expected) = each(
+    (Temperature(85), "expected at 85.0 °C: 146m56s 183m40s 220m24s from 1"),
+    (Temperature(-127), "too_cold"),
+  )
+
+  with_server(() => {
+    post_history([quick, quick.as_far_as(60).at_degrees(stuck_at)])
+    expect forecast() == expected
+  })
+}
+
+test "a doubt about the peak is named before a faulty thermometer" {
+  (jar, outcome) = each(
+    (quick.silent(after: 150, until: 240), "sensor_gap"),
+    (quick.refrigerated(380, 400), "chilled_at_peak"),
+    (Jar([(0, 50), (120, 50), (360, 110), (390, 110), (395, 90), (795, 50)]), "stirred_at_peak"),
+  )
+
+  with_server(() => {
+    post_history([jar.at_degrees(-50)])
+    cycle = shown_cycle()
+    expect cycle.text_at("outcome") == outcome and cycle.json_at("peak.hours") == "6.00"
   })
 }
 
