@@ -2,11 +2,12 @@
 import ./curve { max_silence, Point, smooth }
 import ./fridge { Fridge }
 import ./median { median }
-import ./reading { Mm, Temperature }
+import ./reading { Mm, noise, Temperature, worst_noise }
 import ./shape { Peak }
 import ./span { Span }
+import ./starter { has_dropped, is_sudden_rise }
 import ./stay { stay_gains }
-import ./stir { find_stirs, has_dropped, Stir }
+import ./stir { find_stirs, Stir }
 import ./thermometer { is_plausible, mend_temperatures }
 import ./warmth { Warmth }
 
@@ -79,7 +80,7 @@ fn find_start(whole: [Point], fed_at: Moment) -> Size {
   start
 }
 
-// No starter rises at 2% a minute. The jar may be refilled in several steps, so it's their sum that
+// No starter rises suddenly. The jar may be refilled in several steps, so it's their sum that
 // has to be too large for jitter, or for a rise that spikes hid.
 fn is_refilling(whole: [Point], index: Size) -> Bool {
   require index < whole.size
@@ -87,10 +88,9 @@ fn is_refilling(whole: [Point], index: Size) -> Bool {
 
   point = whole[index]
   previous = whole.get(index - 1) else return false
-  gain = point.height - previous.height
-  gain >= 3
-    and gain * (50 * 60) >= previous.height * (point.at - previous.at).seconds()
-    and whole[..index].any(low => point.height - low.height >= 7 and has_dropped(point, low, 20))
+  is_sudden_rise(previous, point) and whole[..index].any(low => {
+    point.height - low.height >= worst_noise and has_dropped(point, low, 20)
+  })
 }
 
 spec fn was_refilled_at(whole: [Point], index: Int) -> Bool {
@@ -165,7 +165,7 @@ pub fn Cycle.rose_in_fridge(self) -> Bool {
 
   for index, stay in @fridge.stays {
     if @peak is some(peak) and stay.from >= @curve[peak.reached].at { break }
-    if @gains[index] >= 3 and @gains[index] * 10 >= start.height { return true }
+    if @gains[index] >= noise and @gains[index] * 10 >= start.height { return true }
   }
 
   false
@@ -226,7 +226,7 @@ pub fn Cycle.outcome(self) -> Outcome {
 // A starter that comes out within 5% of its top may have risen no further, but for jitter.
 fn Cycle.was_chilled_near(self, peak: Peak) -> Bool {
   top = @curve[peak.top]
-  low = @curve[..peak.reached].find_last_where(point => has_dropped(top, point, 5)) else 0
+  low = @curve[..peak.reached].find_last_where(point => has_dropped(top, point)) else 0
   @fridge.time_inside(@curve[low].at, @curve[peak.confirmed].at) > 0s
 }
 

@@ -3,7 +3,8 @@
 import ./curve { is_gap, is_provisional, max_delay, Point }
 import ./fridge { Fridge }
 import ./reading { Mm }
-import ./stir { has_dropped, is_steep, is_sudden_drop, Stir }
+import ./starter { has_dropped, is_steep, is_sudden_drop }
+import ./stir { Stir }
 
 const sustained = 1h
 
@@ -25,7 +26,7 @@ fn has_risen(start: Point, point: Point, percent: u8) -> Bool {
 
 // Cold shrinks the gas in a starter that has yet to peak, so it takes more to count there.
 fn has_fallen(crest: Point, point: Point, fridge: Fridge) -> Bool {
-  has_dropped(crest, point, 20) or (has_dropped(crest, point, 5) and not fridge.has_jar(point.at))
+  has_dropped(crest, point, 20) or (has_dropped(crest, point) and not fridge.has_jar(point.at))
 }
 
 // The crest is the highest point since the jar was last stirred, unwatched or taken out of the

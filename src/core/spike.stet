@@ -8,14 +8,9 @@ import ./curve {
   has_time, in_slots, is_median, median_height, middle_of, Point, split_at_gaps, window,
 }
 import ./median { median }
-import ./reading { Height, Mm }
+import ./reading { Height, Mm, noise, worst_noise }
 
 pub const longest_spike = 10m
-
-// Jitter is left for the medians, which even it out better. Between these two sizes, it depends on
-// the sensor whether a move is jitter or a spike.
-pub const least_spike: Mm = 3
-pub const sure_spike: Mm = 7
 
 // The readings are in order of time. Each keeps its time and its temperature.
 pub fn flatten_spikes(readings: [Point]) -> List<Point> {
@@ -74,7 +69,7 @@ pub fn without_spikes(run: [Point]) -> List<Point> {
     // of ten minutes' readings for each one.
     height = run[index].height
     held = if usuals.get(index - 1) == usual { clamp_between(held, usual, height) } else { usual }
-    if (height - held).abs() >= least_spike { held = held_height(run, index, usual) }
+    if (height - held).abs() >= noise { held = held_height(run, index, usual) }
 
     if not is_spike(run, index, held, usual) { kept.push(run[index]) }
   }
@@ -108,13 +103,14 @@ fn usual_heights(run: [Point]) -> List<Height> {
   usual
 }
 
+// Jitter is left for the medians, which even it out better.
 fn is_spike(run: [Point], index: Size, held: Height, usual: Height) -> Bool {
   size = (run[index].height - held).abs()
-  if size >= sure_spike { return true }
+  if size >= worst_noise { return true }
 
   // The foot of a rise looks brief only because nothing was seen before it.
   is_foot = run[index].at - run[0].at <= longest_spike and usual - held >= size
-  size >= least_spike and not is_foot and size > jitter_near(run, index, index)
+  size >= noise and not is_foot and size > jitter_near(run, index, index)
 }
 
 // How far from the usual height toward this reading's the sensor stayed for longer than a spike.

@@ -3,9 +3,9 @@
 import ./curve { between, in_slots, is_gap, middle_of, Point, slot, window }
 import ./fridge { Fridge, Place }
 import ./line { Line, rate_between }
-import ./reading { Mm }
-import ./spike { jitter_near, least_spike, sure_spike }
-import ./stir { fastest_rising }
+import ./reading { Mm, noise, resolution, worst_noise }
+import ./spike { jitter_near }
+import ./starter { excess_rise }
 
 // The sensor should post at least this often, and a brief spike is over sooner.
 const longest_step = 15m
@@ -77,7 +77,7 @@ fn Move.line(self, side: [Point], place: Place) -> Line? {
   rate = rate_between(near[0], near[near.size - 1])
 
   // The fit only evens out jitter, so a steady sensor's height stands. A tenth is just rounding.
-  leeway = max(@jitter - 0.1, 0)
+  leeway = max(@jitter - resolution, 0)
   error = Line.fit(near, rate).excess(stretch[edge]).clamp(-leeway, leeway)
   Line { at: stretch[edge].at, height: stretch[edge].height - error, rate: max(rate, 0) }
 }
@@ -108,11 +108,11 @@ fn is_brief(stretch: [Point]) -> Bool {
   stretch[stretch.size - 1].at - stretch[0].at < longest_step
 }
 
-// The step to this point is no more than jitter, or on the counter a rise at under 2% a minute.
+// The step to this point is no more than jitter, or on the counter a rise that could be its own.
 fn goes_on(stretch: [Point], point: Point, place: Place, jitter: Mm) -> Bool {
   last = stretch[stretch.size - 1]
   rise = point.height - last.height
-  is_own_rise = rise > 0 and Line.through(last, fastest_rising(last.height)).excess(point) < 0
+  is_own_rise = rise > 0 and excess_rise(last, point) < 0
   not is_gap(last, point)
-    and (rise.abs() < jitter.clamp(least_spike, sure_spike) or (place is :counter and is_own_rise))
+    and (rise.abs() < jitter.clamp(noise, worst_noise) or (place is :counter and is_own_rise))
 }

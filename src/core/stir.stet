@@ -2,35 +2,13 @@
 // clips the top of a stir, and spreads its loss over several points.
 import ./curve { between, is_gap, middle_of, Point, split_at_gaps, thin }
 import ./line { Line, Rate, rate_between, usual_rate }
-import ./reading { Mm }
+import ./reading { Mm, noise, resolution }
 import ./spike { jitter_near, longest_spike, without_spikes }
+import ./starter { excess_rise, is_gentle, is_steep, is_sudden_drop, least_drop, steepest_rate }
 
 // The starter's level beside a drop is taken over this time, and its rate over the longer one.
 const level_window = 40m
 const rate_window = 100m
-
-// Less than 3 mm could be the sensor's noise, however small the starter is.
-pub fn has_dropped(from: Point, to: Point, percent: u8) -> Bool {
-  drop = from.height - to.height
-  drop >= 3 and drop * 100 >= from.height * Int(percent)
-}
-
-// Stirring knocks the gas out at once. A starter doesn't sink by itself at 1% in two minutes.
-pub fn is_sudden_drop(earlier: Point, later: Point) -> Bool {
-  has_dropped(earlier, later, 5)
-    and (earlier.height - later.height) * (100 * 120)
-      >= earlier.height * (later.at - earlier.at).seconds()
-}
-
-// The fastest that a starter is taken to sink by itself, which is 0.4% a minute.
-fn fastest_sinking(height: Mm) -> Rate { Mm.units(height.units * -24 / 100) }
-
-// The same for rising, which is 2% a minute.
-pub fn fastest_rising(height: Mm) -> Rate { Mm.units(height.units * 120 / 100) }
-
-pub fn is_steep(earlier: Point, later: Point) -> Bool {
-  Line.through(earlier, fastest_sinking(earlier.height)).excess(later) < 0
-}
 
 // The readings on each side of a stir. It's clear if there was no jitter or spike beside it.
 pub data Stir { from: Point, to: Point, is_clear: Bool }
@@ -92,19 +70,12 @@ fn credible(readings: [Point]) -> List<Point> {
   kept
 }
 
-// It's no more than jitter, or a rise of 0.5% a minute.
-fn is_gentle(earlier: Point, later: Point) -> Bool {
-  rise = later.height - earlier.height
-  -3 < rise
-    and (rise < 3 or rise * (100 * 120) <= earlier.height * (later.at - earlier.at).seconds())
-}
-
 // It's in line with the rise of the last ten minutes that were kept, even if a spike came between.
 fn keeps_rising(kept: [Point], reading: Point) -> Bool {
   last = kept.last() else return false
   earlier = kept.get(kept.partition_point(point => last.at - point.at >= 10m) - 1) else return false
   reading.at - last.at <= 30m
-    and last.height - earlier.height >= 3
+    and last.height - earlier.height >= noise
     and Line.through(last, rate_between(earlier, last)).excess(reading).abs() <= 4
 }
 
@@ -121,7 +92,7 @@ fn bottom(readings: [Point]) -> Point {
   while rest is [last, next, ..] and is_steep(last, next) { rest = rest[1..] }
 
   if rest is [last, next, then, ..]
-      and last.height - next.height > max(next.height - then.height, 0) + 0.2 {
+      and last.height - next.height > max(next.height - then.height, 0) + resolution * 2 {
     return next
   }
 
@@ -203,7 +174,7 @@ fn stir_between_lines(points: [Point], readings: [Point], drop: Drop) -> Stir? {
   (before, after) = (earlier[min(first, earlier.size - 3)..], later[..max(last, 2) + 1])
   jitter = jitter_near(points, earlier.size - 1, earlier.size)
   was_sinking = before[0].height - from.height > jitter
-  is_down = later[..last + 1].all(point => from.height - point.height >= 3)
+  is_down = later[..last + 1].all(point => from.height - point.height >= noise)
   if was_sinking
       or not is_down
       or outruns_starter(before, jitter)
@@ -220,7 +191,7 @@ fn stir_between_lines(points: [Point], readings: [Point], drop: Drop) -> Stir? {
 
 // Spikes in opposite directions can make a straight line too, but a steeper one.
 fn outruns_starter(points: [Point], jitter: Mm) -> Bool {
-  Line.through(points[0], fastest_rising(points[0].height)).excess(points[points.size - 1]) > jitter
+  excess_rise(points[0], points[points.size - 1]) > jitter
 }
 
 // How large a jump would bend a straight line as much as these points are bent.
@@ -289,7 +260,7 @@ fn stays_down(before: Side, after: Side) -> Bool {
 
   // A starter may rise again faster than its later rate shows, but a spike would be over by then.
   is_regrowing = after.rises_evenly(loss)
-    and after.readings.all(reading => before.edge.height - reading.height >= 3)
+    and after.readings.all(reading => before.edge.height - reading.height >= noise)
   (is_down or (not is_sinking and is_regrowing))
     and (was_up or (before.rate >= 0 and before.rises_evenly(loss)))
 }
@@ -302,7 +273,7 @@ fn Side.rises_evenly(self, loss: Mm) -> Bool {
   var steps = List<Mm>()
   for index in 1..@readings.size {
     (earlier, later) = (@readings[index - 1], @readings[index])
-    if Line.through(earlier, fastest_rising(earlier.height)).excess(later) > 0.1 { return false }
+    if excess_rise(earlier, later) > resolution { return false }
     steps.push(later.height - earlier.height)
   }
 
@@ -324,7 +295,7 @@ fn lowers_level(before: Side, after: Side, around: [Point], jitter: Mm) -> Bool 
 
   // Both sides get the lowest rate, since carrying a rise on past its top would invent a drop.
   lowest = min(min(rate_before, after.rate), usual_rate(around) else rate_before)
-  rate = max(lowest, fastest_sinking(before.level(0, jitter).height))
+  rate = max(lowest, steepest_rate(before.level(0, jitter).height))
   low = after.level(rate, jitter).height_at(at)
 
   // But a rise that was seen to go on right up to the drop does count.
@@ -334,5 +305,5 @@ fn lowers_level(before: Side, after: Side, around: [Point], jitter: Mm) -> Bool 
 
   // Soon after a feeding or a gap, there are too few readings to even out the jitter.
   loss = high - low - if before.is_rate_sure { 0 } else { jitter }
-  loss >= 2.4 and loss * 100 >= high * 4
+  loss * 5 >= noise * 4 and loss * 100 * 5 >= high * Int(least_drop) * 4
 }
