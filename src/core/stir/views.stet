@@ -1,0 +1,33 @@
+// The views of the readings that a drop is judged by.
+part of stir
+
+fn thin_to_minutes(readings: [Point]) -> List<Point> {
+  readings.chunks_by(reading => reading.at.round_down(1m)).map(middle_of)
+}
+
+// Leaves out the spikes, except where the heights came to one gently, or at the rate that they were
+// already rising. That's the top of a rise, which looks like a spike once a stir has cut it off.
+fn credible(readings: [Point]) -> List<Point> {
+  sure = without_spikes(readings)
+  var kept = List<Point>(), next = 0, is_kept = false
+  for index, reading in readings {
+    is_sure = sure.get(next)?.at == reading.at
+    if is_sure { next += 1 }
+
+    is_kept = is_sure
+      or (is_kept and is_gentle(readings[index - 1], reading))
+      or keeps_rising(kept, reading)
+    if is_kept { kept.push(reading) }
+  }
+
+  kept
+}
+
+// It's in line with the rise of the last ten minutes that were kept, even if a spike came between.
+fn keeps_rising(kept: [Point], reading: Point) -> Bool {
+  last = kept.last() else return false
+  earlier = kept.get(kept.partition_point(point => last.at - point.at >= 10m) - 1) else return false
+  reading.at - last.at <= 30m
+    and last.height - earlier.height >= noise
+    and Line.through(last, rate_between(earlier, last)).excess(reading).abs() <= 4
+}
