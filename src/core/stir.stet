@@ -1,5 +1,7 @@
 // Finds stirs in the readings as they were posted. The smoothed curve won't do, since smoothing
 // clips the top of a stir, and spreads its loss over several points.
+//
+// Every sudden drop is a candidate, and `stir_at` tells the stirs from the jitter and the spikes.
 part stir/drops, stir/views, stir/sides, stir/lines
 
 import ./curve { between, is_gap, middle_of, Point, split_at_gaps, thin }
@@ -20,9 +22,7 @@ fn stirs_in_run(readings: [Point]) -> List<Stir> {
   drops = find_drops(readings)
   if drops.is_empty() { return [] }
 
-  good = credible(readings)
-  slots = thin(good)
-  (minutes, good_minutes) = (thin_to_minutes(readings), thin_to_minutes(good))
+  views = Views(readings)
   var stirs = List<Stir>()
   for drop in drops {
     // A drop that overlaps a stir is more of that stir.
@@ -31,11 +31,7 @@ fn stirs_in_run(readings: [Point]) -> List<Stir> {
       continue
     }
 
-    stir = as_stir(readings, slots, drop)
-      else stir_behind_spike(readings, good, slots, drop)
-      else stir_between_lines(minutes, readings, drop)
-      else stir_between_lines(good_minutes, readings, drop)
-      else continue
+    stir = stir_at(views, drop) else continue
     if edit stirs.last() is some(last) and is_same_stir(last, stir) {
       last = Stir { ..stir, from: last.from }
     } else {
@@ -44,6 +40,33 @@ fn stirs_in_run(readings: [Point]) -> List<Stir> {
   }
 
   stirs
+}
+
+// Returns none if the drop is only jitter or a spike, or if it's too soon to tell.
+//
+// Any one of these tests is enough, but the first to pass says where the stir begins and ends, and
+// whether it's clear. So those that keep the drop's own readings come before those that put others
+// in their place, and the one that sees the least of the starter comes last.
+fn stir_at(views: Views, drop: Drop) -> Stir? {
+  if sides_of(views, drop) is some((before, after)) {
+    jitter = jitter_near(views.posted, drop.from, drop.to)
+
+    // A clear stir: the readings are steady on both sides.
+    if dwarfs_jitter(before.edge, after.edge, jitter) and stays_down(before, after) {
+      return drop.to_stir(views.posted, is_clear: true)
+    }
+
+    // A stir amid noise: they aren't, but the starter's level is lower afterward.
+    if lowers_level(before, after, views.slots, jitter) {
+      return drop.to_stir(views.posted, is_clear: false)
+    }
+  }
+
+  // The lines are tried twice. The top of a brisk rise may have been left out as a spike, so the
+  // first try is with the spikes in. But a real one bends the lines, so the second is without them.
+  stir_behind_spike(views, drop)
+    else stir_between_lines(views.posted_minutes, views.posted, drop)
+    else stir_between_lines(views.credible_minutes, views.posted, drop)
 }
 
 // A spike near a stir can pass for a second one, since the level differs on its two sides too.

@@ -4,6 +4,10 @@ part of stir
 // Positions of two readings with a sudden drop between them, which may be jitter or a spike.
 data Drop { from: Size, to: Size }
 
+fn Drop.to_stir(self, readings: [Point], is_clear: Bool) -> Stir {
+  Stir { from: readings[@from], to: bottom(readings[@to..]), is_clear }
+}
+
 // Finds each drop that has no shorter one inside it.
 fn find_drops(readings: [Point]) -> List<Drop> {
   var drops = List<Drop>()

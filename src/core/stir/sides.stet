@@ -5,37 +5,23 @@ part of stir
 const level_window = 40m
 const rate_window = 100m
 
-// Returns none if the drop is only jitter or a spike, or if it's too soon to tell.
-fn as_stir(readings: [Point], slots: [Point], drop: Drop) -> Stir? {
-  (from, to) = (readings[drop.from], readings[drop.to])
-  (before, after) = try sides_of(readings, slots, drop)
-  jitter = jitter_near(readings, drop.from, drop.to)
-  is_clear = dwarfs_jitter(from, to, jitter) and stays_down(before, after)
-  around = between(slots, from.at - 1h, to.at + 1h)
-  if is_clear or lowers_level(before, after, around, jitter) {
-    Stir { from, to: bottom(readings[drop.to..]), is_clear }
-  } else {
-    none
-  }
-}
-
 // A hand over the jar makes a spike just where the stir is. So this widens a drop to the nearest
-// `good` readings, and asks whether those show a clear stir.
-fn stir_behind_spike(readings: [Point], good: [Point], slots: [Point], drop: Drop) -> Stir? {
-  from = try good.get(good.partition_point(point => point.at <= readings[drop.from].at) - 1)
-  to = try good.get(good.partition_point(point => point.at < readings[drop.to].at))
+// credible readings, and asks whether those show a clear stir.
+fn stir_behind_spike(views: Views, drop: Drop) -> Stir? {
+  (posted, credible) = (views.posted, views.credible[..])
+  from = try credible.get(credible.partition_point(point => point.at <= posted[drop.from].at) - 1)
+  to = try credible.get(credible.partition_point(point => point.at < posted[drop.to].at))
   if is_gap(from, to) or not is_sudden_drop(from, to) { return none }
 
   wider = Drop {
-    from: readings.partition_point(reading => reading.at < from.at),
-    to: readings.partition_point(reading => reading.at < to.at),
+    from: posted.partition_point(reading => reading.at < from.at),
+    to: posted.partition_point(reading => reading.at < to.at),
   }
 
-  if not dwarfs_jitter(from, to, jitter_near(readings, wider.from, wider.to)) { return none }
+  if not dwarfs_jitter(from, to, jitter_near(posted, wider.from, wider.to)) { return none }
 
-  (before, after) = try sides_of(readings, slots, wider)
-  if not stays_down(before, after) { return none }
-  Stir { from, to: bottom(readings[wider.to..]), is_clear: false }
+  (before, after) = try sides_of(views, wider)
+  if stays_down(before, after) { wider.to_stir(posted, is_clear: false) } else { none }
 }
 
 fn dwarfs_jitter(from: Point, to: Point, jitter: Mm) -> Bool {
@@ -43,15 +29,16 @@ fn dwarfs_jitter(from: Point, to: Point, jitter: Mm) -> Bool {
 }
 
 // Returns none unless the readings on each side outlast a spike.
-fn sides_of(readings: [Point], slots: [Point], drop: Drop) -> (Side, Side)? {
+fn sides_of(views: Views, drop: Drop) -> (Side, Side)? {
+  readings = views.posted
   (from, to) = (readings[drop.from], readings[drop.to])
   first = readings.partition_point(reading => reading.at < from.at - longest_spike) - 1
   last = readings.partition_point(reading => reading.at <= to.at + longest_spike)
   if first < 0 or last == readings.size { return none }
 
   leading = readings[..drop.from + 1].last_items(max(drop.from + 1 - first, 3))
-  earlier = between(slots, from.at - rate_window, from.at)
-  later = between(slots, to.at, to.at + rate_window)
+  earlier = between(views.slots, from.at - rate_window, from.at)
+  later = between(views.slots, to.at, to.at + rate_window)
 
   // The rate after the drop makes do with fewer readings, so that a stir is listed sooner.
   before = Side(from, leading, earlier, rate_needs: 1h)
@@ -118,7 +105,7 @@ fn Side.rises_evenly(self, loss: Mm) -> Bool {
 
 // Jitter or a spike may have a stir among it. If so, the level after the drop is lower than the
 // starter's own sinking explains. That's only an estimate, so four fifths of a stir is enough.
-fn lowers_level(before: Side, after: Side, around: [Point], jitter: Mm) -> Bool {
+fn lowers_level(before: Side, after: Side, slots: [Point], jitter: Mm) -> Bool {
   was_seen = before.slots.any(slot => before.edge.at - slot.at > longest_spike)
   if not (was_seen and after.is_rate_sure) { return false }
 
@@ -129,6 +116,7 @@ fn lowers_level(before: Side, after: Side, around: [Point], jitter: Mm) -> Bool 
   at = before.edge.at
 
   // Both sides get the lowest rate, since carrying a rise on past its top would invent a drop.
+  around = between(slots, at - 1h, after.edge.at + 1h)
   lowest = min(min(rate_before, after.rate), usual_rate(around) else rate_before)
   rate = max(lowest, steepest_rate(before.level(0, jitter).height))
   low = after.level(rate, jitter).height_at(at)
