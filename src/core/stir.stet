@@ -2,6 +2,7 @@
 // clips the top of a stir, and spreads its loss over several points.
 //
 // Every sudden drop is a candidate, and `stir_at` tells the stirs from the jitter and the spikes.
+// The thresholds in these parts have only been tried on made-up jars, with jitter of about 1 mm.
 part stir/drops, stir/views, stir/sides, stir/lines
 
 import ./curve { between, is_gap, middle_of, Point, split_at_gaps, thin }
@@ -9,6 +10,9 @@ import ./line { Line, Rate, rate_between, usual_rate }
 import ./reading { Mm, noise, resolution }
 import ./spike { jitter_near, longest_spike, without_spikes }
 import ./starter { excess_rise, is_gentle, is_steep, is_sudden_drop, least_drop, steepest_rate }
+
+// Any two points lie on a line, so it takes a third to show that one of them is out of place.
+const fewest_points = 3
 
 // The readings on each side of a stir. It's clear if there was no jitter or spike beside it.
 pub data Stir { from: Point, to: Point, is_clear: Bool }

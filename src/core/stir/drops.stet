@@ -35,8 +35,10 @@ fn bottom(readings: [Point]) -> Point {
   var rest = readings
   while rest is [last, next, ..] and is_steep(last, next) { rest = rest[1..] }
 
+  // Rounding alone can make two steps differ by this much.
+  rounding = resolution * 2
   if rest is [last, next, then, ..]
-      and last.height - next.height > max(next.height - then.height, 0) + resolution * 2 {
+      and last.height - next.height > max(next.height - then.height, 0) + rounding {
     return next
   }
 

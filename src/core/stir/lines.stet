@@ -7,16 +7,19 @@ part of stir
 fn stir_between_lines(points: [Point], readings: [Point], drop: Drop) -> Stir? {
   earlier = points[..points.partition_point(point => point.at <= readings[drop.from].at)]
   rest = points[points.partition_point(point => point.at < readings[drop.to].at)..]
-  if earlier.size < 3 or rest.is_empty() { return none }
+  if earlier.size < fewest_points or rest.is_empty() { return none }
 
   (from, to) = (earlier[earlier.size - 1], bottom(rest))
   later = rest[rest.partition_point(point => point.at < to.at)..]
   first = earlier.partition_point(point => point.at < from.at - longest_spike) - 1
   last = later.partition_point(point => point.at <= to.at + longest_spike)
   if is_gap(from, to) or not is_sudden_drop(from, to) { return none }
-  if first < 0 or max(last, 2) >= later.size { return none }
 
-  (before, after) = (earlier[min(first, earlier.size - 3)..], later[..max(last, 2) + 1])
+  // Each side has to outlast a spike, and have enough points to show a bend.
+  after_size = max(last + 1, fewest_points)
+  if first < 0 or after_size > later.size { return none }
+
+  (before, after) = (earlier[min(first, earlier.size - fewest_points)..], later[..after_size])
   jitter = jitter_near(points, earlier.size - 1, earlier.size)
   was_sinking = before[0].height - from.height > jitter
   is_down = later[..last + 1].all(point => from.height - point.height >= noise)
@@ -41,7 +44,7 @@ fn outruns_starter(points: [Point], jitter: Mm) -> Bool {
 
 // How large a jump would bend a straight line as much as these points are bent.
 fn largest_jump(points: [Point]) -> Mm {
-  require points.size >= 3
+  require points.size >= fewest_points
 
   chord = Line.through(points[0], rate_between(points[0], points[points.size - 1]))
   offsets = points.map(point => chord.excess(point).units).sorted()

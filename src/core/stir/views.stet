@@ -44,11 +44,18 @@ fn credible_readings(readings: [Point]) -> List<Point> {
   kept
 }
 
-// It's in line with the rise of the last ten minutes that were kept, even if a spike came between.
+// A rise is carried on unseen for up to this long, which gets a slow sensor past a spike.
+const longest_carry = 30m
+
+// Jitter of 1 mm can put a reading this far from a line that's drawn through two others.
+const carry_error: Mm = 4
+
+// It's in line with the last rise that was kept, taken over as long as a spike can last.
 fn keeps_rising(kept: [Point], reading: Point) -> Bool {
   last = kept.last() else return false
-  earlier = kept.get(kept.partition_point(point => last.at - point.at >= 10m) - 1) else return false
-  reading.at - last.at <= 30m
+  earlier = kept.get(kept.partition_point(point => last.at - point.at >= longest_spike) - 1)
+    else return false
+  reading.at - last.at <= longest_carry
     and last.height - earlier.height >= noise
-    and Line.through(last, rate_between(earlier, last)).excess(reading).abs() <= 4
+    and Line.through(last, rate_between(earlier, last)).excess(reading).abs() <= carry_error
 }
