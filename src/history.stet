@@ -170,7 +170,7 @@ fn History.similar_peak(self, fed_at: Moment, kind: Kind) -> PeakTime? {
   spec is_similar =
     @state.feedings.row(fed_at) is some(feeding) and feeding.recipe.is_like(kind.recipe)
   claim result
-    == if is_similar and @cycle(fed_at).rose_in_fridge() == kind.rose_in_fridge {
+    == if is_similar and @cycle(fed_at).rose_in_fridge == kind.rose_in_fridge {
       @cycle(fed_at).peak_time()
     } else {
       none
@@ -180,7 +180,7 @@ fn History.similar_peak(self, fed_at: Moment, kind: Kind) -> PeakTime? {
   if not stored.recipe.is_like(kind.recipe) { return none }
 
   similar = @cycle(fed_at)
-  if similar.rose_in_fridge() == kind.rose_in_fridge { similar.peak_time() } else { none }
+  if similar.rose_in_fridge == kind.rose_in_fridge { similar.peak_time() } else { none }
 }
 
 spec fn History.similar_peaks_since(self, oldest: Int, kind: Kind) -> [PeakTime] {
@@ -196,7 +196,7 @@ pub fn History.forecast(self, fed_at: Moment, now: Moment, planned: Temperature?
     and result == predict(
       @cycle(fed_at),
       @observed_peaks(
-        Kind { recipe: feeding.recipe, rose_in_fridge: @cycle(fed_at).rose_in_fridge() },
+        Kind { recipe: feeding.recipe, rose_in_fridge: @cycle(fed_at).rose_in_fridge },
         at_most: 20,
       ),
       now,
@@ -209,7 +209,7 @@ pub fn History.forecast(self, fed_at: Moment, now: Moment, planned: Temperature?
 
 // The peaks that this cycle's forecast goes by.
 fn History.peaks_like(self, current: Cycle) -> List<PeakTime> {
-  kind = Kind { recipe: @recipe(current.span.from), rose_in_fridge: current.rose_in_fridge() }
+  kind = Kind { recipe: @recipe(current.span.from), rose_in_fridge: current.rose_in_fridge }
   @observed_peaks(kind, at_most: recent_peaks)
 }
 
@@ -369,7 +369,7 @@ fn History.known_recipes(self) -> List<Recipe> {
     if known.any(taken => taken.is_like(recipe)) { continue }
 
     tried = @cycle(fed_at)
-    if tried.outcome() is :observed and not tried.rose_in_fridge() { known.push(recipe) }
+    if tried.outcome() is :observed and not tried.rose_in_fridge { known.push(recipe) }
   }
 
   known

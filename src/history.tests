@@ -74,7 +74,7 @@ fn model_recipes(state: State) -> List<Recipe> {
   for (fed_at, feeding) in state.feedings.all().reversed().to_list() {
     tried = History(state).cycle(fed_at)
     is_new = known.all(taken => not feeding.recipe.is_like(taken))
-    if tried.outcome() == :observed and not tried.rose_in_fridge() and is_new {
+    if tried.outcome() == :observed and not tried.rose_in_fridge and is_new {
       known.push(feeding.recipe)
     }
   }

@@ -2,11 +2,11 @@
 import ./curve { max_silence, Point, smooth }
 import ./fridge { Fridge }
 import ./median { median }
-import ./reading { Mm, noise, Temperature, worst_noise }
+import ./reading { Temperature, worst_noise }
 import ./shape { Peak }
 import ./span { Span }
 import ./starter { has_dropped, is_sudden_rise }
-import ./stay { stay_gains }
+import ./stay { rose_in_fridge }
 import ./stir { find_stirs, Stir }
 import ./thermometer { is_plausible, mend_temperatures }
 import ./warmth { Warmth }
@@ -24,7 +24,9 @@ pub type Cycle {
   pub readonly warmth: List<Warmth>,  // at each point of the curve
   pub readonly stirs: List<Stir>,     // including the emptying of the jar, which is no fall either
   pub readonly peak: Peak?,
-  gains: List<Mm>,  // during each of the stays in the refrigerator
+
+  // Warmth doesn't account for such a rise, so these cycles can only be compared with each other.
+  pub readonly rose_in_fridge: Bool,
 }
   // Every height, the first included, was taken after this feeding and before the next.
   claim every point in @curve { @span.has(point.at) }
@@ -51,14 +53,16 @@ pub fn Cycle.new(span: Span, readings: [Point], take fridge: Fridge) -> Cycle {
   start = find_start(whole, span.from)
   curve = whole[start..]
   stirs = find_stirs(own)
+  peak = shape.find_peak(curve, stirs, fridge)
+  peak_at = peak.map(found => curve[found.reached].at)
   Cycle {
     span,
     reading_count: own.size,
     has_plausible_temperature: own.any(is_plausible),
     curve,
     warmth: warmth.accumulate(span.from, whole, fridge)[start..],
-    peak: shape.find_peak(curve, stirs, fridge),
-    gains: stay_gains(own, curve, fridge),
+    peak,
+    rose_in_fridge: rose_in_fridge(span.from, own, curve, peak_at, fridge),
     stirs,
     fridge,
   }
@@ -154,21 +158,6 @@ pub fn Cycle.rise_percent(self, index: Size) -> Int? {
   start = @curve[0].height.units
   if start == 0 { return none }
   (@curve[index].height.units - start) * 100 / start
-}
-
-// Warmth doesn't account for such a rise, so these cycles can only be compared with each other.
-pub fn Cycle.rose_in_fridge(self) -> Bool {
-  start = @curve.first() else return false
-
-  // Nobody knows what it gained before its starting height was taken.
-  if @fridge.time_inside(@span.from, start.at) > max_silence { return true }
-
-  for index, stay in @fridge.stays {
-    if @peak is some(peak) and stay.from >= @curve[peak.reached].at { break }
-    if @gains[index] >= noise and @gains[index] * 10 >= start.height { return true }
-  }
-
-  false
 }
 
 // An observed peak. Its time and its temperature leave out any stay in the refrigerator.

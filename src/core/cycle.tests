@@ -136,7 +136,7 @@ test "a starter has to be seen to rise after the refrigerator" {
 fn rose_in(readings: [Point], moves: [Int]) -> Bool {
   places = [Place.fridge, :counter]
   cold = Fridge(List.filled_by(moves.size, i => (minute(moves[i]), places[i % 2])))
-  cycle_of(readings, cold: cold).rose_in_fridge()
+  cycle_of(readings, cold: cold).rose_in_fridge
 }
 
 test "a rise in the refrigerator is 3 mm and a tenth of the starting height" {

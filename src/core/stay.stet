@@ -1,9 +1,11 @@
-// What the starter gained during each stay in the refrigerator. The curve won't do, since smoothing
-// flattens a rise beside a silence, and so moves some of it from the counter into the stay.
-import ./curve { between, in_slots, is_gap, middle_of, Point, slot, window }
+// Whether the starter rose during a stay in the refrigerator. A stay's gain comes from the
+// readings, since smoothing flattens a rise beside a silence, and so moves some of it from the
+// counter into the stay.
+import ./curve { between, in_slots, is_gap, max_silence, middle_of, Point, slot, window }
 import ./fridge { Fridge, Place }
 import ./line { Line, rate_between }
 import ./reading { Mm, noise, resolution, worst_noise }
+import ./span { Span }
 import ./spike { jitter_near }
 import ./starter { excess_rise }
 
@@ -13,32 +15,68 @@ const longest_step = 15m
 // This many points cover two hours or more, and those further from a move say little about it.
 const nearby = 25
 
-// The height on coming out less the height on going in, or 0 if it's too soon to tell. Where a stay
+// The readings and the curve are those of the feeding at `fed_at`. A stay counts only if it began
+// before the peak's time, if there is one.
+pub fn rose_in_fridge(
+  fed_at: Moment,
+  readings: [Point],
+  curve: [Point],
+  peak_at: Moment?,
+  fridge: Fridge,
+) -> Bool {
+  start = curve.first() else return false
+
+  // Nobody knows what it gained before its starting height was taken.
+  if fridge.time_inside(fed_at, start.at) > max_silence { return true }
+
+  stays = fridge.stays.filter(stay => if peak_at is some(at) { stay.from < at } else { true })
+  if stays.is_empty() { return false }
+
+  heights = Heights { points: thin_to_moves(readings, fridge), curve, fridge }
+  stays.any(stay => heights.gain(stay) is some(gain) and is_rise(gain, start))
+}
+
+// It's more than noise, and a tenth of the starting height.
+fn is_rise(gain: Mm, start: Point) -> Bool { gain >= noise and gain * 10 >= start.height }
+
+// What the height at a move is read from. The curve isn't empty.
+type Heights { points: List<Point>, curve: [Point], fridge: read Fridge }
+
+fn Heights.start(self) -> Point { @curve[0] }
+fn Heights.newest(self) -> Point { @curve[@curve.size - 1] }
+
+// The height on coming out less the height on going in, or none if there's no telling. Where a stay
 // goes past an end of the curve, that end stands in.
-pub fn stay_gains(readings: [Point], curve: [Point], fridge: Fridge) -> List<Mm> {
-  if curve.is_empty() or fridge.stays.is_empty() { return List.filled(fridge.stays.size, Mm(0)) }
+fn Heights.gain(self, stay: Span) -> Mm? {
+  newest = @newest()
+  (from, until) = (max(stay.from, @start().at), min(stay.until else newest.at, newest.at))
+  if until <= from { return none }
 
-  (start, newest) = (curve[0], curve[curve.size - 1])
-  points = thin_to_moves(readings, fridge)
-  fridge.stays.map(stay => {
-    (from, until) = (max(stay.from, start.at), min(stay.until else newest.at, newest.at))
-    if until <= from { return Mm(0) }
+  // The curve's newest points trail, so just after going in they still show the counter.
+  is_still_inside = until == newest.at
+  if is_still_inside and until - from < longest_step { return none }
 
-    // The curve's newest points trail, so just after going in they still show the counter.
-    is_inside = until == newest.at
-    if is_inside and until - from < longest_step { return Mm(0) }
+  inside = between(@points, from, until)
+  coming_out = if is_still_inside { newest.height } else { try @coming_out(until, inside) }
+  coming_out - @going_in(from, inside)
+}
 
-    (inward, outward) = (Move(from, points), Move(until, points))
-    before = inward.line(between(points, start.at, from).last_items(nearby), :counter)
-      else Line.through(curve[curve.partition_point(point => point.at <= from) - 1], 0)
-    inside = between(points, from, until)
-    going_in = inward.height(inward.line(inside, :fridge), before, fridge)
-    if is_inside { return newest.height - going_in }
+// With no steady points on the counter, the curve's last height there stands in for them.
+fn Heights.going_in(self, at: Moment, inside: [Point]) -> Mm {
+  end = StayEnd(at, @points)
+  before = between(@points, @start().at, at).last_items(nearby)
+  warm = end.line(before, :counter)
+    else Line.through(@curve[@curve.partition_point(point => point.at <= at) - 1], 0)
+  end.height(end.line(inside, :fridge), warm, @fridge)
+}
 
-    after = outward.line(between(points, until, newest.at).first_items(nearby), :counter)
-    last_inside = outward.line(inside, :fridge)
-    outward.height(last_inside, after else last_inside else return Mm(0), fridge) - going_in
-  })
+// Returns none if there are no steady points on either side.
+fn Heights.coming_out(self, at: Moment, inside: [Point]) -> Mm? {
+  end = StayEnd(at, @points)
+  after = between(@points, at, @newest().at).first_items(nearby)
+  cold = end.line(inside, :fridge)
+  guide = try (end.line(after, :counter) else cold)
+  end.height(cold, guide, @fridge)
 }
 
 // One point for each slot, which is the reading at a move if it has one.
@@ -49,17 +87,17 @@ fn thin_to_moves(readings: [Point], fridge: Fridge) -> List<Point> {
 }
 
 // One end of a stay, and how unsteady the sensor was around it.
-type Move { at: Moment, jitter: Mm }
+type StayEnd { at: Moment, jitter: Mm }
 
-fn Move.new(at: Moment, points: [Point]) -> Move {
+fn StayEnd.new(at: Moment, points: [Point]) -> StayEnd {
   index = points.partition_point(point => point.at < at)
-  Move { at, jitter: jitter_near(points, index, index) }
+  StayEnd { at, jitter: jitter_near(points, index, index) }
 }
 
-fn Move.distance(self, at: Moment) -> Duration { (at - @at).abs() }
+fn StayEnd.distance(self, at: Moment) -> Duration { (at - @at).abs() }
 
 // The line from `inside` has none of the counter's rise, so it's the better guide if it's near.
-fn Move.height(self, inside: Line?, other: Line, fridge: Fridge) -> Mm {
+fn StayEnd.height(self, inside: Line?, other: Line, fridge: Fridge) -> Mm {
   farthest = max(@distance(other.at), longest_step)
   line = if inside is some(cold) and @distance(cold.at) <= farthest { cold } else { other }
 
@@ -69,7 +107,7 @@ fn Move.height(self, inside: Line?, other: Line, fridge: Fridge) -> Mm {
 }
 
 // The line through the nearest steady points on one side of the move. It starts from the nearest.
-fn Move.line(self, side: [Point], place: Place) -> Line? {
+fn StayEnd.line(self, side: [Point], place: Place) -> Line? {
   stretches = steady_stretches(side, place, @jitter)
   stretch = try stretches.min_by(points => @distance(points[0].at))
   edge = if stretch[0].at < @at { stretch.size - 1 } else { 0 }

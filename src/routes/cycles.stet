@@ -78,7 +78,7 @@ fn view(cycle: Cycle, feeding: Feeding) -> CycleView {
     ended_at: cycle.span.until,
     readings: cycle.reading_count,
     outcome: cycle.outcome(),
-    rose_in_fridge: cycle.rose_in_fridge(),
+    rose_in_fridge: cycle.rose_in_fridge,
     start: if curve.is_empty() { none } else { point_view(cycle, 0) },
     lag_end: shape.find_lag_end(curve).map(index => point_view(cycle, index)),
     peak: cycle.peak.map(peak => peak_view(cycle, peak)),
