@@ -1,11 +1,7 @@
 import random { Rng }
 import ./fridge { Place }
-import ./jars { add_jitter, add_spike, minute, through, typical, with_spikes }
+import ./jars { add_jitter, add_spike, cycle_of, minute, through, typical, with_spikes }
 import ./reading { Celsius, Height, Mm }
-
-fn cycle_of(readings: [Point], fed_again: Int? = none, cold: Fridge = Fridge([])) -> Cycle {
-  Cycle(Span { from: minute(0), until: fed_again.map(minute) }, readings, cold)
-}
 
 // Smoothing flattens the tip at minute 360, so the curve is within 1 mm of its top from minute 350.
 test "a full cycle gives a time to peak" {

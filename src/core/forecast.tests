@@ -1,14 +1,12 @@
 import random
 import ./fridge { Fridge }
-import ./jars { minute, peak_after, through, typical }
+import ./jars { cycle_of, minute, peak_after, through, typical }
 import ./reading { Celsius }
-import ./span { Span }
 
 const peaks = List.filled(3, peak_after(5h))
-const open = Span { from: minute(0), until: none }
 
 fn rising_for(minutes: Int, temperature: Temperature = 24, cold: Fridge = Fridge([])) -> Cycle {
-  Cycle(open, through([(0, 50), (minutes + 1, 80)], 5, temperature), cold)
+  cycle_of(through([(0, 50), (minutes + 1, 80)], 5, temperature), cold: cold)
 }
 
 fn window(earliest: Int, likely: Int, latest: Int, temperature: Temperature = 24) -> Window {
@@ -40,8 +38,7 @@ test "a plan doesn't change the warmth that the jar has had since its last readi
 
 test "a window that passed while the sensor was silent stays where it was" {
   readings = through([(0, 50), (121, 60)]) + through([(600, 90), (631, 90)])
-  expect predict(Cycle(open, readings, Fridge([])), peaks, minute(630))
-    == :overdue(window(270, 300, 330))
+  expect predict(cycle_of(readings), peaks, minute(630)) == :overdue(window(270, 300, 330))
 }
 
 test "a refrigerated jar has a window only if it's to be taken out" {
@@ -51,15 +48,14 @@ test "a refrigerated jar has a window only if it's to be taken out" {
 }
 
 test "there's no window without readings, warmth and an observed peak" {
-  expect predict(Cycle(open, [], Fridge([])), peaks, minute(1)) == :unknown(:no_recent_readings)
+  expect predict(cycle_of([]), peaks, minute(1)) == :unknown(:no_recent_readings)
   expect predict(rising_for(120), peaks, minute(181)) == :unknown(:no_recent_readings)
   expect predict(rising_for(120, 4), peaks, minute(120)) == :unknown(:too_cold)
   expect predict(rising_for(120), [], minute(120)) == :unknown(:learning)
 }
 
 test "a confirmed peak replaces the window" {
-  expect predict(Cycle(open, through(typical), Fridge([])), [], minute(5000))
-    == :peaked(minute(350))
+  expect predict(cycle_of(through(typical)), [], minute(5000)) == :peaked(minute(350))
 }
 
 test "a window is in order, and is overdue just when it has passed" (seed: u64) {
@@ -95,7 +91,7 @@ test "a window's times are when the jar has had the warmth, seen or not" (seed: 
     + through([(silent_until, 50), (last, 50)], pace, temperature)
   cold = Fridge([(minute(chilled_from), :fridge), (minute(chilled_until), :counter)])
 
-  result = predict(Cycle(open, readings, cold), peaks, minute(now), planned)
+  result = predict(cycle_of(readings, cold: cold), peaks, minute(now), planned)
   (:expected(given) | :overdue(given)) = result else panic("no window")
   var so_far = 0s, n = 0
   for (needed, at) in [(270m, given.earliest), (300m, given.likely), (330m, given.latest)] {

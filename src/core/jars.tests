@@ -87,8 +87,9 @@ pub fn with_temperature(
   })
 }
 
-pub fn cycle_of(readings: [Point]) -> Cycle {
-  Cycle(Span { from: minute(0), until: none }, readings, Fridge([]))
+// The cycle of a feeding at minute 0.
+pub fn cycle_of(readings: [Point], fed_again: Int? = none, cold: Fridge = Fridge([])) -> Cycle {
+  Cycle(Span { from: minute(0), until: fed_again.map(minute) }, readings, cold)
 }
 
 // `at` is when the starter was highest. A slow one's peak is earlier by what its `last_mm` took.
