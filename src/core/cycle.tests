@@ -1,6 +1,6 @@
 import random
-import ./jars { cycle_of, minute, through, typical }
-import ./reading { Celsius, Height, Mm }
+import ./jars { cycle_of, minute, through, typical, with_random_jitter }
+import ./reading { Celsius, Height }
 
 // Smoothing flattens the tip at minute 360, so the curve is within 1 mm of its top from minute 350.
 test "a full cycle gives a time to peak" {
@@ -12,8 +12,8 @@ test "a flat top's peak is where it begins, whatever jitter does within 1 mm" (s
   var rng = random.new(seed)
   (pace, top, from) = (1 + rng.below(15), 100 + rng.below(50), 240 + rng.below(120))
   until = from + 60 + rng.below(600)
-  var readings = through([(0, 50), (120, 50), (from, top), (until, top), (until + 600, 50)], pace)
-  for edit point in readings { point.height += Mm.units(rng.below(11) - 5) }
+  corners = [(0, 50), (120, 50), (from, top), (until, top), (until + 600, 50)]
+  readings = with_random_jitter(through(corners, pace), 0.5, edit rng)
   peak = cycle_of(readings).peak_time() else panic("no observed peak")
 
   // The last 2 mm of the rise take up to 10 minutes, and the curve's next point is within 15.

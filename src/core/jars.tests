@@ -44,11 +44,18 @@ pub fn with_jitter(readings: [Point], turns: [Mm]) -> List<Point> {
   })
 }
 
+// Moves each reading at random, by up to that much either way.
+pub fn with_random_jitter(readings: [Point], most: Mm, edit rng: Rng) -> List<Point> {
+  turns = List.filled_by(readings.size, _ => Mm.units(rng.below(2 * most.units + 1)) - most)
+  with_jitter(readings, turns)
+}
+
 // Moves each reading by up to a millimeter, at random or by turns.
-pub fn add_jitter(edit readings: [Point], edit rng: Rng) {
-  by_turns = rng.below(2) == 0
-  for index, edit reading in readings {
-    reading.height += Mm.units(if by_turns { index % 2 * 20 - 10 } else { rng.below(21) - 10 })
+pub fn add_jitter(edit readings: List<Point>, edit rng: Rng) {
+  readings = if rng.below(2) == 0 {
+    with_jitter(readings, [-1, 1])
+  } else {
+    with_random_jitter(readings, 1, edit rng)
   }
 }
 

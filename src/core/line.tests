@@ -1,10 +1,9 @@
-import ./jars { minute, through }
+import ./jars { minute, through, with_jitter, with_spikes }
 import ./reading { Height }
 
 test "a spike doesn't move a line" {
-  var points = through([(0, 50), (60, 62)])
-  (start, height) = (each(0..10), each(Height(0), Height(200)))
-  for edit point in points[start..start + 3] { point.height = height }
+  (start, height) = (5 * each(0..10), each(Height(0), Height(200)))
+  points = with_spikes(through([(0, 50), (60, 62)]), [(start, start + 10)], height)
   expect usual_rate(points) == 12
   expect Line.fit(points, 12).height_at(minute(90)) == 68
 }
@@ -15,11 +14,7 @@ test "a stir doesn't change the usual rate" {
 }
 
 test "jitter is evened out" {
-  var points = through([(0, 50), (40, 50)])
-  for index, edit point in points {
-    point.height += if index % 2 == 0 { 2 } else { -2 }
-  }
-
+  points = with_jitter(through([(0, 50), (40, 50)]), [2, -2])
   expect Line.fit(points, 0).height == 50
 }
 

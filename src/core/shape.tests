@@ -1,6 +1,5 @@
 import random
-import ./jars { minute, through, typical }
-import ./reading { Mm }
+import ./jars { minute, through, typical, with_random_jitter }
 import ./stir { find_stirs }
 
 // Returns the minutes at which the starter was highest, and at which that was confirmed.
@@ -68,8 +67,8 @@ test "shrinking in the refrigerator isn't a fall, but sinking there is" {
 }
 
 test "noise and spikes move the peak by less than an hour" (seed: u64, pace: u8) {
-  var rng = random.new(seed), readings = through(typical, 1 + Int(pace) % 10)
-  for edit point in readings { point.height += Mm.units(rng.below(31) - 15) }
+  var rng = random.new(seed)
+  var readings = with_random_jitter(through(typical, 1 + Int(pace) % 10), 1.5, edit rng)
   readings[rng.below(readings.size)].height = 400
   readings[rng.below(readings.size)].height = 0
   (top, confirmed) = peak_of(readings) else panic("no peak")

@@ -1,6 +1,7 @@
 import random { Rng }
 import ./jars {
-  add_jitter, cycle_of, has_observed_peak, minute, percent_of, through, typical, with_spikes,
+  add_jitter, cycle_of, has_observed_peak, minute, percent_of, through, typical, with_jitter,
+  with_spikes,
 }
 
 test "two spikes make no peak and no stir, wherever they are and however close" {
@@ -89,10 +90,6 @@ test "a spike lasts up to ten minutes, and moves the height by 3 mm or more" {
 }
 
 test "jitter is left for the medians" {
-  var readings = through([(0, 50), (200, 50)], 1)
-  for index, edit reading in readings {
-    reading.height += if index % 2 == 0 { 3 } else { -3 }
-  }
-
+  readings = with_jitter(through([(0, 50), (200, 50)], 1), [3, -3])
   expect flatten_spikes(readings) == readings
 }

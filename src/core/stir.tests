@@ -3,7 +3,7 @@ import random { Rng }
 import ./cycle { Cycle }
 import ./jars {
   add_jitter, add_spike, cycle_of, has_observed_peak, minute, percent_of, through, typical,
-  with_spikes,
+  with_jitter, with_spikes,
 }
 import ./reading { Height }
 
@@ -137,13 +137,8 @@ test "a starter that's left alone has its peak and no stir, despite jitter and a
 
 // A jar whose readings are high and low by turns, with a spike from that minute for ten more.
 fn jittery(corners: [(Int, Int)], pace: Int, jitter: Mm, spike_at: Int, spike: Height) -> Cycle {
-  var readings = through(corners, pace)
-  for index, edit reading in readings {
-    reading.height += if index % 2 == 1 { jitter } else { -jitter }
-    if minute(spike_at) <= reading.at <= minute(spike_at + 10) { reading.height = spike }
-  }
-
-  cycle_of(readings)
+  readings = with_jitter(through(corners, pace), [-jitter, jitter])
+  cycle_of(with_spikes(readings, [(spike_at, spike_at + 10)], spike))
 }
 
 test "a spike as the lag ends is no stir" {

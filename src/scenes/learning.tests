@@ -1,8 +1,7 @@
 // What's learned from similar feedings: peak times, the forecast and the trend.
 import random
 import server/scenarios { wait }
-import /src/core/jars { typical }
-import /src/core/reading { Mm }
+import /src/core/jars { typical, with_random_jitter }
 import /src/main { with_server }
 import ./made_up { flat_topped, Jar, post_history, post_readings, quick }
 import ./replies { forecast, peak_times, shown_cycle }
@@ -110,7 +109,7 @@ test "jitter on a flat top makes no trend" {
     var rng = random.new(1)
     for back in 0..10 {
       var jar = flat_topped.as_far_as(1195)
-      for edit point in jar.readings { point.height += Mm.units(rng.below(7) - 3) }
+      jar.readings = with_random_jitter(jar.readings, 0.3, edit rng)
       post_history([jar], until: -1200 * back)
       expect ["5.92", "6.00"].has(shown_cycle(back).json_at("peak.hours"))
     }
