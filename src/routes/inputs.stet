@@ -4,6 +4,7 @@ import format
 import url
 import server/http { Later, Request }
 import /src/core/reading { Celsius, Height, Mm, Temperature }
+import /src/state { Feeding, State }
 
 const max_clock_skew = 5m
 
@@ -45,6 +46,14 @@ pub fn read_query<T: http.Query + http.Input>(request: Request, query: Later<T>)
   }
 
   query.read()
+}
+
+// The feeding at that time, or the latest if no time is given.
+pub fn chosen_feeding(state: State, at: Moment?) -> (Moment, Feeding) {
+  fed_at = at
+    else state.feedings.all().reversed().limit(1).keys().first()
+    else fail error.new(404, "the starter hasn't been fed yet", code: "never_fed")
+  (fed_at, error.found(state.feedings.get(fed_at)))
 }
 
 pub type PageSize = Int where 1 <= it <= 200

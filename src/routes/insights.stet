@@ -1,16 +1,13 @@
 // The routes that compare similar feedings.
-import error
 import json { Json }
 import server/http { Later, Request, Staff }
 import server/verbs { Verbs }
-import /src/core/forecast { Window }
 import /src/core/learning
-import /src/core/reading { Celsius }
 import /src/history { History, Kind }
-import /src/state { database, Feeding, State }
+import /src/state { database, Feeding }
 import ./feedings { FeedingView }
-import ./inputs { PlannedTemperature }
-import ./outputs { hours, Hours }
+import ./inputs { chosen_feeding, PlannedTemperature }
+import ./outputs { hours, Hours, window_view, WindowView }
 
 pub fn add_routes(edit router: http.Router<Text>) {
   router.read("GET /peak-times", show_peak_times)
@@ -19,14 +16,6 @@ pub fn add_routes(edit router: http.Router<Text>) {
 }
 
 data Comparison is http.Query { like: Moment? }
-
-// The feeding at that time, or the latest if no time is given.
-pub fn chosen_feeding(state: State, at: Moment?) -> (Moment, Feeding) {
-  fed_at = at
-    else state.feedings.all().reversed().limit(1).keys().first()
-    else fail error.new(404, "the starter hasn't been fed yet", code: "never_fed")
-  (fed_at, error.found(state.feedings.get(fed_at)))
-}
 
 // A cycle that rose in the refrigerator would pass for a quick one.
 fn on_counter(feeding: Feeding) -> Kind { Kind { recipe: feeding.recipe, rose_in_fridge: false } }
@@ -61,20 +50,7 @@ fn show_peak_times(_: Staff<Text>, request: Request, query: Later<Comparison>) -
   })
 }
 
-data Plan is http.Query { temperature_c: PlannedTemperature? }
-
-pub data WindowView {
-  earliest: Moment,
-  likely: Moment,
-  latest: Moment,
-  temperature_c: Celsius,
-  cycles: Int,
-}
-
-pub fn window_view(window: Window) -> WindowView {
-  Window { earliest, likely, latest, temperature, cycles } = window
-  WindowView { earliest, likely, latest, temperature_c: temperature, cycles }
-}
+data ForecastQuery is http.Query { temperature_c: PlannedTemperature? }
 
 data ForecastView {
   fed_at: Moment,
@@ -85,10 +61,10 @@ data ForecastView {
 
 ForecastView is Json { writes_null = true }
 
-fn show_forecast(_: Staff<Text>, request: Request, query: Later<Plan>) -> ForecastView {
-  plan = inputs.read_query(request, query)
+fn show_forecast(_: Staff<Text>, request: Request, query: Later<ForecastQuery>) -> ForecastView {
+  asked = inputs.read_query(request, query)
   now = Clock.now().round_down(1s)
-  planned = plan.temperature_c.map(inputs.temperature)
+  planned = asked.temperature_c.map(inputs.temperature)
   database.read(request, state => {
     (fed_at, _) = chosen_feeding(state, none)
     match History(state).forecast(fed_at, now, planned) {

@@ -8,8 +8,8 @@ import /src/core/recipe { NeededGrams, Recipe }
 import /src/core/schedule { Schedule, usual_warm_up, WarmUpMinutes }
 import /src/history { History }
 import /src/state { database }
-import ./inputs { PlannedTemperature }
-import ./insights { chosen_feeding, window_view, WindowView }
+import ./inputs { chosen_feeding, PlannedTemperature }
+import ./outputs { window_view, WindowView }
 
 pub fn add_routes(edit router: http.Router<Text>) { router.read("GET /plan", show) }
 
