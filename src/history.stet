@@ -138,6 +138,13 @@ spec fn was_chilled(state: State, at: Moment) -> Bool {
 // in the refrigerator, or just the others.
 pub data Kind { recipe: Recipe, rose_in_fridge: Bool }
 
+// Peak times, trends and planned feedings all go by this kind, since a cycle that rose in the
+// refrigerator would pass for a quick one.
+pub fn Kind.on_counter(recipe: Recipe) -> Kind { Kind { recipe, rose_in_fridge: false } }
+
+// The cycle rose where this kind does. Its feeding isn't compared.
+fn Kind.rose_like(self, tried: Cycle) -> Bool { tried.rose_in_fridge == @rose_in_fridge }
+
 // The observed peaks of that kind of cycle, newest first.
 pub fn History.observed_peaks(self, kind: Kind, at_most: Size? = none) -> List<PeakTime> {
   claim every peak in result {
@@ -180,7 +187,7 @@ fn History.similar_peak(self, fed_at: Moment, kind: Kind) -> PeakTime? {
   if not stored.recipe.is_like(kind.recipe) { return none }
 
   similar = @cycle(fed_at)
-  if similar.rose_in_fridge == kind.rose_in_fridge { similar.peak_time() } else { none }
+  if kind.rose_like(similar) { similar.peak_time() } else { none }
 }
 
 spec fn History.similar_peaks_since(self, oldest: Int, kind: Kind) -> [PeakTime] {
@@ -319,7 +326,7 @@ fn History.feeding_option(
   }
 
   fresh = just_fed(schedule.now)
-  peaks = @observed_peaks(Kind { recipe, rose_in_fridge: false }, at_most: recent_peaks)
+  peaks = @observed_peaks(Kind.on_counter(recipe), at_most: recent_peaks)
   action: Action = if @is_chilled(schedule.now) {
     :take_out_and_feed(recipe)
   } else {
@@ -369,7 +376,9 @@ fn History.known_recipes(self) -> List<Recipe> {
     if known.any(taken => taken.is_like(recipe)) { continue }
 
     tried = @cycle(fed_at)
-    if tried.outcome() is :observed and not tried.rose_in_fridge { known.push(recipe) }
+    if tried.outcome() is :observed and Kind.on_counter(recipe).rose_like(tried) {
+      known.push(recipe)
+    }
   }
 
   known

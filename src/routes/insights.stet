@@ -4,7 +4,7 @@ import server/http { Later, Request, Staff }
 import server/verbs { Verbs }
 import /src/core/learning
 import /src/history { History, Kind }
-import /src/state { database, Feeding }
+import /src/state { database }
 import ./feedings { FeedingView }
 import ./inputs { chosen_feeding, PlannedTemperature }
 import ./outputs { hours, Hours, window_view, WindowView }
@@ -16,9 +16,6 @@ pub fn add_routes(edit router: http.Router<Text>) {
 }
 
 data Comparison is http.Query { like: Moment? }
-
-// A cycle that rose in the refrigerator would pass for a quick one.
-fn on_counter(feeding: Feeding) -> Kind { Kind { recipe: feeding.recipe, rose_in_fridge: false } }
 
 data BandView {
   from_c: Int,
@@ -35,7 +32,7 @@ fn show_peak_times(_: Staff<Text>, request: Request, query: Later<Comparison>) -
   comparison = inputs.read_query(request, query)
   database.read(request, state => {
     (fed_at, feeding) = chosen_feeding(state, comparison.like)
-    bands = learning.by_temperature(History(state).observed_peaks(on_counter(feeding)))
+    bands = learning.by_temperature(History(state).observed_peaks(Kind.on_counter(feeding.recipe)))
     PeakTimesView {
       like: feedings.view(fed_at, feeding),
       temperatures: bands.map(band => BandView {
@@ -89,7 +86,8 @@ fn show_trend(_: Staff<Text>, request: Request, query: Later<Comparison>) -> Tre
   comparison = inputs.read_query(request, query)
   database.read(request, state => {
     (fed_at, feeding) = chosen_feeding(state, comparison.like)
-    peaks = History(state).observed_peaks(on_counter(feeding), at_most: learning.recent_peaks)
+    peaks =
+      History(state).observed_peaks(Kind.on_counter(feeding.recipe), at_most: learning.recent_peaks)
     trend = learning.trend(peaks)
     TrendView {
       like: feedings.view(fed_at, feeding),
