@@ -5,27 +5,131 @@ and members post feedings and refrigerator moves. It finds each feeding's lag, r
 collapse, tells you when the next peak is likely, plans backward from your mixing time, and shows
 whether the starter is getting livelier.
 
-## Running it
+## A first forecast and plan
 
-Choose your own random tokens, of 16 characters or more.
+Build the server, and start it with no data. Each member and each sensor has a token. For real use,
+choose your own random ones, of 16 characters or more.
 
-    stet build
-    export MEMBER_TOKENS=ann:ann-example-token,bo:bo-example-token
-    export SENSOR_TOKENS=jar:jar-example-token
-    tmp/main
+```sh
+stet build
+export MEMBER_TOKENS=ann:ann-example-token,bo:bo-example-token
+export SENSOR_TOKENS=jar:jar-example-token
+DATA=$(mktemp -d) tmp/main
+```
 
-It listens on `HOST`:`PORT` (127.0.0.1:8080), and keeps its data in the folder `DATA` (data/). If
-it's called by a domain name, list that in `HOSTS`. In another terminal:
+The service has to see one peak before it can forecast the next, so this example makes up a day's
+history. Paste the following into another terminal. It needs `jq`, and `curl` 7.82 or later.
 
-    ann='Authorization: Bearer ann-example-token'
-    jar='Authorization: Bearer jar-example-token'
-    curl 127.0.0.1:8080/feedings -H "$ann" --json '{"starter_g":50,"flour_g":50,"water_g":50,"flour":"rye"}'
-    curl 127.0.0.1:8080/readings -H "$jar" --json '{"height_mm":42,"temperature_c":23.5}'
-    curl 127.0.0.1:8080/cycles -H "$ann"
-    curl 127.0.0.1:8080/forecast -H "$ann"
+```sh
+url=127.0.0.1:8080
+ann='Authorization: Bearer ann-example-token'
+jar='Authorization: Bearer jar-example-token'
+now=$(date +%s)
+
+feed() {
+  jq -n "{at: ($now - $1 * 60 | todate), starter_g: 50, flour_g: 50, water_g: 50, flour: \"rye\"}" |
+    curl -s $url/feedings -H "$ann" --json @- | jq -c .
+  jq -n "{readings: [range(0; $2 + 1; 5) | {
+    at: ($now + (. - $1) * 60 | todate),
+    height_mm: ([50, ([20 + . / 4, 110, 152 - . / 10] | min)] | max),
+    temperature_c: 24
+  }]}" | curl -s $url/readings/batch -H "$jar" --json @- | jq -c .
+}
+```
+
+`feed A B` posts a feeding A minutes ago, and then the sensor's readings for its first B minutes. The
+made-up starter rests at 50 mm for two hours, reaches 110 mm after six, and then sinks back. Post one
+whole cycle, and a second feeding an hour ago. The replies here are for 09:00 UTC on 5 March 2027, and
+yours will be shifted to your own time.
+
+```sh
+feed 1085 1020
+feed 60 60
+```
+```json
+{"at":"2027-03-04T14:55:00.000Z","by":"ann","starter_g":50,"flour_g":50,"water_g":50,"flour":"rye"}
+{"saved":205,"repeated":0}
+{"at":"2027-03-05T08:00:00.000Z","by":"ann","starter_g":50,"flour_g":50,"water_g":50,"flour":"rye"}
+{"saved":13,"repeated":0}
+```
+
+Now ask when it will peak. The window runs from 12:48 to 15:12, and the best time to mix is 14:00.
+
+```sh
+curl -s $url/forecast -H "$ann" | jq .
+```
+```json
+{
+  "fed_at": "2027-03-05T08:00:00.000Z",
+  "status": "expected",
+  "window": {
+    "earliest": "2027-03-05T12:48:00.000Z",
+    "likely": "2027-03-05T14:00:00.000Z",
+    "latest": "2027-03-05T15:12:00.000Z",
+    "temperature_c": 24,
+    "cycles": 1
+  },
+  "peaked_at": null
+}
+```
+
+If you'd rather mix at this time tomorrow, ask for a plan. It says to feed again at 03:00, six hours
+before you mix. Just waiting doesn't fit, unless you stand the jar somewhere at 14 °C.
+
+```sh
+mix_at=$(jq -nr "$now + 24 * 3600 | todate")
+curl -s "$url/plan?mix_at=$mix_at&temperature_c=24" -H "$ann" | jq .
+```
+```json
+{
+  "mix_at": "2027-03-06T09:00:00.000Z",
+  "status": "fits",
+  "options": [
+    {
+      "action": "feed",
+      "at": "2027-03-06T03:00:00.000Z",
+      "recipe": {
+        "starter_g": 50,
+        "flour_g": 50,
+        "water_g": 50,
+        "flour": "rye"
+      },
+      "window": {
+        "earliest": "2027-03-06T07:48:00.000Z",
+        "likely": "2027-03-06T09:00:00.000Z",
+        "latest": "2027-03-06T10:12:00.000Z",
+        "temperature_c": 24,
+        "cycles": 1
+      },
+      "fits": true,
+      "try_c": null
+    },
+    {
+      "action": "wait",
+      "at": null,
+      "recipe": null,
+      "window": {
+        "earliest": "2027-03-05T12:48:00.000Z",
+        "likely": "2027-03-05T14:00:00.000Z",
+        "latest": "2027-03-05T15:12:00.000Z",
+        "temperature_c": 24,
+        "cycles": 1
+      },
+      "fits": false,
+      "try_c": 14
+    }
+  ]
+}
+```
+
+Stop the server with Ctrl-C. For your own starter, start it without `DATA=…`, so that the made-up
+cycles aren't among yours.
 
 Height is measured from the bottom of the jar. Have the sensor post at least every 15 minutes. A
 forecast needs a few readings, and one observed peak after a similar feeding.
+
+It listens on `HOST`:`PORT` (127.0.0.1:8080), and keeps its data in the folder `DATA` (data/). If
+it's called by a domain name, list that in `HOSTS`.
 
 A reading's height may be from 0 to 10,000 mm, and its temperature from −1,000 to 1,000 °C, ends
 included. Beyond that it gets 400, and so does its whole batch. A temperature that you give to
@@ -92,23 +196,8 @@ NOTES.md has the thresholds.
 A bad or missing value gets 400, and so does leaving no moment to act. A starter that was never fed
 gets 404. In a URL, write a time zone's `+` as `%2B`.
 
-Say that it's Friday and the jar is in the refrigerator. You want to mix at 9 on Saturday, and to be
-in bed by 11 tonight:
-
-    curl -G 127.0.0.1:8080/plan -H "$ann" -d temperature_c=24 \
-      -d mix_at=2027-03-06T09:00:00Z -d free_until=2027-03-05T23:00:00Z
-
-The reply is `{mix_at, status, options}`. Each option is `{action, at, recipe, window, fits, try_c}`,
-and the best comes first:
-
-| `action` | `at` | `recipe` (starter, flour, water) | `window` on Saturday | `fits` | `try_c` |
-|-|-|-|-|-|-|
-| `take_out_and_feed` | Friday 22:00 | 10, 50, 50 g of rye | 06:48, 09:00, 11:12 | true | null |
-| `take_out` | Friday 23:00 | null | 04:24, 05:00, 05:36 | false | 19 |
-| `take_out_and_feed` | Friday 23:00 | 50, 50, 50 g of rye | 04:24, 05:00, 05:36 | false | 20 |
-
-So feed 10 g of starter at 10 tonight. Or just take the jar out at 11, and stand it somewhere at 19 °C.
-Post the move and any feeding when you make them.
+The reply is `{mix_at, status, options}`, as in the example, and the best option comes first. A plan
+only advises, so post the move and any feeding when you make them.
 
 **A plan can't foresee what the jar will still gain in the refrigerator, so ask again nearer the day.**
 
@@ -135,8 +224,8 @@ Two things about the refrigerator are meant to be as they are:
 
 ### Sizing a recipe
 
-Add `-d need_g=330`, and the weekend's recipes become 30, 150, 150 g and 110, 110, 110 g of rye, at
-the same times. Each part is multiplied by `need_g`, divided by the sum of the three, and rounded up
+With `need_g=330`, a recipe of 50, 50, 50 g becomes 110, 110, 110 g, and is fed at the same time.
+Each part is multiplied by `need_g`, divided by the sum of the three, and rounded up
 to a whole gram. So a recipe can grow or shrink, and may make a gram or two more than you asked for.
 You can post it to `/feedings` just as it's given. `wait` and `take_out` are offered whatever you
 need, so see for yourself how much is in the jar.

@@ -2,7 +2,7 @@
 import server/scenarios
 import /src/main { with_server }
 import ./made_up { Jar, just_fed, post_history, quick, risen_inside, stored, usual_history }
-import ./replies { moment_at, planned }
+import ./replies { forecast, moment_at, planned }
 import ./requests { client, feed, free, in_minutes, move_jar, plan_path, scene_start }
 
 with scenarios
@@ -14,6 +14,18 @@ const too_late_for_240: List<Text> = [
   "feed 50 g at 0: 324 360 396 from 3, try 28",
   "feed 10 g at 0: 528 660 792 from 2",
 ]
+
+test "README.md's example ends with a window and a plan" {
+  with_server(() => {
+    post_history([quick, quick.as_far_as(60)])
+    expect forecast() == "expected at 24.0 °C: 288 360 432 from 1"
+    expect planned(1440) == [
+      "fits",
+      "feed 50 g at 1080: 1368 1440 1512 from 1, fits",
+      "wait: 228 300 372 from 1, try 14",
+    ]
+  })
+}
 
 test "waiting fits if the mixing time is inside the forecast's window" {
   with_server(() => {
@@ -137,7 +149,7 @@ test "a refrigerated jar is taken out in time to warm up and finish rising, seen
   })
 }
 
-test "README.md's weekend has a feeding that fits, or else a cooler spot" {
+test "a refrigerated jar and an early night leave a feeding that fits, or else a cooler spot" {
   with_server(() => {
     post_history(usual_history + [stored()])
     expect planned(1440, free("until", 840)) == [
