@@ -1,9 +1,12 @@
 # Sourdough Starter Rise Log
 
-An HTTP service for one household's sourdough starter. A jar sensor posts height and temperature,
-and members post feedings and refrigerator moves. It finds each feeding's lag, rise, peak and
-collapse, tells you when the next peak is likely, plans backward from your mixing time, and shows
-whether the starter is getting livelier.
+This is an HTTP service that tells you when your sourdough starter will be at its highest, so that you
+can mix your dough then. It's for one household's starter. A sensor on the jar posts the height and the
+temperature, and the household's members post feedings and moves to and from the refrigerator.
+
+The time from one feeding to the next is a *cycle*. The service finds each cycle's lag, rise, peak and
+collapse, and learns how much warmth your starter needs to peak. From that it forecasts the next peak,
+plans backward from your mixing time, and shows whether the starter is getting livelier.
 
 ## A first forecast and plan
 
@@ -125,65 +128,32 @@ curl -s "$url/plan?mix_at=$mix_at&temperature_c=24" -H "$ann" | jq .
 Stop the server with Ctrl-C. For your own starter, start it without `DATA=…`, so that the made-up
 cycles aren't among yours.
 
-Height is measured from the bottom of the jar. Have the sensor post at least every 15 minutes. A
-forecast needs a few readings, and one observed peak after a similar feeding.
+## Baking with it
 
-It listens on `HOST`:`PORT` (127.0.0.1:8080), and keeps its data in the folder `DATA` (data/). If
-it's called by a domain name, list that in `HOSTS`.
+Have the sensor post at least every 15 minutes, with the height measured from the bottom of the jar.
+Post each feeding, and each move to or from the refrigerator.
 
-A reading's height may be from 0 to 10,000 mm, and its temperature from −1,000 to 1,000 °C, ends
-included. Beyond that it gets 400, and so does its whole batch. A temperature that you give to
-`/forecast` or `/plan` may be from −100 to 200 °C.
+The service learns only from peaks that it has observed, and it confirms a peak only once the starter
+has sunk for over an hour. So mix your dough by the forecast's window, and don't wait to be told that
+it has peaked. Let the starter fall now and then, too. If you always feed it right at the top, you
+teach the service nothing.
 
-All readings are kept in memory, and working out a cycle takes about 100 bytes more for each of its
-own, which is 300 MB for five weeks of one a second. To cap the total, set `STET_MEMORY`, as in
-`2G`.
+A forecast needs a few readings, and one observed peak after a similar feeding. Feedings are similar
+if their flour has the same name, in any case, their flour to starter is within 25%, and their water
+to flour is within 15%.
 
-## Routes
+### The forecast
 
-| Route | What it does |
-|-|-|
-| `POST /readings` | Saves `{height_mm, temperature_c, at}` |
-| `POST /readings/batch` | Saves `{readings: […]}`, up to 5,000, each with its `at` |
-| `POST /feedings` | Saves `{starter_g, flour_g, water_g, flour, at}`, in whole grams, and so begins a cycle |
-| `POST /moves` | Saves `{to, at}`, where `to` is `"fridge"` or `"counter"` |
-| `DELETE /feedings/:at`, `/moves/:at` | Takes back a mistake |
-| `GET /readings`, `/moves`, `/cycles` | Lists them, newest first. Pass `next` as `?from=` for more, and a `limit` of up to 200 |
-| `GET /cycles/:at` | That feeding's `start`, `lag_end`, `peak`, `collapse`, `latest` point, `stirs`, `outcome` and `rose_in_fridge`. The rise is from `lag_end` to `peak` |
-| `GET /forecast` | The `earliest`, `likely` and `latest` time of the peak, if the temperature holds. With `?temperature_c=26`, if the jar is at that from now on, out of the refrigerator |
-| `GET /plan` | When to feed, with which recipe, or when to take the jar out, to have it peak at `mix_at`. See below |
-| `GET /peak-times` | The observed hours to peak at each temperature |
-| `GET /trend` | `livelier`, `steady`, `slower`, or still `learning` |
+`GET /forecast` gives the `earliest`, `likely` and `latest` time of the peak, if the temperature holds.
+With `?temperature_c=26`, it supposes that the jar is at that from now on, out of the refrigerator.
 
-An unknown name gets 400, with that name as the `field`, in a body or in the query of a route that
-takes one. A caller who's refused for their token is refused for that first.
+Its `status` is `expected` or `overdue` with a `window`, or `peaked` with `peaked_at`. Otherwise it
+says why there's no window: `refrigerated`, `no_recent_readings`, `too_cold` below 10 °C, or `learning`.
 
-A sensor's token opens only the first two. `at` is an RFC 3339 time, and is now if it's left out.
-The last two compare feedings like the latest, or like the one at `?like=TIME`. `warmth_hours` is
-accumulated warmth, as the hours that the same fermentation would take at 24 °C.
+### Planning a bake
 
-A `peak` has the height and rise of the highest point, and the time when the starter first came
-within 1 mm of that. On a rounded top, that's some 20 minutes before the highest point.
-
-A cycle's `outcome` is `open` until it has a peak, or `cut_short` if it was fed again first. With a
-peak it's `observed`, unless the time is in doubt: `stirred_at_peak`, `chilled_at_peak` or
-`sensor_gap`. Failing those, it's `temperature_fault` if the cycle has no temperature from −20 to
-60 °C, or had gained no warmth by its peak's time. The service learns only from `observed` cycles.
-
-`rose_in_fridge` is true if the starter gained 3 mm and 10% in one stay that began before its peak,
-or spent over an hour inside before its starting height was taken. It doesn't change the outcome. Such
-a cycle needs less warmth afterward, so `/peak-times` and `/trend` leave it out, and `/forecast`
-compares it only with others like it. A forecast can't allow for a rise that a silent sensor hasn't
-yet reported.
-
-A forecast's `status` is `expected` or `overdue` with a `window`, or `peaked` with `peaked_at`.
-Otherwise it says why there's no window: `refrigerated`, `no_recent_readings`, `too_cold` or
-`learning`. A peak is confirmed well over an hour afterward, so mix your dough by the window.
-NOTES.md has the thresholds.
-
-## Planning a bake
-
-`GET /plan` saves nothing. It takes:
+`GET /plan` says when to feed and with which recipe, or when to take the jar out, so that the starter
+peaks when you want to mix. It saves nothing, so post the move and any feeding when you make them.
 
 | Value | What it is |
 |-|-|
@@ -196,15 +166,11 @@ NOTES.md has the thresholds.
 A bad or missing value gets 400, and so does leaving no moment to act. A starter that was never fed
 gets 404. In a URL, write a time zone's `+` as `%2B`.
 
-The reply is `{mix_at, status, options}`, as in the example, and the best option comes first. A plan
-only advises, so post the move and any feeding when you make them.
-
-**A plan can't foresee what the jar will still gain in the refrigerator, so ask again nearer the day.**
-
+The reply lists the options, best first. Each has one of these as its `action`:
 - `wait` is offered if the jar is on the counter, and the forecast at that temperature is `expected`.
   It has that window, and a null `at`.
 - `take_out` is offered if the jar is in the refrigerator, and that forecast's `likely` is still to
-  come. Its window is later by the wait until `at`, and the warm-up.
+  come. Each of the forecast's times that's after now is later by the wait until `at`, and the warm-up.
 - `feed` is offered for each of up to 10 recipes that have given an observed peak without rising in
   the refrigerator. Its window is the forecast's for such a feeding at `at`. If the jar is in the
   refrigerator, it's `take_out_and_feed`, which has no warm-up.
@@ -213,91 +179,168 @@ only advises, so post the move and any feeding when you make them.
 `mix_at` is inside its window, ends included. If it doesn't, `try_c` is the nearest whole degree from
 10 to 32 at which it would, or null. Ask again with that temperature, since `at` may change too.
 
-`status` is `fits` if any option does, `no_fit` if none does, or `learning` if there are none. Below
-10 °C it's `too_cold`, with no options.
-
-Two things about the refrigerator are meant to be as they are:
-- `take_out` can fit while the jar is still cold. If the forecast's `earliest` has already come, it
-  isn't moved, so the window can include a mixing time before the warm-up is over.
-- Once you've posted the move to the counter, the plan gives `wait`, which allows for no warm-up. Its
-  window can then be earlier than `take_out` had said.
+The plan's `status` is `fits` if any option does, `no_fit` if none does, or `learning` if there are
+none. Below 10 °C it's `too_cold`, with no options.
 
 ### Sizing a recipe
 
-With `need_g=330`, a recipe of 50, 50, 50 g becomes 110, 110, 110 g, and is fed at the same time.
-Each part is multiplied by `need_g`, divided by the sum of the three, and rounded up
-to a whole gram. So a recipe can grow or shrink, and may make a gram or two more than you asked for.
-You can post it to `/feedings` just as it's given. `wait` and `take_out` are offered whatever you
-need, so see for yourself how much is in the jar.
+With `need_g=330`, a recipe of 50, 50, 50 g becomes 110, 110, 110 g. Each part is multiplied by
+`need_g`, divided by the sum of the three, and rounded up to a whole gram. So a recipe can grow or
+shrink, and may make a gram or two more than you asked for. You can post it to `/feedings` just as it's
+given. `wait` and `take_out` are offered whatever you need, so see for yourself how much is in the jar.
 
-Rounding can change a recipe's proportions, most of all if a part is only a few grams. For 12 g,
-10, 50, 50 becomes 2, 6, 6, which isn't a similar feeding. An option's window is always for the recipe
-that it gives, so it can change with `need_g`. If no feeding like that recipe has an observed peak,
-the option is left out, and the plan may be `learning`. Asking for more usually brings it back.
+### Reading a cycle
 
-## A stay's gain
+`GET /cycles/:at` shows the cycle of the feeding at that time. It has a `start`, a `lag_end`, a `peak`,
+a `collapse` and a `latest` point, and the rise is from `lag_end` to `peak`. A point's `warmth_hours`
+is its accumulated warmth, as the hours that the same fermentation would take at 24 °C.
 
-A stay's gain is the height on coming out less the height on going in. The height at a move is read
-from a straight line through the nearest 20 to 30 minutes of steady readings: those inside the
-refrigerator if the sensor was heard there, or else those on the counter. That evens out jitter, and
-a steady sensor's reading at the move stands as it is. Readings are steady once they've gone 15
-minutes with no jump, which on the counter is a drop, or a rise of 2% a minute. So a spike is passed
-over, and a rise that the sensor was silent for shows only 15 minutes after it's heard again.
+A `peak` has the height and rise of the highest point, and the time when the starter first came
+within 1 mm of that. On a rounded top, that's some 20 minutes before the highest point.
 
-**Where no steady reading falls at a move, the height is a guess.** If the starter rose faster on the
-counter than the line says, between the move and the nearest steady reading, the difference counts as
-gained inside. If it rose slower, as much of a real gain is missed. The guess is rougher if the sensor
-posts less often than every 5 minutes: a spike of under 30%, or any spike amid jitter, may then be
-taken for the starter's own rise. A stir within 15 minutes of a move may be taken for a spike.
+A cycle's `outcome` is `open` until it has a peak, or `cut_short` if it was fed again first. With a
+peak it's `observed`, unless the time is in doubt. Then it's the first that applies of `sensor_gap`,
+`chilled_at_peak` and `stirred_at_peak`. Failing those, it's `temperature_fault` if the cycle has no
+temperature from −20 to 60 °C, or had gained no warmth by its peak's time. The service learns only from
+`observed` cycles.
 
-## Spikes
+`rose_in_fridge` is true if the starter gained 3 mm and 10% of its starting height in one stay that
+began before its peak, or spent over an hour inside between the feeding and when its starting height
+was taken. It doesn't change the outcome. Such a cycle needs less warmth afterward, so `/peak-times`
+and `/trend` leave it out, and `/forecast` compares it only with others like it.
 
-A brief spike is one reading, or up to 10 minutes of them, away from the usual height, which is the
-median of the two hours around. One good reading between two spikes is enough to keep them apart. A
-longer spike may be taken as real, and so may spikes that fill half of those two hours.
+## Routes
 
-Several small spikes close together, of about 10%, can look like jitter or like the starter's own
-rise or fall. They may then pass for a stir, or move the top. So may a burst that hides an hour of a
-jittery sensor's readings. If a spike hides a cycle's first readings, or the starter rises at over
-20 mm an hour from the first minute, the starting height is that of a little later.
+| Route | What it does |
+|-|-|
+| `POST /readings` | Saves `{height_mm, temperature_c, at}` |
+| `POST /readings/batch` | Saves `{readings: […]}`, each with its `at` |
+| `POST /feedings` | Saves `{starter_g, flour_g, water_g, flour, at}`, in whole grams, and so begins a cycle |
+| `POST /moves` | Saves `{to, at}`, where `to` is `"fridge"` or `"counter"` |
+| `DELETE /feedings/:at`, `/moves/:at` | Takes back a mistake |
+| `GET /readings`, `/moves`, `/cycles` | Lists them, newest first. It takes a `limit`, and the last reply's `next` as `?from=` for more |
+| `GET /cycles/:at` | Shows that feeding's cycle, with its `stirs`, `outcome` and `rose_in_fridge` |
+| `GET /forecast` | Says when the current cycle is likely to peak |
+| `GET /plan` | Says how to have the starter peak at `mix_at` |
+| `GET /peak-times` | Gives the observed hours to peak at each temperature |
+| `GET /trend` | Says `livelier`, `steady`, `slower`, or still `learning` |
 
-A temperature above 60 °C or below −20 °C is taken for a fault, and counts as the cycle's last one
-inside that range, or else its next. If the cycle has none, its own forecast believes it, but nothing
-is learned from it. The reading is still listed as posted, and its height counts. Inside the range, one
-brief spike of temperature is ignored, but two within half an hour, or a longer one, may be believed and
-move the window. **A thermometer that's stuck at a believable warm value, above 4 °C, is still
-believed.**
+A sensor's token opens only the first two. `at` is an RFC 3339 time, and is now if it's left out.
+The last two compare feedings like the latest, or like the one at `?like=TIME`.
 
-## Stirs
+An unknown name gets 400, with that name as the `field`, in a body or in the query of a route that
+takes one. A caller who's refused for their token is refused for that first.
 
-When the posted heights lose at least 5% and 3 mm, at 0.5% a minute or faster, that's a stir, whether
-it shows between two readings or over several. Height lost in a stir never counts toward a fall, and
-a stir that leaves the starter down is listed once in `stirs`. A brief spike, up or down, is no stir,
-and nor is the sensor's jitter.
+The server listens on `HOST`:`PORT` (127.0.0.1:8080), and keeps its data in the folder `DATA` (data/).
+If it's called by a domain name, list that in `HOSTS`.
 
-Heights alone can't tell a slower loss from a real fall, so that may be taken as one. If the sensor
-posts every 15 minutes, a stir has to lose 7.5% between two readings, or up to 15% if a spike, such
-as your hand, spoils the one between. Nor can they tell a stir from the end of a spike if the height
-was only just reached or seen: by one reading, or in the first 10 minutes after a feeding or a gap.
-Such a stir isn't listed, and that height is taken for a spike.
+## How it reads a noisy jar
 
-Noise blurs the rule at its edge. A stir of up to two or three times the least can be missed if
-there's jitter, a spike or both beside it, most of all on a steep rise, close to another stir, or
-within an hour of a feeding or a gap, and may then be taken for a fall. So can a larger one, if
-spikes hide most of the readings since the gap. Jitter or a small spike can, rarely, pass for a
-stir, on a brisk fall or in that first hour. Jitter that itself spans 5% of the height can pass for
-a fall.
+**Stirs.** When the posted heights lose at least 5% and 3 mm, at 0.5% a minute or faster, that's a stir,
+whether it shows between two readings or over several. Height lost in a stir never counts toward a
+fall, and a stir that leaves the starter down is listed once in `stirs`. A brief spike, up or down, is
+no stir, and nor is the sensor's jitter.
 
-On a brisk rise, even a larger stir is missed now and then, since a spike can hide the last of the
-rise. Of made-up ones with a spike within 45 minutes, about 1 in 30 isn't listed, and 1 in 500 makes
-a peak. With jitter of 1 mm alone, it's 1 in 500 and 1 in 6,000, nearly all under four times the least.
+**Spikes.** A brief spike is ignored. It's one reading, or up to 10 minutes of them, away from the usual
+height, which is the median of the two hours around. One good reading between two spikes is enough to
+keep them apart.
+
+**Faulty temperatures.** A temperature above 60 °C or below −20 °C is taken for a fault, and counts as
+the cycle's last one inside that range, or else its next. If the cycle has none, its own forecast
+believes it, but nothing is learned from it. The reading is still listed as posted, and its height counts.
+
+**A stay's gain** is the height on coming out of the refrigerator less the height on going in. The
+height at a move is read from a straight line through the nearest 20 to 30 minutes of steady readings:
+those inside if the sensor was heard there, or else those on the counter. That evens out jitter, and a
+steady sensor's reading at the move stands as it is.
+
+Readings are steady once they've gone 15 minutes with no jump, so a spike is passed over. Only one
+reading in each 5 minutes is looked at. Inside the refrigerator, a jump is any step of 3 mm or more
+from one to the next, up or down, and from a jittery sensor it takes up to 7 mm. On the counter it's
+the same, except that a rise of under 2% a minute is no jump.
+
+## Limits
+
+The tests use made-up jars, and the thresholds haven't been tried on a real sensor.
+
+### Forecasts and plans
+- **A plan can't foresee what the jar will still gain in the refrigerator, so ask again nearer the
+  day.** Nor can a forecast allow for a rise that a silent sensor hasn't yet reported. That shows only
+  15 minutes after the sensor is heard again.
+- A forecast says `peaked` with no warning when the peak's time is in doubt, and that time can be hours
+  early. Only the cycle's `outcome` shows the doubt.
+- A forecast or a plan believes any temperature that you give it. If you give 75 and mean Fahrenheit,
+  you get the times for 32 °C.
+- If the forecast's `earliest` has already come, `take_out` doesn't move it. So its window can be days
+  long, and can fit while the jar is still cold.
+- Once you've posted the move to the counter, the plan gives `wait`, which allows for no warm-up. Its
+  window can then be earlier than `take_out` had said.
+- Rounding for `need_g` can change a recipe's proportions, and an option's window is always for the
+  recipe that it gives. If no feeding like that has an observed peak, the option is left out, and the
+  reply doesn't say why. That happens at everyday sizes too, and asking for more can lose a recipe
+  again: 5, 100, 100 g is offered for 41 g and for 64 g, but not for 42 to 63 g.
+
+### Feedings and the refrigerator
+- If you post a feeding early, and then refill the jar by just under a quarter, the refill can pass for
+  the peak. The service then learns a time that's far too short.
+- If you refill the jar only just before a stay in which the sensor is silent, its old height can be
+  taken as the start. The cycle may then have no peak.
+- If you stir the jar after a silent stay, and before its first reading outside, a rise in the
+  refrigerator is hidden. The cycle is then learned as a quick one on the counter.
+- **Where no steady reading falls at a move, the height is a guess.** If the starter rose faster on the
+  counter than the line says, between the move and the nearest steady reading, the difference counts as
+  gained inside. If it rose slower, as much of a real gain is missed.
+- That guess is rougher if the sensor posts less often than every 5 minutes. A spike of under 30%, or
+  any spike amid jitter, may then be taken for the starter's own rise. A stir within 15 minutes of a
+  move may be taken for a spike.
+
+### Stirs
+A stir that's missed may be taken for a fall, and so make a peak that the service learns from.
+- Heights alone can't tell a loss that's slower than a stir from a real fall. If the sensor posts every
+  15 minutes, a stir has to lose 7.5% between two readings. It takes up to 15% if the one between is
+  spoiled by a spike, such as your hand, or is lost. So one lost reading can turn a stir into an
+  observed peak.
+- Nor can they tell a stir from the end of a spike if the height was only just reached or seen: by one
+  reading, or in the first 10 minutes after a feeding or a gap. Such a stir isn't listed, and that
+  height is taken for a spike.
+- A stir of up to two or three times the least can be missed if there's jitter, a spike or both beside
+  it. That's likeliest on a steep rise, close to another stir, or within an hour of a feeding or a gap.
+  So can a larger one, if spikes hide most of the readings since the gap.
+- On a brisk rise, even a larger stir is missed now and then. Of made-up ones with a spike within 45
+  minutes, about 1 in 30 isn't listed, and 1 in 500 makes a peak. With jitter of 1 mm alone, it's 1 in
+  500 and 1 in 6,000, and nearly all of those are under four times the least.
+- If you stir after the real peak but before it's confirmed, and the starter then rises higher, the
+  second top is the observed peak. That can double the time that's learned.
+- Jitter or a small spike can, rarely, pass for a stir, on a brisk fall or within an hour of a feeding
+  or a gap. Jitter that itself spans 5% of the height can pass for a fall.
+
+### Spikes and thermometers
+- A spike of over 10 minutes may be taken as real, and so may spikes that fill half of two hours. So may
+  a brief one just before a short silence, and it can then move the peak.
+- Several small spikes close together, of about 10%, can look like jitter or like the starter's own rise
+  or fall. They may then pass for a stir, or move the top. So may a burst that hides an hour of a
+  jittery sensor's readings.
+- If a spike hides a cycle's first readings, or the starter rises at over 20 mm an hour from the first
+  minute, the starting height is that of a little later.
+- From −20 to 60 °C, one brief spike of temperature is ignored. But two within half an hour, or a longer
+  one, may be believed and move the window. **A thermometer that's stuck at a believable warm value,
+  above 4 °C, is believed.**
+
+### Sizes and memory
+- A reading's height may be from 0 to 10,000 mm, and its temperature from −1,000 to 1,000 °C, ends
+  included. Beyond that it gets 400, and so does its whole batch.
+- A batch may have up to 5,000 readings, and a list's `limit` may be from 1 to 200.
+- A temperature that you give to `/forecast` or `/plan` may be from −100 to 200 °C.
+- All readings are kept in memory. Working out a cycle takes about 100 bytes more for each of its own,
+  which is 300 MB for five weeks of one a second. To cap the total, set `STET_MEMORY`, as in `2G`.
 
 ## What's proved, and what's tested
 
-These are proved for every input. What's said of saved entries trusts the store. The "curve" is a
-cycle's readings once they've been smoothed.
+`stet prove` proves the rules in the next five lists for every input, and `stet test --scripts` runs
+the tests. What's said of saved entries trusts the store. The "curve" is a cycle's readings once
+they've been smoothed. NOTES.md has the rules that must always hold, and the finer thresholds.
 
-Cycles
+### Proved of cycles
 - A cycle runs from one saved feeding to the next, so no moment is in two. It's worked out from all
   of the saved readings of that time and no others, and the jar is where the last move put it.
 - Temperatures outside −20 to 60 °C are replaced by ones inside, if the cycle has any. That changes
@@ -309,7 +352,7 @@ Cycles
   readings in most 5-minute slots of any two hours, or of a shorter time between gaps. That spikes make
   no peak inside the range is only tested.
 
-Peaks
+### Proved of peaks
 - A cycle has a peak only if its curve rose by a fifth, and then stayed at least 5% and 3 mm down for
   an hour. The top is the highest point until then, and the peak is timed at the first point within
   1 mm of it.
@@ -323,10 +366,7 @@ Peaks
 - A cycle is `observed`, and so learned from, only if one of its readings has a temperature from −20
   to 60 °C, and it had some warmth at its peak's time. Adding up that warmth is only tested.
 
-Finding stirs isn't proved. One that's missed can still make a peak that the service learns from,
-and "Stirs" says when.
-
-Forecasts
+### Proved of forecasts
 - A forecast goes by the last 20 observed peaks of similar feedings, or all of them if there are
   fewer. It takes only those whose `rose_in_fridge` is the same as the current cycle's. With no such
   peaks, there's no window.
@@ -334,7 +374,7 @@ Forecasts
   is wider.
 - A forecast says `peaked` just when there's a confirmed peak, and gives that peak's time.
 
-Plans
+### Proved of plans
 - A plan never has you act before now, after you mix, or when you're not free. It's refused for its
   times just when mixing isn't in the next 14 days, or they leave no moment to act.
 - An option fits just when the mixing time is inside its window. Its `likely` misses that time only if
@@ -348,22 +388,22 @@ Plans
   least that much and at most 2 g more, and each part is a weight that a feeding allows. Without
   `need_g`, no recipe is changed.
 
-Saved entries
+### Proved of saved entries
 - A batch that's accepted has saved every reading.
 - No route changes or removes a saved reading, or overwrites a feeding or a move. Only a caller who's
   signed in as a member deletes one. These rules are also checked at each write.
 
-Only tested:
-- Cycles: finding stirs and telling them from jitter and spikes, that the curve follows the readings
-  and is in order, that real peaks are found, the larger fall that it takes in the refrigerator, the
-  lag, the collapse, `sensor_gap`, `chilled_at_peak`, which doubt an outcome names, `rose_in_fridge`
-  and warmth.
-- Forecasts: when there's a window, whether it's `expected` or `overdue`, which 7 peaks it uses, and
-  turning their warmth into times.
-- Peak times and the trend, including that they leave out rises in the refrigerator.
-- Plans: which recipes are known, that none is listed twice, the order of ties, `try_c`, `status`, and
-  posting a resized recipe as a feeding.
-- The server: telling a member's token from a sensor's, who may call what apart from deleting,
-  reading a request, which feeding a route asks about, what the replies hold, and surviving a crash.
-
-The tests use made-up jars, and the thresholds haven't been tried on a real sensor.
+### Only tested
+- Finding stirs, and telling them from jitter and spikes, is only tested. "Limits" says when one is
+  missed.
+- Only tests show that the curve follows the readings and is in order, that real peaks are found, and
+  that it takes a larger fall in the refrigerator. The same goes for the lag, the collapse, warmth,
+  `rose_in_fridge`, `sensor_gap`, `chilled_at_peak`, and which doubt an outcome names.
+- For a forecast, only tests show when there's a window, whether it's `expected` or `overdue`, which 7
+  peaks it uses, and how their warmth becomes times.
+- Peak times and the trend are only tested, including that they leave out rises in the refrigerator.
+- For a plan, only tests show which recipes are known, that none is listed twice, the order of ties,
+  `try_c` and `status`, and that a resized recipe can be posted as a feeding.
+- The rest of the server is only tested. That covers telling a member's token from a sensor's, who may
+  call what apart from deleting, reading a request, which feeding a route asks about, what the replies
+  hold, and surviving a crash.
