@@ -134,7 +134,7 @@ Have the sensor post at least every 15 minutes, with the height measured from th
 Post each feeding, and each move to or from the refrigerator.
 
 The service learns only from peaks that it has observed, and it confirms a peak only once the starter
-has sunk for over an hour. So mix your dough by the forecast's window, and don't wait to be told that
+has stayed down for an hour. So mix your dough by the forecast's window, and don't wait to be told that
 it has peaked. Let the starter fall now and then, too. If you always feed it right at the top, you
 teach the service nothing.
 

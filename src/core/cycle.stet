@@ -25,7 +25,7 @@ pub type Cycle {
   pub readonly stirs: List<Stir>,     // including the emptying of the jar, which is no fall either
   pub readonly peak: Peak?,
 
-  // Warmth doesn't account for such a rise, so these cycles can only be compared with each other.
+  // Warmth doesn't account for a rise in there, so such cycles are only compared with each other.
   pub readonly rose_in_fridge: Bool,
 }
   // Every height, the first included, was taken after this feeding and before the next.

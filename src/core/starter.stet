@@ -22,11 +22,13 @@ pub fn has_dropped(from: Point, to: Point, percent: u8 = least_drop) -> Bool {
   drop >= noise and drop * 100 >= from.height * Int(percent)
 }
 
+// It loses as much as a stir does, and as fast.
 pub fn is_sudden_drop(earlier: Point, later: Point) -> Bool {
   has_dropped(earlier, later)
     and lead_over(slowest_stir, earlier.height - later.height, earlier, later) >= 0
 }
 
+// It's more than noise, and at least as fast as any starter rises.
 pub fn is_sudden_rise(earlier: Point, later: Point) -> Bool {
   rise = later.height - earlier.height
   rise >= noise and lead_over(fastest_rise, rise, earlier, later) >= 0

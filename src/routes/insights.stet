@@ -86,9 +86,8 @@ fn show_trend(_: Staff<Text>, request: Request, query: Later<Comparison>) -> Tre
   comparison = inputs.read_query(request, query)
   database.read(request, state => {
     (fed_at, feeding) = chosen_feeding(state, comparison.like)
-    peaks =
-      History(state).observed_peaks(Kind.on_counter(feeding.recipe), at_most: learning.recent_peaks)
-    trend = learning.trend(peaks)
+    kind = Kind.on_counter(feeding.recipe)
+    trend = learning.trend(History(state).observed_peaks(kind, at_most: learning.recent_peaks))
     TrendView {
       like: feedings.view(fed_at, feeding),
       trend: if trend is some(known) { known.direction.name } else { "learning" },

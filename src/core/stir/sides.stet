@@ -91,11 +91,9 @@ fn Side.rising(self) -> Line { Line.through(@edge, max(@rate, 0)) }
 fn Side.level(self, rate: Rate, jitter: Mm) -> Line {
   near = @slots.filter(slot => (slot.at - @edge.at).abs() <= level_window)
   if near.size >= fewest_points { return Line.fit(near, rate, jitter) }
-  Line.fit(
-    @slots.sorted_by(slot => (slot.at - @edge.at).abs()).first_items(fewest_points),
-    rate,
-    jitter,
-  )
+
+  nearest_first = @slots.sorted_by(slot => (slot.at - @edge.at).abs())
+  Line.fit(nearest_first.first_items(fewest_points), rate, jitter)
 }
 
 // A spike or jitter has a jump up as well, just before the drop or just after it. A stir has none.
